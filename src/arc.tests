@@ -1,0 +1,34 @@
+fn span(start: Distance, length: Extent) -> Arc { Arc { start, length } }
+
+test "a gap is measured the shorter way around" {
+  expect gap(span(10, 5), span(20, 5), 100) == 5
+  expect gap(span(20, 5), span(10, 5), 100) == 5
+  expect gap(span(90, 8), span(1, 5), 100) == 3
+  expect gap(span(95, 10), span(5.001, 5), 100) == 0.001
+}
+
+test "arcs that touch or overlap have no gap" {
+  expect gap(span(10, 5), span(15, 5), 100) == 0
+  expect gap(span(95, 5), span(0, 5), 100) == 0
+  expect gap(span(90, 30), span(5, 1), 100) == 0
+  expect gap(ring(100), span(50, 1), 100) == 0
+}
+
+test "an arc ends past the datum" {
+  expect span(95, 10).end(100) == 5
+  expect span(95, 5).end(100) == 100
+}
+
+test "an arc covers another only from end to end" {
+  expect span(90, 30).covers(span(5, 15), 100)
+  expect not span(90, 30).covers(span(5, 15.001), 100)
+  expect not span(90, 30).covers(span(89.999, 1), 100)
+  expect ring(100).covers(span(90, 30), 100)
+}
+
+test "the enclosing arc leaves out the larger gap" {
+  expect enclosing(span(10, 5), span(20, 5), 100) == span(10, 15)
+  expect enclosing(span(1, 5), span(90, 8), 100) == span(90, 16)
+  expect enclosing(span(90, 30), span(5, 1), 100) == span(90, 30)
+  expect enclosing(span(10, 60), span(60, 60), 100) == ring(100)
+}
