@@ -1,0 +1,130 @@
+// When two flaws act as one, and the flaw that they then make.
+//
+// The two lemmas at the end are why merging has one outcome, in whatever order it's done. Take any
+// finished set of groups. By the first, flaws that interact lie in the same group, and by the
+// second, so does their merged box. So no run can merge more than another did.
+import ./arc
+import ./flaw { Flaw, Pipe }
+import ./units { Distance, Extent, Mm }
+
+pub type Percent = Int where 0 <= it <= 1_000_000
+
+// Which of two flaws' sizes a percentage is taken of.
+pub type Basis = smaller | larger | mean
+
+// The widest gap that two flaws interact across, in one direction: the greater of a fixed distance
+// and a percentage of their size in that direction.
+pub data Spacing { fixed: Distance = 0, percent: Percent = 0, of: Basis = :larger }
+
+pub data Spacings { around: Spacing, through: Spacing }
+
+pub fn Spacing.bridges(self, gap: Distance, a: Extent, b: Extent) -> Bool {
+  // Both sides are doubled, so that a mean needs no rounding.
+  twice_size: Mm = match @of {
+    :smaller => min(a, b) * 2
+    :larger => max(a, b) * 2
+    :mean => a + b
+  }
+
+  gap <= @fixed or gap * 200 <= twice_size * @percent
+}
+
+pub fn Spacings.interact(self, a: Flaw, b: Flaw, pipe: Pipe) -> Bool {
+  require a.fits(pipe), b.fits(pipe)
+
+  @around.bridges(arc.gap(a.arc, b.arc, pipe.circumference), a.arc.length, b.arc.length)
+    and @through.bridges(flaw.depth_gap(a, b), a.height(), b.height())
+}
+
+// A flaw whose two ends interact around the back of the pipe becomes a full ring. Without this, a
+// gap that two flaws bridge could stay open if each had first merged the other way around, and the
+// result would depend on the order.
+pub fn Spacings.closed(self, open: Flaw, pipe: Pipe) -> Flaw {
+  require open.fits(pipe)
+
+  claim result.fits(pipe) and result.encloses(open, pipe)
+
+  length = open.arc.length
+  if not @around.bridges(pipe.circumference - length, length, length) { return open }
+  Flaw { ..open, arc: arc.ring(pipe.circumference) }
+}
+
+pub fn Spacings.merged(self, a: Flaw, b: Flaw, pipe: Pipe) -> Flaw {
+  require a.fits(pipe), b.fits(pipe)
+
+  claim result.fits(pipe) and result.encloses(a, pipe) and result.encloses(b, pipe)
+
+  both = Flaw {
+    arc: arc.enclosing(a.arc, b.arc, pipe.circumference),
+    top: min(a.top, b.top),
+    bottom: max(a.bottom, b.bottom),
+  }
+
+  @closed(both, pipe)
+}
+
+pub proof fn a_pair_has_no_order(spacings: Spacings, a: Flaw, b: Flaw, pipe: Pipe) {
+  require a.fits(pipe), b.fits(pipe)
+
+  claim spacings.interact(a, b, pipe) == spacings.interact(b, a, pipe)
+  claim if spacings.interact(a, b, pipe) {
+    spacings.merged(a, b, pipe) == spacings.merged(b, a, pipe)
+  }
+}
+
+// The same flaw, measured from a datum that's `shift` further back.
+spec fn is_shifted(before: Flaw, after: Flaw, shift: Distance, pipe: Pipe) -> Bool {
+  (after.top, after.bottom, after.arc.length) == (before.top, before.bottom, before.arc.length)
+    and (after.arc.start == before.arc.start + shift
+      or after.arc.start + pipe.circumference == before.arc.start + shift
+      or after.arc.length == pipe.circumference)
+}
+
+pub proof fn the_datum_does_not_matter(
+  spacings: Spacings,
+  a: Flaw,
+  b: Flaw,
+  shifted_a: Flaw,
+  shifted_b: Flaw,
+  shift: Distance,
+  pipe: Pipe,
+) {
+  require a.fits(pipe), b.fits(pipe), shifted_a.fits(pipe), shifted_b.fits(pipe)
+  require shift < pipe.circumference
+  require is_shifted(a, shifted_a, shift, pipe), is_shifted(b, shifted_b, shift, pipe)
+
+  claim spacings.interact(a, b, pipe) == spacings.interact(shifted_a, shifted_b, pipe)
+  claim if spacings.interact(a, b, pipe) {
+    is_shifted(
+      spacings.merged(a, b, pipe),
+      spacings.merged(shifted_a, shifted_b, pipe),
+      shift,
+      pipe,
+    )
+  }
+}
+
+pub proof fn growing_never_parts_a_pair(
+  spacings: Spacings,
+  a: Flaw,
+  b: Flaw,
+  grown: Flaw,
+  pipe: Pipe,
+) {
+  require a.fits(pipe), b.fits(pipe), grown.fits(pipe), grown.encloses(a, pipe)
+
+  claim if spacings.interact(a, b, pipe) { spacings.interact(grown, b, pipe) }
+}
+
+pub proof fn merging_stays_inside_a_group(
+  spacings: Spacings,
+  a: Flaw,
+  b: Flaw,
+  group: Flaw,
+  pipe: Pipe,
+) {
+  require a.fits(pipe), b.fits(pipe), group.fits(pipe), spacings.closed(group, pipe) == group
+  require group.encloses(a, pipe), group.encloses(b, pipe), spacings.interact(a, b, pipe)
+
+  claim group.encloses(spacings.merged(a, b, pipe), pipe)
+}
