@@ -1,8 +1,9 @@
 // Values that several modules' tests share.
+import random
 import ./arc { Arc }
 import ./flaw { Flaw, Pipe }
-import ./interaction { Spacing, Spacings }
-import ./units { Distance, Extent }
+import ./interaction { Basis, Spacing, Spacings }
+import ./units { Distance, Extent, Mm }
 
 pub const metre_pipe = Pipe { circumference: 1000, wall: 20 }
 
@@ -12,4 +13,50 @@ pub fn flaw_at(start: Distance, length: Extent, top: Distance = 5, bottom: Exten
 
 pub fn fixed_spacings(around: Distance, through: Distance) -> Spacings {
   Spacings { around: Spacing { fixed: around }, through: Spacing { fixed: through } }
+}
+
+// A made-up weld. Its sizes are all drawn in proportion, so that some pairs interact and some
+// don't.
+pub data Weld { pipe: Pipe, spacings: Spacings, flaws: List<Flaw> }
+
+fn any_spacing(edit rng: random.Rng, room: Int) -> Spacing {
+  percents = [0, 0, 1, 33, 50, 100, 150, rng.below(400), 1_000_000]
+  Spacing {
+    fixed: Mm.units(if rng.below(2) == 0 { 0 } else { rng.below(room + 1) }),
+    percent: percents[rng.below(percents.size)],
+    of: Basis.all[rng.below(Basis.all.size)],
+  }
+}
+
+// The pipe's sizes are in micrometres. In a tiny one, ties and exact limits are common.
+pub fn any_weld(seed: u64, count: Int, circumference: Int, wall: Int) -> Weld {
+  var rng = random.new(seed)
+  longest = max(circumference / (1 + rng.below(2 * count + 1)), 1)
+  tallest = max(wall / (1 + rng.below(8)), 1)
+
+  var flaws = List<Flaw>()
+  for _ in 0..count {
+    height = 1 + rng.below(tallest)
+    top = rng.below(wall - height + 1)
+    start = Mm.units(rng.below(circumference))
+    flaws.push(
+      flaw_at(start, Mm.units(1 + rng.below(longest)), Mm.units(top), Mm.units(top + height))
+    )
+  }
+
+  Weld {
+    pipe: Pipe { circumference: Mm.units(circumference), wall: Mm.units(wall) },
+    spacings: Spacings {
+      around: any_spacing(edit rng, longest),
+      through: any_spacing(edit rng, tallest),
+    },
+    flaws,
+  }
+}
+
+pub table PipeSize | circumference: Int | wall: Int {
+  tiny             | 60                 | 8
+  small            | 2_000              | 30
+  real             | 1_916_000          | 19_100
+  largest          | 1_000_000_000      | 1_000_000_000
 }
