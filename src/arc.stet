@@ -73,6 +73,17 @@ pub fn Arc.covers(self, inner: Arc, circumference: Extent) -> Bool {
   @length == circumference or ahead(@start, inner.start, circumference) + inner.length <= @length
 }
 
+// Adds `margin` at both ends.
+pub fn Arc.widened(self, margin: Distance, circumference: Extent) -> Arc {
+  require @fits(circumference)
+
+  claim result.fits(circumference) and result.covers(self, circumference)
+
+  length = @length + margin * 2
+  if length >= circumference { return ring(circumference) }
+  Arc { start: ahead(margin, @start, circumference), length }
+}
+
 // Lengthens the arc forward until it covers `other`.
 fn Arc.extended_over(self, other: Arc, circumference: Extent) -> Arc {
   require @fits(circumference), other.fits(circumference)

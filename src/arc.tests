@@ -32,3 +32,8 @@ test "the enclosing arc leaves out the larger gap" {
   expect enclosing(span(90, 30), span(5, 1), 100) == span(90, 30)
   expect enclosing(span(10, 60), span(60, 60), 100) == ring(100)
 }
+
+test "a widened arc may cross the datum, or close" {
+  expect span(2, 5).widened(3, 100) == span(99, 11)
+  expect span(20, 50).widened(25, 100) == ring(100)
+}

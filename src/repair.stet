@@ -1,0 +1,132 @@
+// Plans the stretches of weld to cut out.
+import ./arc { Arc }
+import ./flaw { Flaw, Pipe }
+import ./units { Distance, Extent, Mm }
+
+// A cut runs `margin` past each end of a flaw, and further if it would be under `min_length`. Cuts
+// that would leave no more than `join_within` between them are made as one.
+pub data Repair { margin: Distance = 0, min_length: Distance = 0, join_within: Distance = 0 }
+
+// `depth` is how far down from the outer surface the deepest flaw in the stretch goes.
+pub data Stretch { arc: Arc, depth: Extent }
+
+pub fn Stretch.removes(self, rejected: Flaw, circumference: Extent) -> Bool {
+  @arc.fits(circumference)
+    and rejected.arc.fits(circumference)
+    and @arc.covers(rejected.arc, circumference)
+    and rejected.bottom <= @depth
+}
+
+spec fn Stretch.includes(self, inner: Stretch, circumference: Extent) -> Bool {
+  @arc.fits(circumference)
+    and inner.arc.fits(circumference)
+    and @arc.covers(inner.arc, circumference)
+    and inner.depth <= @depth
+}
+
+// A cut whose own ends are close enough to join goes all the way around.
+fn Repair.closed(self, cut: Arc, circumference: Extent) -> Arc {
+  if circumference - cut.length <= @join_within { arc.ring(circumference) } else { cut }
+}
+
+fn Repair.cut_for(self, rejected: Flaw, circumference: Extent) -> Stretch {
+  require rejected.arc.fits(circumference)
+
+  claim result.removes(rejected, circumference)
+
+  shortfall = Mm.units((@min_length - rejected.arc.length).units.ceil_div(2))
+  cut = rejected.arc.widened(max(@margin, shortfall), circumference)
+  Stretch { arc: @closed(cut, circumference), depth: rejected.bottom }
+}
+
+// Returns the one stretch that replaces both, if they're close enough to join.
+fn Repair.joined(self, a: Stretch, b: Stretch, circumference: Extent) -> Stretch? {
+  require a.arc.fits(circumference), b.arc.fits(circumference)
+
+  claim if result is some(both) {
+    both.includes(a, circumference) and both.includes(b, circumference)
+  }
+
+  if arc.gap(a.arc, b.arc, circumference) > @join_within { return none }
+  cut = arc.enclosing(a.arc, b.arc, circumference)
+  Stretch { arc: @closed(cut, circumference), depth: max(a.depth, b.depth) }
+}
+
+// Says whether one of the stretches takes out all that `cut` would.
+spec fn is_planned(cut: Stretch, stretches: [Stretch], circumference: Extent) -> Bool {
+  any stretch in stretches { stretch.includes(cut, circumference) }
+}
+
+// Adds a cut that starts no earlier than those before it.
+fn Repair.add(self, edit stretches: List<Stretch>, cut: Stretch, circumference: Extent) {
+  require cut.arc.fits(circumference)
+
+  claim is_planned(cut, stretches, circumference)
+  claim every other: Stretch {
+    if is_planned(other, old stretches, circumference) {
+      is_planned(other, stretches, circumference)
+    }
+  }
+
+  var grown = cut
+  while stretches.last() is some(last) and @joined(last, grown, circumference) is some(both) {
+    invariant grown.includes(cut, circumference)
+    invariant every other: Stretch {
+      if is_planned(other, old stretches, circumference) {
+        grown.includes(other, circumference) or is_planned(other, stretches, circumference)
+      }
+    }
+
+    grown = both
+    _ = stretches.pop()
+  }
+
+  stretches.push(grown)
+}
+
+// The last stretch may run on past the datum, into the first ones.
+fn Repair.joined_at_datum(self, stretches: [Stretch], circumference: Extent) -> List<Stretch> {
+  claim every cut: Stretch {
+    if is_planned(cut, stretches, circumference) { is_planned(cut, result, circumference) }
+  }
+
+  var last = stretches.last() else return []
+  var rest = stretches[..stretches.size - 1]
+  while rest.first() is some(first) and @joined(last, first, circumference) is some(both) {
+    invariant every cut: Stretch {
+      if is_planned(cut, stretches, circumference) {
+        last.includes(cut, circumference) or is_planned(cut, rest, circumference)
+      }
+    }
+
+    last = both
+    rest = rest[1..]
+  }
+
+  rest + [last]
+}
+
+// Returns the stretches in order around the pipe.
+pub fn Repair.plan(self, rejected: [Flaw], circumference: Extent) -> List<Stretch> {
+  require rejected.all(each => each.arc.fits(circumference))
+
+  claim every each in rejected {
+    any stretch in result { stretch.removes(each, circumference) }
+  }
+
+  cuts = rejected.map(each => @cut_for(each, circumference)).sorted_by(cut => cut.arc.start)
+  prove every each in rejected {
+    any cut in cuts { cut.removes(each, circumference) }
+  }
+
+  var stretches = List<Stretch>()
+  for at, cut in cuts {
+    invariant every done in cuts[..at] { is_planned(done, stretches, circumference) }
+
+    @add(edit stretches, cut, circumference)
+  }
+
+  plan = @joined_at_datum(stretches, circumference).sorted_by(stretch => stretch.arc.start)
+  prove every cut in cuts { is_planned(cut, plan, circumference) }
+  plan
+}

@@ -1,0 +1,80 @@
+import ./samples { any_weld, flaw_at }
+
+fn stretch(start: Distance, length: Extent, depth: Extent = 7) -> Stretch {
+  Stretch { arc: Arc { start, length }, depth }
+}
+
+test "nothing rejected means nothing to cut" {
+  expect Repair { margin: 10 }.plan([], 1000).is_empty()
+}
+
+test "a cut has its margin, or its least length" {
+  rules = Repair { margin: 10, min_length: 50 }
+  expect rules.plan([flaw_at(500, 40), flaw_at(5, 10)], 1000)
+    == [stretch(490, 60), stretch(985, 50)]
+  expect rules.plan([flaw_at(100, 9.999)], 1000) == [stretch(79.999, 50.001)]
+}
+
+test "close cuts are made as one, to the greater depth" {
+  rules = Repair { join_within: 20 }
+  expect rules.plan([flaw_at(100, 10), flaw_at(130, 10, 9, 12)], 1000) == [stretch(100, 40, 12)]
+  expect rules.plan([flaw_at(100, 10), flaw_at(130.001, 10)], 1000).size == 2
+}
+
+test "a cut across the datum takes in those that it passes" {
+  flaws = [flaw_at(10, 5, 9, 12), flaw_at(40, 20), flaw_at(300, 5), flaw_at(900, 150)]
+  expect Repair {}.plan(flaws, 1000) == [stretch(300, 5), stretch(900, 160, 12)]
+}
+
+test "cuts that meet around the pipe take the whole weld" {
+  expect Repair { margin: 250 }.plan([flaw_at(100, 1), flaw_at(600, 1)], 1000) == [stretch(0, 1000)]
+}
+
+type FewFlaws = Int where 1 <= it <= 12
+type Microns = Int where 0 <= it <= 25
+
+// The model paints each micrometre that's cut, and then each short run that's left between cuts.
+test "the plan cuts just the cells that a model paints" (
+  seed: u64,
+  count: FewFlaws,
+  margin: Microns,
+  min_length: Microns,
+  join_within: Microns,
+) {
+  cells = 200
+  weld = any_weld(seed, count, cells, 12)
+  var is_cut = List.filled(cells, false)
+  for rejected in weld.flaws {
+    var from = rejected.arc.start.units - margin
+    var to = rejected.arc.start.units + rejected.arc.length.units + margin
+    while to - from < min_length { (from, to) = (from - 1, to + 1) }
+    for i in from..to { is_cut[i.floor_mod(cells)] = true }
+  }
+
+  for from in 0..cells {
+    for to in from..=from + join_within + 1 {
+      if is_cut[from] and is_cut[to % cells] {
+        for i in from..to { is_cut[i % cells] = true }
+      }
+    }
+  }
+
+  rules = Repair {
+    margin: Mm.units(margin),
+    min_length: Mm.units(min_length),
+    join_within: Mm.units(join_within),
+  }
+
+  plan = rules.plan(weld.flaws, weld.pipe.circumference)
+  var times_cut = List.filled(cells, 0)
+  for cut in plan {
+    for i in 0..cut.arc.length.units { times_cut[(cut.arc.start.units + i) % cells] += 1 }
+    inside = weld.flaws.filter(each => cut.arc.covers(each.arc, weld.pipe.circumference))
+    expect inside.map(each => each.bottom).max() == cut.depth
+  }
+
+  expect times_cut == is_cut.map(cell => Int(cell))
+  runs = List.filled_by(cells, i => is_cut[i] and not is_cut[(i + 1) % cells]).count(ends => ends)
+  expect plan.size == max(runs, 1)
+  expect plan.map(cut => cut.arc.start).is_sorted()
+}
