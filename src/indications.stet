@@ -1,0 +1,103 @@
+// Reads the inspector's CSV file.
+import csv
+import ./arc { Arc }
+import ./flaw { Flaw, Pipe }
+import ./units { Distance, Extent, Mm }
+
+pub type Column = position | length | depth | height
+
+// `missing` lists the columns that were left blank.
+pub type Measurement = complete(Flaw) | missing(List<Column>)
+
+pub data Indication { id: Text, measurement: Measurement }
+
+pub data InvalidLine { line: Size, problem: Text }
+
+// A row's measurements as they were written. `height` is none if the file has no such column.
+data Cells { line: Size, position: Str, length: Str, depth: Str, height: Str? }
+
+// Returns none for a blank cell.
+fn Cells.number(self, column: Column, cell: Str, least: Distance, most: Distance) -> Distance? {
+  claim if succeeds { (result is none) == cell.is_empty() }
+  claim if succeeds and result is some(value) { least <= value <= most }
+
+  if cell.is_empty() { return none }
+  value = Mm.read(cell) else fail InvalidLine {
+    line: @line,
+    problem: "{column.name} \"{cell}\" isn't a number of millimetres with at most 3 decimals",
+  }
+
+  if least <= value <= most { return value }
+  range = "{units.shown(least)} to {units.shown(most)} mm"
+  fail InvalidLine { line: @line, problem: "{column.name} {cell} is outside {range}" }
+}
+
+fn Cells.measurement(self, pipe: Pipe) -> Measurement {
+  // A blank cell is never taken for a number, and what's complete lies in the pipe's wall.
+  claim if succeeds {
+    (result is :missing(_)) == (@position == "" or @length == "" or @depth == "" or @height == "")
+  }
+
+  claim if succeeds and result is :complete(measured) { measured.fits(pipe) }
+
+  position = @number(:position, @position, 0, pipe.circumference - 0.001)
+  length = @number(:length, @length, 0.001, pipe.circumference)
+  depth = @number(:depth, @depth, 0.001, pipe.wall)
+
+  // With no height, the safe reading is that the flaw rises all the way to the outer surface.
+  height = if @height is some(cell) {
+    @number(:height, cell, 0.001, depth else pipe.wall)
+  } else {
+    depth
+  }
+
+  if (position, length, depth, height) is (some(start), some(along), some(bottom), some(rise)) {
+    return :complete(Flaw { arc: Arc { start, length: along }, top: bottom - rise, bottom })
+  }
+
+  var blank = List<Column>()
+  if position is none { blank.push(:position) }
+  if length is none { blank.push(:length) }
+  if depth is none { blank.push(:depth) }
+  if @height == "" { blank.push(:height) }
+  :missing(blank)
+}
+
+fn column_at(reader: csv.Reader, name: Str) -> Int {
+  reader.names.find_where(each => each == name)
+    else fail InvalidLine { line: 1, problem: "the header has no column called {name}" }
+}
+
+pub fn read(text: Str, pipe: Pipe) -> List<Indication> {
+  var reader = csv.named_reader(text, ',')
+  reader.rename_columns(name => name.trim().lower_ascii())
+  id_at = column_at(reader, "id")
+  position_at = column_at(reader, "position")
+  length_at = column_at(reader, "length")
+  depth_at = column_at(reader, "depth")
+
+  var indications = List<Indication>(), line_of = Map<Text, Size>()
+  while reader.next() {
+    (row, line) = (reader.row, reader.line)
+    if row.all(cell => cell.is_blank()) { continue }  // Spreadsheets leave rows of bare commas.
+
+    id = row[id_at].trim()
+    if id.is_empty() { fail InvalidLine { line, problem: "the id is blank" } }
+    if line_of.get(id) is some(earlier) {
+      fail InvalidLine { line, problem: "the id \"{id}\" is also on line {earlier}" }
+    }
+
+    line_of[id] = line
+    cells = Cells {
+      line,
+      position: row[position_at].trim(),
+      length: row[length_at].trim(),
+      depth: row[depth_at].trim(),
+      height: reader.get("height")?.trim(),
+    }
+
+    indications.push(Indication { id, measurement: cells.measurement(pipe) })
+  }
+
+  indications
+}

@@ -1,0 +1,61 @@
+import ./samples { flaw_at, metre_pipe }
+
+const header = "id,position,length,depth,height\n"
+
+fn measurement_of(row: Str) -> Measurement { read("{header}{row}", metre_pipe)[0].measurement }
+
+test "a row is a box that rises from its depth" {
+  expect read("{header}A,999.999,12.5,7,2\n", metre_pipe)
+    == [Indication { id: "A", measurement: :complete(flaw_at(999.999, 12.5, 5, 7)) }]
+  expect measurement_of("A,0,1000,20,20") == :complete(flaw_at(0, 1000, 0, 20))
+}
+
+test "with no height column, a flaw reaches the outer surface" {
+  expect read("id,position,length,depth\nA,10,5,3\n", metre_pipe)[0].measurement
+    == :complete(flaw_at(10, 5, 0, 3))
+}
+
+test "a spreadsheet's file is read" {
+  text = "\u{feff}Depth, Note ,ID,Length,Position\r\n 3 ,\"slag, faint\", A ,5,10\r\n,,,,\r\n\r\n"
+  expect read(text, metre_pipe)
+    == [Indication { id: "A", measurement: :complete(flaw_at(10, 5, 0, 3)) }]
+}
+
+test "blank cells are missing measurements" {
+  expect measurement_of("A,,5,7,2") == :missing([:position])
+  expect measurement_of("A,10, ,7,2") == :missing([:length])
+  expect measurement_of("A,10,5,,2") == :missing([:depth])
+  expect measurement_of("A,10,5,7,") == :missing([:height])
+  expect measurement_of("A,,,,") == :missing(Column.all)
+}
+
+test "a measurement that can't be true is refused" {
+  (row, problem) = each(
+    ("A,1000,5,7,2", "position 1000 is outside 0 to 999.999 mm"),
+    ("A,-1,5,7,2", "position -1 is outside 0 to 999.999 mm"),
+    ("A,10,0,7,2", "length 0 is outside 0.001 to 1000 mm"),
+    ("A,,1001,7,2", "length 1001 is outside 0.001 to 1000 mm"),
+    ("A,10,5,20.001,2", "depth 20.001 is outside 0.001 to 20 mm"),
+    ("A,10,5,7,8", "height 8 is outside 0.001 to 7 mm"),
+    ("A,10,n/a,7,2", `length "n/a" isn't a number of millimetres with at most 3 decimals`),
+    ("A,10,5.0001,7,2", `length "5.0001" isn't a number of millimetres with at most 3 decimals`),
+    (",10,5,7,2", "the id is blank"),
+  )
+
+  expect measurement_of(row) fails InvalidLine { line: 2, problem: found } and found == problem
+}
+
+test "a repeated id, a short row, a missing column and an empty file are refused" {
+  expect read("{header}A,1,1,1,1\nA,5,1,1,1\n", metre_pipe) fails InvalidLine {
+    line: 3,
+    problem: `the id "A" is also on line 2`,
+  }
+
+  expect read("{header}A,1,1,1\n", metre_pipe) fails csv.ParseError { line: 2, .. }
+  expect read("id,position,length\n", metre_pipe) fails InvalidLine {
+    line: 1,
+    problem: "the header has no column called depth",
+  }
+
+  expect read("", metre_pipe) fails InvalidLine { line: 1, .. }
+}
