@@ -37,6 +37,17 @@ pub fn Arc.end(self, circumference: Extent) -> Extent {
   if end > circumference { end - circumference } else { end }
 }
 
+// The arc as it lies on an unrolled drawing: in two pieces if it crosses the datum.
+pub fn Arc.unrolled(self, circumference: Extent) -> List<Arc> {
+  require @fits(circumference)
+
+  if @start + @length <= circumference { return [self] }
+  [
+    Arc { start: @start, length: circumference - @start },
+    Arc { start: 0, length: @end(circumference) },
+  ]
+}
+
 // The sound metal between two arcs, by the shorter way around. It's 0 if they touch or overlap.
 pub fn gap(a: Arc, b: Arc, circumference: Extent) -> Distance {
   require a.fits(circumference), b.fits(circumference)

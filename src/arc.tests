@@ -37,3 +37,8 @@ test "a widened arc may cross the datum, or close" {
   expect span(2, 5).widened(3, 100) == span(99, 11)
   expect span(20, 50).widened(25, 100) == ring(100)
 }
+
+test "an arc is unrolled in two pieces only if it crosses the datum" {
+  expect span(95, 5).unrolled(100) == [span(95, 5)]
+  expect span(95, 8).unrolled(100) == [span(95, 5), span(0, 3)]
+}

@@ -28,6 +28,10 @@ pub table Verdict | exit_code: u8 {
   incomplete      | 3
 }
 
+pub fn group_name(index: Size) -> Text { "G{index + 1}" }
+
+pub fn stretch_name(index: Size) -> Text { "R{index + 1}" }
+
 pub fn Finding.is_rejected(self) -> Bool { not @reasons.is_empty() }
 
 // A rejection comes first, since no missing measurement could undo it.
