@@ -1,0 +1,27 @@
+#!/bin/sh
+# Runs 100,000 indications through the built program, in the shapes that cost it the most.
+set -eu
+
+cat > rules.json <<'END'
+{
+  "pipe": { "circumference": 400000, "wall": 200 },
+  "spacing": { "around": { "fixed": 1 }, "through": {} },
+  "acceptance": { "limits": [] },
+  "repair": {}
+}
+END
+
+# Takes an awk expression for row i's four measurements, and the counts of groups and of stretches.
+check() {
+  awk "BEGIN { OFS = \",\"; print \"id,position,length,depth,height\"
+               for (i = 0; i < 100000; i++) print i, $1 }" > weld.csv
+  code=0
+  "$PROGRAM" rules.json weld.csv --svg weld.svg > out || code=$?
+  found="$code $(grep -c REJECTED out) $(grep -c '^R[0-9]' out)"
+  [ "$found" = "1 $2 $3" ] || { echo "$1: expected 1 $2 $3, but got $found"; exit 1; }
+}
+
+check 'i * 4, 2, 5, 1' 100000 100000                   # Nothing joins, so every pair is compared.
+check 'i * 4, 3, 5, 1' 1 1                             # One chain closes into a ring.
+check '0, 2, (i + 1) * 2 "e-3", 0.001' 100000 1        # Only their depths keep these apart.
+check 'i * 4, (i < 99999 ? 2 : 399000), 5, 1' 250 250  # The last takes in nearly all the others.

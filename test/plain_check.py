@@ -1,0 +1,84 @@
+#!/usr/bin/env python3
+"""Compares the built program, whose vector instructions are the real ones, with a plain check."""
+import itertools
+import json
+import os
+import random
+import subprocess
+
+CIRCUMFERENCE, WALL = 1_916_000, 19_100  # All sizes are in micrometres.
+
+
+def bridges(spacing, gap, a, b):
+    twice_size = {"smaller": 2 * min(a, b), "larger": 2 * max(a, b), "mean": a + b}[spacing["of"]]
+    return gap <= spacing["fixed"] * 1000 or gap * 200 <= twice_size * spacing["percent"]
+
+
+def merged(a, b, spacings):
+    """Returns the box around two boxes, if they interact with b on some lap of the unrolled weld."""
+    (start, end, top, bottom), (b_start, b_end, b_top, b_bottom) = a, b
+    depth_gap = max(top, b_top) - min(bottom, b_bottom)
+    if not bridges(spacings["through"], depth_gap, bottom - top, b_bottom - b_top):
+        return None
+    for lap in (0, -CIRCUMFERENCE, CIRCUMFERENCE):
+        gap = max(start, b_start + lap) - min(end, b_end + lap)
+        if bridges(spacings["around"], gap, end - start, b_end - b_start):
+            left = min(start, b_start + lap)
+            length = max(end, b_end + lap) - left
+            left %= CIRCUMFERENCE
+            if bridges(spacings["around"], CIRCUMFERENCE - length, length, length):
+                left, length = 0, CIRCUMFERENCE
+            return left, left + length, min(top, b_top), max(bottom, b_bottom)
+    return None
+
+
+def plain_groups(flaws, spacings):
+    waiting, done = [(box, [index]) for index, box in enumerate(flaws)], []
+    while waiting:
+        box, members = waiting.pop()
+        for other in done:
+            if both := merged(box, other[0], spacings):
+                done.remove(other)
+                waiting.append((both, members + other[1]))
+                break
+        else:
+            done.append((box, members))
+    return sorted((box, sorted(members)) for box, members in done)
+
+
+def program_groups(flaws, spacings):
+    pipe = {"circumference": CIRCUMFERENCE / 1000, "wall": WALL / 1000}
+    with open("rules.json", "w") as file:
+        json.dump({"pipe": pipe, "spacing": spacings, "acceptance": {"limits": []}, "repair": {}}, file)
+    with open("weld.csv", "w") as file:
+        print("id,position,length,depth,height", file=file)
+        for index, (start, end, top, bottom) in enumerate(flaws):
+            print(index, *(n / 1000 for n in (start, end - start, bottom, bottom - top)), sep=",", file=file)
+
+    run = subprocess.run([os.environ["PROGRAM"], "rules.json", "weld.csv"], capture_output=True, text=True)
+    assert run.returncode == 1, run.stderr
+    groups = []
+    for line in run.stdout.splitlines():
+        if "REJECTED" in line:
+            sizes, members = line.split("REJECTED")
+            start, _, length, depth, height = (round(float(n) * 1000) for n in sizes.split()[1:])
+            groups.append(((start, start + length, depth - height, depth), sorted(map(int, members.split(",")))))
+    return sorted(groups)
+
+
+rng = random.Random(1)
+for around, through in itertools.product(["smaller", "larger", "mean"], repeat=2):
+    spacings = {
+        "around": {"fixed": 0.5, "percent": rng.choice([20, 25, 33]), "of": around},
+        "through": {"fixed": 0.1, "percent": rng.choice([20, 25, 33]), "of": through},
+    }
+
+    # Sizes on a coarse grid make gaps of exactly the spacing common.
+    flaws = []
+    for _ in range(900):
+        start, top = rng.randrange(0, CIRCUMFERENCE, 500), rng.randrange(0, WALL - 1000, 100)
+        flaws.append((start, start + rng.randrange(500, 4000, 500), top, top + rng.randrange(100, 800, 100)))
+
+    expected = plain_groups(flaws, spacings)
+    assert 128 < len(expected) < 850, "the weld should merge in part, and fill several blocks"
+    assert program_groups(flaws, spacings) == expected, spacings
