@@ -116,11 +116,11 @@ pub fn FlawSet.push(edit self, added: Flaw) {
 }
 
 // Removes a flaw, and moves the last one into its place.
-pub fn FlawSet.swap_remove(edit self, index: Size) -> Flaw {
+pub fn FlawSet.swap_remove(edit self, index: Size) {
   require index < @flaws.size
 
   @put_lanes(index, @flaws[@flaws.size - 1])
-  @flaws.swap_remove(index)
+  _ = @flaws.swap_remove(index)
 }
 
 // Returns the index of the last flaw that interacts with `probe`.

@@ -15,7 +15,7 @@ test "the vector search agrees with a plain one as flaws come and go" (
   for index, probe in weld.flaws {
     found = set.find_interacting(probe)
     expect found == set.plain_find_interacting(probe)
-    if index % 4 == 0 and found is some(at) { _ = set.swap_remove(at) }
+    if index % 4 == 0 and found is some(at) { set.swap_remove(at) }
     set.push(probe)
   }
 }
@@ -44,7 +44,7 @@ test "a flaw is found in every lane, and not after it's removed" {
   for index in reverse 0..130 {
     probe = flaw_at(Mm(index * 5 + 2), 1)
     expect set.find_interacting(probe) == index
-    _ = set.swap_remove(index)
+    set.swap_remove(index)
     expect set.find_interacting(probe) is none
   }
 }
