@@ -41,6 +41,12 @@ pub fn Assessment.verdict(self) -> Verdict {
 }
 
 fn measured(all: [Indication]) -> List<Measured> {
+  claim every each in all {
+    if each.measurement is :complete(found) {
+      any kept in result { kept.flaw == found }
+    }
+  }
+
   all
     .filter_map(each => match each.measurement {
       :complete(found) => Measured { id: each.id, flaw: found }
@@ -58,6 +64,26 @@ fn unmeasured(all: [Indication]) -> List<Unmeasured> {
     .sorted_by(each => each.id[..])
 }
 
+fn judge(located: [Measured], rules: Project) -> List<Finding> {
+  claim every finding in result {
+    finding.flaw.fits(rules.pipe)
+      and finding.is_rejected() != rules.acceptance.accepts(finding.flaw, rules.pipe)
+  }
+
+  claim every each in located {
+    each.flaw.fits(rules.pipe)
+      and any finding in result { finding.flaw.encloses(each.flaw, rules.pipe) }
+  }
+
+  flaws = located.map(each => each.flaw)
+  groups = grouping.group(flaws, rules.spacing, rules.pipe)
+  groups.map(group => Finding {
+    flaw: group.flaw,
+    members: group.members.map(index => located[index]),
+    reasons: rules.acceptance.reasons_to_reject(group.flaw, rules.pipe),
+  })
+}
+
 pub fn assess(all: [Indication], rules: Project) -> Assessment {
   claim if all.any(each => each.measurement is :missing(_)) { result.verdict() != :pass }
 
@@ -70,14 +96,16 @@ pub fn assess(all: [Indication], rules: Project) -> Assessment {
     }
   }
 
-  located = measured(all)
-  groups = grouping.group(located.map(each => each.flaw), rules.spacing, rules.pipe)
-  findings = groups.map(group => Finding {
-    flaw: group.flaw,
-    members: group.members.map(index => located[index]),
-    reasons: rules.acceptance.reasons_to_reject(group.flaw, rules.pipe),
-  })
+  // An indication that would be rejected by itself can't get lost in a group.
+  claim every each in all {
+    if each.measurement is :complete(alone) and not rules.acceptance.accepts(alone, rules.pipe) {
+      result.verdict() == :reject
+        and any stretch in result.stretches { stretch.removes(alone, rules.pipe.circumference) }
+    }
+  }
 
+  located = measured(all)
+  findings = judge(located, rules)
   rejected = findings.filter(finding => finding.is_rejected()).map(finding => finding.flaw)
   stretches = rules.repair.plan(rejected, rules.pipe.circumference)
   Assessment { pipe: rules.pipe, findings, unmeasured: unmeasured(all), stretches }
