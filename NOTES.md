@@ -21,3 +21,24 @@
 5. A weld passes only if every group is within the project's limits, and a flaw never becomes
    acceptable by growing or by merging.
 6. The repair stretches cover every rejected group, along its whole length and to its full depth.
+
+## Other rules
+- A gap of exactly the spacing interacts, and flaws that touch always do. A flaw of exactly a limit's
+  size is accepted, and one at exactly the ligament is a surface flaw.
+- A merged box interacts by its own size. With percentage spacings, a crowded weld can therefore
+  snowball into one group.
+- A box whose two ends are within the spacing of each other, around the back of the pipe, becomes a
+  full ring from position 0. That holds for one long indication too. Rule 2 needs it.
+- Measuring a surface flaw out to the surface only affects how it's judged, and not what it merges
+  with or how deep it's cut.
+- While any measurement is missing, groups within the limits are listed as provisional. Rejections
+  and repairs are still given. Unmeasured indications aren't drawn, and get no repair.
+- Only a blank cell is a missing measurement. A cell such as `n/a`, a size of 0, a fourth decimal, a
+  flaw outside the wall, a short row, and a blank or repeated id all stop the check, with no verdict.
+- A file with only its header is a weld with no flaws, and passes. An empty file is refused.
+- Column names ignore case and order, other columns are ignored, and wholly blank rows are skipped.
+- An empty table of limits allows no flaw. A percentage can be up to 1,000,000.
+- Groups are numbered by their start and then their top, with unmeasured ones last, by id.
+- A stretch is as deep as its deepest rejected group, measured from the outer surface. It may cut
+  through accepted groups, which it doesn't list.
+- `--svg` refuses to overwrite an input, and leaves an earlier picture alone if the check stops.
