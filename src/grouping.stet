@@ -34,6 +34,7 @@ pub fn group(flaws: [Flaw], spacings: Spacings, pipe: Pipe) -> List<Group> {
   // removes one, so there are under two searches for each flaw, however long a chain of merges is.
   var groups = List<Group>(), boxes = FlawSet(spacings, pipe)
   for index, given in flaws {
+    // Each flaw so far is listed once, and no later one is listed yet.
     invariant every i in 0..flaws.size {
       times_listed(groups, i) == if i < index { 1 } else { 0 }
     }

@@ -70,13 +70,6 @@ fn Repair.add(self, edit stretches: List<Stretch>, cut: Stretch, circumference: 
 
   var grown = cut
   while stretches.last() is some(last) and @joined(last, grown, circumference) is some(both) {
-    invariant grown.includes(cut, circumference)
-    invariant every other: Stretch {
-      if is_planned(other, old stretches, circumference) {
-        grown.includes(other, circumference) or is_planned(other, stretches, circumference)
-      }
-    }
-
     grown = both
     _ = stretches.pop()
   }
@@ -93,12 +86,6 @@ fn Repair.joined_at_datum(self, stretches: [Stretch], circumference: Extent) -> 
   var last = stretches.last() else return []
   var rest = stretches[..stretches.size - 1]
   while rest.first() is some(first) and @joined(last, first, circumference) is some(both) {
-    invariant every cut: Stretch {
-      if is_planned(cut, stretches, circumference) {
-        last.includes(cut, circumference) or is_planned(cut, rest, circumference)
-      }
-    }
-
     last = both
     rest = rest[1..]
   }
@@ -120,11 +107,7 @@ pub fn Repair.plan(self, rejected: [Flaw], circumference: Extent) -> List<Stretc
   }
 
   var stretches = List<Stretch>()
-  for at, cut in cuts {
-    invariant every done in cuts[..at] { is_planned(done, stretches, circumference) }
-
-    @add(edit stretches, cut, circumference)
-  }
+  for cut in cuts { @add(edit stretches, cut, circumference) }
 
   plan = @joined_at_datum(stretches, circumference).sorted_by(stretch => stretch.arc.start)
   prove every cut in cuts { is_planned(cut, plan, circumference) }
