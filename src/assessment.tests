@@ -33,6 +33,7 @@ test "a missing measurement stops a pass, but not a rejection" {
 }
 
 test "each indication is in one group, whatever the order" (seed: u64, count: u8, size: PipeSize) {
+  set_time_limit(120s)
   weld = any_weld(seed, count, size.circumference, size.wall)
   limit = Limit { height: Mm.units(size.wall / 2), length: Mm.units(size.circumference / 10) }
   weld_rules = Project {

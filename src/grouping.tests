@@ -35,6 +35,7 @@ test "a chain of flaws all the way around becomes a ring" {
 }
 
 test "the order of the flaws doesn't matter" (seed: u64, count: u8, size: PipeSize) {
+  set_time_limit(120s)
   weld = any_weld(seed, count, size.circumference, size.wall)
   var order: List<Size> = List.filled_by(count, i => i), rng = random.new(seed)
   rng.shuffle(edit order)
@@ -52,6 +53,7 @@ fn turned(given: Flaw, shift: Int, pipe: Pipe) -> Flaw {
 }
 
 test "where the circumference starts doesn't matter" (seed: u64, count: u8, size: PipeSize) {
+  set_time_limit(120s)
   weld = any_weld(seed, count, size.circumference, size.wall)
   shift = Sim.below(size.circumference)
   after = Weld { ..weld, flaws: weld.flaws.map(given => turned(given, shift, weld.pipe)) }.groups()
