@@ -70,17 +70,16 @@ fn judge(located: [Measured], rules: Project) -> List<Finding> {
       and finding.is_rejected() != rules.acceptance.accepts(finding.flaw, rules.pipe)
   }
 
-  claim every each in located {
+  tested claim every each in located {
     each.flaw.fits(rules.pipe)
       and any finding in result { finding.flaw.encloses(each.flaw, rules.pipe) }
   }
 
-  flaws = located.map(each => each.flaw)
-  groups = grouping.group(flaws, rules.spacing, rules.pipe)
-  groups.map(group => Finding {
-    flaw: group.flaw,
-    members: group.members.map(index => located[index]),
-    reasons: rules.acceptance.reasons_to_reject(group.flaw, rules.pipe),
+  groups = grouping.group(located.map(each => each.flaw.packed()), rules.spacing, rules.pipe)
+  List.filled_by(groups.boxes.size, number => Finding {
+    flaw: groups.flaw(number),
+    members: groups.members_of(number).map(index => located[index]),
+    reasons: rules.acceptance.reasons_to_reject(groups.flaw(number), rules.pipe),
   })
 }
 
@@ -97,7 +96,7 @@ pub fn assess(all: [Indication], rules: Project) -> Assessment {
   }
 
   // An indication that would be rejected by itself can't get lost in a group.
-  claim every each in all {
+  tested claim every each in all {
     if each.measurement is :complete(alone) and not rules.acceptance.accepts(alone, rules.pipe) {
       result.verdict() == :reject
         and any stretch in result.stretches { stretch.removes(alone, rules.pipe.circumference) }

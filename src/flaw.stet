@@ -1,6 +1,6 @@
 // A flaw is the box around an indication, or around several that act as one.
 import ./arc { Arc }
-import ./units { Distance, Extent }
+import ./units { Distance, Extent, Mm }
 
 pub data Pipe { circumference: Extent, wall: Extent }
 
@@ -17,6 +17,31 @@ pub fn Flaw.encloses(self, inner: Flaw, pipe: Pipe) -> Bool {
   require @fits(pipe), inner.fits(pipe)
 
   @arc.covers(inner.arc, pipe.circumference) and @top <= inner.top and inner.bottom <= @bottom
+}
+
+pub type Microns = i32 where 0 <= it <= units.max_distance.units
+
+// A flaw in half the space, for the long lists.
+pub data Packed { start: Microns, length: Microns, top: Microns, bottom: Microns }
+  where length > 0 and top < bottom
+
+pub inline fn Flaw.packed(self) -> Packed {
+  claim result.unpacked() == self
+
+  Packed {
+    start: i32(@arc.start.units),
+    length: i32(@arc.length.units),
+    top: i32(@top.units),
+    bottom: i32(@bottom.units),
+  }
+}
+
+pub inline fn Packed.unpacked(self) -> Flaw {
+  Flaw {
+    arc: Arc { start: Mm.units(@start), length: Mm.units(@length) },
+    top: Mm.units(@top),
+    bottom: Mm.units(@bottom),
+  }
 }
 
 // The sound metal between two flaws, through the wall. It's 0 if they share a depth.

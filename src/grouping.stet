@@ -1,92 +1,169 @@
 // Merges interacting flaws into enclosing boxes until nothing more joins.
-import ./flaw { Flaw, Pipe }
-import ./flaw_set { FlawSet }
+//
+// The flaws are dealt into screens, and each screen's are merged by themselves, on any core. Then
+// what's left of each is compared with all the others, and the few that interact are merged too.
+import masks
+import parallel
+import cpu/simd512
+import ./all_pairs
+import ./flaw { Flaw, Packed, Pipe }
+import ./groups { Groups, Link, link_to }
 import ./interaction { Spacings }
+import ./screen { BlockNumber, Screen, lanes }
 
-// `members` are indexes into the flaws that were grouped, in rising order.
-pub data Group { flaw: Flaw, members: List<Size> }
+pub type PerScreen = Int where 1 <= it <= screen.max_flaws
 
-spec fn Group.encloses_members(self, flaws: [Flaw], pipe: Pipe) -> Bool {
-  @flaw.fits(pipe) and every member in @members {
-    member < flaws.size and flaws[member].fits(pipe) and @flaw.encloses(flaws[member], pipe)
-  }
-}
+// `first` is the index of the first flaw, when only some of a weld's screens are being merged.
+data Layout { spacings: Spacings, pipe: Pipe, per_screen: PerScreen, first: Size = 0 }
 
-spec fn Group.times_listed(self, index: Int) -> Int { @members.count(member => member == index) }
+// A box that has been taken off its screen to grow. `leader` is the part that it starts with.
+data Growing { flaw: Flaw, index: Size, leader: Size }
 
-spec fn times_listed(groups: [Group], index: Int) -> Int {
-  groups.sum(made => made.times_listed(index))
-}
-
-// Returns the groups in order around the pipe. It's quickest if the flaws are in that order too,
-// since the search begins with the flaws that were added last.
-pub fn group(flaws: [Flaw], spacings: Spacings, pipe: Pipe) -> List<Group> {
-  require flaws.all(given => given.fits(pipe))
-
-  // Every flaw is in exactly one group, whose box encloses it, and nothing more joins.
-  claim every index in 0..flaws.size { times_listed(result, index) == 1 }
-  claim every made in result { made.encloses_members(flaws, pipe) }
-  tested claim every i in 0..result.size {
-    every j in 0..i { not spacings.interact(result[i].flaw, result[j].flaw, pipe) }
-  }
-
-  // `boxes` mirrors `groups`, and no two of them interact. Each search either settles a group or
-  // removes one, so there are under two searches for each flaw, however long a chain of merges is.
-  var groups = List<Group>(), boxes = FlawSet(spacings, pipe)
-  for index, given in flaws {
-    // Each flaw so far is listed once, and no later one is listed yet.
-    invariant every i in 0..flaws.size {
-      times_listed(groups, i) == if i < index { 1 } else { 0 }
-    }
-
-    invariant every made in groups { made.encloses_members(flaws, pipe) }
-
-    var grown = Group { flaw: spacings.closed(given, pipe), members: [index] }
-    while boxes.find_interacting(grown.flaw) is some(at) {
-      invariant every i in 0..flaws.size {
-        times_listed(groups, i) + grown.times_listed(i) == if i <= index { 1 } else { 0 }
+// Merges all of one block's flaws that it interacts with, or comes to. The screen's flaws begin
+// at index `start`.
+simd fn Growing.absorb(
+  edit self,
+  block: BlockNumber,
+  edit shown: Screen,
+  start: Size,
+  boxes: [Packed],
+  edit links: [Link],
+  layout: Layout,
+) {
+  simd512.enable()
+  var grown = @flaw, absorbed = 0
+  loop {
+    before = grown
+    var found = shown.near(block, shown.outline(grown))
+    while found != 0 {
+      slot = block * lanes + found.trailing_zeros()
+      found = masks.clear_first_set_bit(found)
+      other = boxes[start + slot].unpacked()
+      if not grown.encloses(other, layout.pipe) {
+        if not layout.spacings.interact(grown, other, layout.pipe) { continue }
+        grown = layout.spacings.merged(grown, other, layout.pipe)
+        if grown.arc.start == other.arc.start { @leader = start + slot }
       }
 
-      invariant every made in groups { made.encloses_members(flaws, pipe) }
-      invariant grown.encloses_members(flaws, pipe)
-
-      boxes.swap_remove(at)
-      grown = joined(grown, groups.swap_remove(at), spacings, pipe)
+      shown.hide(slot)
+      absorbed += 1 + replace(edit links[start + slot], link_to(layout.first + @index))
     }
 
-    boxes.push(grown.flaw)
-    groups.push(grown)
+    if grown == before { break }
   }
 
-  in_order(groups)
+  @flaw = grown
+  links[@index] += absorbed
 }
 
-fn in_order(take groups: List<Group>) -> List<Group> {
-  claim every index: Int {
-    times_listed(result, index) == times_listed(old groups, index)
-  }
+// Compares one box with all that the screens show, and merges it until it interacts with none.
+simd fn settle(
+  index: Size,
+  edit screens: [Screen],
+  edit boxes: [Packed],
+  edit links: [Link],
+  layout: Layout,
+) {
+  simd512.enable()
+  screens[index / layout.per_screen].hide(index % layout.per_screen)
+  var growing = Growing { flaw: boxes[index].unpacked(), index, leader: index }
 
-  for at in 0..groups.size {
-    invariant every index: Int {
-      times_listed(groups, index) == times_listed(old groups, index)
+  // A pass follows a chain of merges only in its own direction, so the passes go back and forth.
+  var is_forward = false
+  loop {
+    before = growing.flaw
+    for step in 0..screens.size {
+      number = if is_forward { step } else { screens.size - 1 - step }
+      edit shown = screens[number]
+      var cells = shown.outline(growing.flaw)
+      for block_step in 0..screen.max_blocks {
+        block = if is_forward { block_step } else { screen.max_blocks - 1 - block_step }
+        if shown.near(block, cells) == 0 { continue }
+        growing.absorb(block, edit shown, number * layout.per_screen, boxes, edit links, layout)
+        cells = shown.outline(growing.flaw)
+      }
     }
 
-    groups[at].members.sort()
+    if growing.flaw == before { break }
+    is_forward = not is_forward
   }
 
-  // No two have the same key, as boxes that shared a corner would have merged.
-  groups.sort_by(made => (made.flaw.arc.start, made.flaw.top))
-  groups
+  // With its leader as its root, the group stays in order around the pipe.
+  root = growing.leader
+  if root != index {
+    links[root] = replace(edit links[index], link_to(layout.first + root))
+  }
+
+  boxes[root] = growing.flaw.packed()
+  edit home = screens[root / layout.per_screen]
+  home.put(root % layout.per_screen, home.outline(growing.flaw))
+  home.show(root % layout.per_screen)
 }
 
-// Moves the shorter list, so that a group that grows one flaw at a time isn't copied each time.
-fn joined(take a: Group, take b: Group, spacings: Spacings, pipe: Pipe) -> Group {
-  claim every index: Int {
-    result.times_listed(index) == (old a).times_listed(index) + (old b).times_listed(index)
+// Merges one screen's flaws among themselves.
+simd fn merged_screen(edit boxes: [Packed], edit links: [Link], layout: Layout) -> Screen {
+  simd512.enable()
+  var screens = [Screen(boxes, layout.spacings, layout.pipe)]
+  for slot, box in boxes { screens[0].put(slot, screens[0].outline(box.unpacked())) }
+  for slot in 0..boxes.size {
+    if screens[0].has_interacting(boxes[..slot], boxes[slot], screens[0].stored(slot)) {
+      settle(slot, edit screens, edit boxes, edit links, layout)
+    } else {
+      screens[0].show(slot)
+    }
   }
 
-  both = spacings.merged(a.flaw, b.flaw, pipe)
-  if a.members.size < b.members.size { swap(edit a, edit b) }
-  a.members.append(b.members)
-  Group { flaw: both, members: a.members }
+  screens[0]
+}
+
+// It's quickest if the flaws are in order around the pipe.
+pub fn group(
+  flaws: [Packed],
+  spacings: Spacings,
+  pipe: Pipe,
+  per_screen: PerScreen = screen.max_flaws,
+) -> Groups {
+  require flaws.all(given => given.unpacked().fits(pipe))
+
+  // Every flaw is in exactly one group, whose box encloses it, and nothing more joins.
+  tested claim result.members.sorted() == range_list(0, flaws.size)
+  tested claim result.ends.size == result.boxes.size
+    and result.start_of(result.ends.size) == flaws.size
+  tested claim every number in 0..result.boxes.size {
+    result.flaw(number).fits(pipe) and every member in result.members_of(number) {
+      result.flaw(number).encloses(flaws[member].unpacked(), pipe)
+    }
+  }
+
+  tested claim every i in 0..result.boxes.size {
+    every j in 0..i { not spacings.interact(result.flaw(i), result.flaw(j), pipe) }
+  }
+
+  if flaws.is_empty() { return Groups([], []) }
+  layout = Layout { spacings, pipe, per_screen }
+  count = flaws.size.ceil_div(per_screen)
+  var boxes = parallel.map(flaws, given => spacings.closed(given.unpacked(), pipe).packed())
+  var links = List<Link>.filled(flaws.size, 0), longest = List<Size>.filled(count, 0)
+  var screens = List.filled(count, Screen(flaws[..1], spacings, pipe))
+  parallel.each_index(count, number => {
+    edit own = boxes.chunk_up_to(number, per_screen)
+    first = number * per_screen
+    screens[number] = merged_screen(edit own, edit links.chunk_up_to(number, per_screen), Layout {
+      ..layout,
+      first,
+    })
+
+    longest[number] = first + (own.find_max_by(box => box.length) else panic("no screen is empty"))
+  })
+
+  // In a crowded weld a long box may swallow the rest, and leave few pairs to compare.
+  for index in longest {
+    if links[index] >= 0 { settle(index, edit screens, edit boxes, edit links, layout) }
+  }
+
+  for index in all_pairs.unsettled(screens, boxes, per_screen, spacings, pipe) {
+    if links[index] >= 0 { settle(index, edit screens, edit boxes, edit links, layout) }
+  }
+
+  Groups(boxes, links)
 }

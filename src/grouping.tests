@@ -1,19 +1,99 @@
 import random
 import sim
 import ./arc { Arc }
-import ./interaction { Spacing }
+import ./interaction { Basis, Spacing }
 import ./samples { PipeSize, Weld, any_weld, fixed_spacings, flaw_at, metre_pipe }
 import ./units { Mm }
 
-fn Weld.groups(self) -> List<Group> { group(@flaws, @spacings, @pipe) }
+data Group { flaw: Flaw, members: List<Size> }
+
+fn listed(
+  flaws: [Flaw],
+  spacings: Spacings,
+  pipe: Pipe,
+  per_screen: PerScreen = screen.max_flaws,
+) -> List<Group> {
+  made = group(flaws.map(given => given.packed()), spacings, pipe, per_screen)
+  List.filled_by(made.boxes.size, i => Group { flaw: made.flaw(i), members: made.members_of(i) })
+}
+
+fn Weld.groups(self) -> List<Group> { listed(@flaws, @spacings, @pipe) }
+
+// The plain version compares one pair at a time.
+fn Weld.plain_groups(self) -> List<Group> {
+  var settled = List<Group>()
+  for index, given in @flaws {
+    var grown = Group { flaw: @spacings.closed(given, @pipe), members: [index] }
+    while settled.find_last_where(made => @spacings.interact(made.flaw, grown.flaw, @pipe))
+        is some(at) {
+      other = settled.swap_remove(at)
+      grown.flaw = @spacings.merged(grown.flaw, other.flaw, @pipe)
+      grown.members.extend(other.members)
+    }
+
+    settled.push(grown)
+  }
+
+  for edit made in settled { made.members.sort() }
+  settled.sorted_by(made => (made.flaw.arc.start, made.flaw.top))
+}
+
+test "the groups are the plain version's, however the flaws are dealt" (
+  seed: u64,
+  count: u8,
+  size: PipeSize,
+  is_in_order: Bool,
+) {
+  set_time_limit(120s)
+  var weld = any_weld(seed, count, size.circumference, size.wall)
+  if is_in_order { weld.flaws.sort_by(given => given.arc.start) }
+  per_screen = sim.one_of([3, 10, 70, 130])
+  expect listed(weld.flaws, weld.spacings, weld.pipe, per_screen) == weld.plain_groups()
+}
+
+test "every pair of arcs on a tiny pipe is judged as the plain version judges it" {
+  set_time_limit(120s)
+  spacing = Spacing {
+    fixed: each(Mm(0), Mm(0.001)),
+    percent: each(0, 33, 50, 100),
+    of: each(Basis.all),
+  }
+
+  pipe = Pipe { circumference: 0.009, wall: 20 }
+  spacings = Spacings { around: spacing, through: spacing }
+  for start in 0..9 {
+    for length in 1..=9 {
+      // Each of the other flaws is alone at its depth with a copy of the first.
+      flaws = List.filled_by(162, i => {
+        top = Mm.units(i % 81 * 10)
+        (from, along) = if i < 81 { (start, length) } else { (i % 81 / 9, i % 9 + 1) }
+        flaw_at(Mm.units(from), Mm.units(along), top, top + 0.001)
+      })
+
+      made = listed(flaws, spacings, pipe, 81)
+      for i in 0..81 {
+        (a, b) = (spacings.closed(flaws[i], pipe), spacings.closed(flaws[i + 81], pipe))
+        expect made.any(each => each.members == [i, i + 81]) == spacings.interact(a, b, pipe)
+      }
+    }
+  }
+}
+
+test "a pair is found between any two lanes of far apart screens" {
+  lane = each(0, 7, 8, 63, 64, 129)
+  var flaws = List.filled_by(390, i => flaw_at(Mm(i * 2 + 10), 0.5))
+  flaws[lane] = flaw_at(flaws[389 - lane].arc.start + 0.75, 0.25)
+  made = listed(flaws, fixed_spacings(0.25, 0), metre_pipe, 130)
+  expect made.size == 389 and made.any(each => each.members == [lane, 389 - lane])
+}
 
 test "no flaws make no groups" {
-  expect group([], fixed_spacings(5, 1), metre_pipe).is_empty()
+  expect listed([], fixed_spacings(5, 1), metre_pipe).is_empty()
 }
 
 test "flaws merge across the datum" {
   flaws = [flaw_at(2, 4), flaw_at(500, 10), flaw_at(990, 8)]
-  expect group(flaws, fixed_spacings(5, 1), metre_pipe) == [
+  expect listed(flaws, fixed_spacings(5, 1), metre_pipe) == [
     Group { flaw: flaw_at(500, 10), members: [1] },
     Group { flaw: flaw_at(990, 16), members: [0, 2] },
   ]
@@ -24,14 +104,15 @@ test "a merged box takes in a flaw that neither of its parts reached" {
   flaws = [corner, flaw_at(100, 20, 2, 4), flaw_at(122, 20, 4, 10)]
   spacings = fixed_spacings(5, 1)
   expect not flaws[1..].any(other => spacings.interact(corner, other, metre_pipe))
-  expect group(flaws, spacings, metre_pipe)
+  expect listed(flaws, spacings, metre_pipe)
     == [Group { flaw: flaw_at(100, 42, 2, 12), members: [0, 1, 2] }]
 }
 
 test "a chain of flaws all the way around becomes a ring" {
   flaws = List.filled_by(100, i => flaw_at(Mm(i * 10 + 3), 5))
-  expect group(flaws, fixed_spacings(5, 1), metre_pipe).map(made => made.flaw) == [flaw_at(0, 1000)]
-  expect group(flaws, fixed_spacings(4.999, 1), metre_pipe).size == 100
+  expect listed(flaws, fixed_spacings(5, 1), metre_pipe).map(made => made.flaw)
+    == [flaw_at(0, 1000)]
+  expect listed(flaws, fixed_spacings(4.999, 1), metre_pipe).size == 100
 }
 
 test "the order of the flaws doesn't matter" (seed: u64, count: u8, size: PipeSize) {
