@@ -23,11 +23,12 @@ spec fn allows(limits: [Limit], height: Extent, length: Extent) -> Bool {
 fn excess(limits: [Limit], height: Extent, length: Extent) -> Excess? {
   claim (result is none) == allows(limits, height, length)
 
+  if limits.any(limit => height <= limit.height and length <= limit.length) { return none }
   tallest = limits.max_by(limit => limit.height) else return :nothing_allowed
   longest = limits.filter(limit => height <= limit.height).max_by(limit => limit.length)
     else return :too_tall(tallest.height)
 
-  if length > longest.length { :too_long(longest.length) } else { none }
+  :too_long(longest.length)
 }
 
 // The flaw's height out to each surface that it's near, or none if it's near neither.

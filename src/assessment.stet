@@ -1,24 +1,26 @@
 // Groups a weld's indications, judges each group and plans the repairs.
-import ./acceptance { Reason }
-import ./flaw { Flaw, Pipe }
+import parallel
+import ./acceptance { Acceptance, Reason }
+import ./flaw { Pipe }
 import ./grouping
-import ./indications { Column, Indication }
+import ./groups { Groups }
+import ./ids { Ids }
+import ./indications { Indications, Measured, Unmeasured }
+import ./ordering
 import ./project { Project }
 import ./repair { Stretch }
 
-pub data Measured { id: Text, flaw: Flaw }
-
-// It can't be compared with the others, so it's a group by itself.
-pub data Unmeasured { id: Text, missing: List<Column> }
-
-// A final group of measured indications. It's accepted if there are no `reasons` to reject it.
-pub data Finding { flaw: Flaw, members: List<Measured>, reasons: List<Reason> }
-
-// The lists are in an order that doesn't depend on the input's: around the pipe, or else by id.
+// The groups, each one's members and the unmeasured indications are in an order that doesn't depend
+// on the input's: around the pipe, or else by id.
 pub data Assessment {
   pipe: Pipe,
-  findings: List<Finding>,
+  acceptance: Acceptance,
+  ids: Ids,
+  measured: List<Measured>,
   unmeasured: List<Unmeasured>,
+  groups: Groups,           // Their members are indexes into `measured`.
+  is_rejected: List<Bool>,  // for each group
+  rejected: List<Size>,     // the numbers of those groups
   stretches: List<Stretch>,
 }
 
@@ -32,80 +34,92 @@ pub fn group_name(index: Size) -> Text { "G{index + 1}" }
 
 pub fn stretch_name(index: Size) -> Text { "R{index + 1}" }
 
-pub fn Finding.is_rejected(self) -> Bool { not @reasons.is_empty() }
+pub fn Assessment.reasons(self, number: Size) -> List<Reason> {
+  @acceptance.reasons_to_reject(@groups.flaw(number), @pipe)
+}
 
 // A rejection comes first, since no missing measurement could undo it.
 pub fn Assessment.verdict(self) -> Verdict {
-  if @findings.any(finding => finding.is_rejected()) { return :reject }
+  if not @rejected.is_empty() { return :reject }
   if @unmeasured.is_empty() { :pass } else { :incomplete }
 }
 
-fn measured(all: [Indication]) -> List<Measured> {
-  claim every each in all {
-    if each.measurement is :complete(found) {
-      any kept in result { kept.flaw == found }
+// The members are in order by start already, so this only sorts those that have the same one.
+fn order_ties_by_id(edit made: Groups, measured: [Measured], ids: Ids) {
+  var from = 0
+  for end in made.ends {
+    while from + 1 < end {
+      start = measured[made.members[from]].flaw.start
+      var to = from + 1
+      while to < end and measured[made.members[to]].flaw.start == start { to += 1 }
+      if to > from + 1 {
+        made.members[from..to].sort_by(index => ids.get(measured[index].id))
+      }
+
+      from = to
     }
-  }
 
-  all
-    .filter_map(each => match each.measurement {
-      :complete(found) => Measured { id: each.id, flaw: found }
-      :missing(_) => none
-    })
-    .sorted_by(each => (each.flaw.arc.start, each.id[..]))
+    from = end
+  }
 }
 
-fn unmeasured(all: [Indication]) -> List<Unmeasured> {
-  all
-    .filter_map(each => match each.measurement {
-      :complete(_) => none
-      :missing(missing) => Unmeasured { id: each.id, missing }
-    })
-    .sorted_by(each => each.id[..])
-}
-
-fn judge(located: [Measured], rules: Project) -> List<Finding> {
-  claim every finding in result {
-    finding.flaw.fits(rules.pipe)
-      and finding.is_rejected() != rules.acceptance.accepts(finding.flaw, rules.pipe)
+fn numbers_of(is_chosen: [Bool]) -> List<Size> {
+  claim every number in result { number < is_chosen.size and is_chosen[number] }
+  claim every number in 0..is_chosen.size {
+    if is_chosen[number] { result.has(number) }
   }
 
-  tested claim every each in located {
-    each.flaw.fits(rules.pipe)
-      and any finding in result { finding.flaw.encloses(each.flaw, rules.pipe) }
+  var numbers = List<Size>()
+  for number, chosen in is_chosen {
+    if chosen { numbers.push(number) }
   }
 
-  groups = grouping.group(located.map(each => each.flaw.packed()), rules.spacing, rules.pipe)
-  List.filled_by(groups.boxes.size, number => Finding {
-    flaw: groups.flaw(number),
-    members: groups.members_of(number).map(index => located[index]),
-    reasons: rules.acceptance.reasons_to_reject(groups.flaw(number), rules.pipe),
-  })
+  numbers
 }
 
-pub fn assess(all: [Indication], rules: Project) -> Assessment {
-  claim if all.any(each => each.measurement is :missing(_)) { result.verdict() != :pass }
+pub fn assess(take all: Indications, rules: Project) -> Assessment {
+  claim if old all.unmeasured.size > 0 { result.verdict() != :pass }
 
   claim (result.verdict() == :reject)
-    == result.findings.any(finding => not rules.acceptance.accepts(finding.flaw, rules.pipe))
+    == result.groups.boxes.any(box => not rules.acceptance.accepts(box.unpacked(), rules.pipe))
 
-  claim every finding in result.findings {
-    if finding.is_rejected() {
-      any stretch in result.stretches { stretch.removes(finding.flaw, rules.pipe.circumference) }
+  claim every box in result.groups.boxes {
+    if not rules.acceptance.accepts(box.unpacked(), rules.pipe) {
+      any stretch in result.stretches { stretch.removes(box.unpacked(), rules.pipe.circumference) }
     }
   }
 
   // An indication that would be rejected by itself can't get lost in a group.
-  tested claim every each in all {
-    if each.measurement is :complete(alone) and not rules.acceptance.accepts(alone, rules.pipe) {
-      result.verdict() == :reject
-        and any stretch in result.stretches { stretch.removes(alone, rules.pipe.circumference) }
+  tested claim every each in old all.measured {
+    if not rules.acceptance.accepts(each.flaw.unpacked(), rules.pipe) {
+      result.verdict() == :reject and any stretch in result.stretches {
+        stretch.removes(each.flaw.unpacked(), rules.pipe.circumference)
+      }
     }
   }
 
-  located = measured(all)
-  findings = judge(located, rules)
-  rejected = findings.filter(finding => finding.is_rejected()).map(finding => finding.flaw)
-  stretches = rules.repair.plan(rejected, rules.pipe.circumference)
-  Assessment { pipe: rules.pipe, findings, unmeasured: unmeasured(all), stretches }
+  Project { pipe, spacing, acceptance, repair } = rules
+  ordering.sort(edit all.measured, pipe.circumference)
+  Indications { ids, measured, unmeasured } = take all
+  var made = grouping.group(parallel.map(measured, each => each.flaw), spacing, pipe)
+  order_ties_by_id(edit made, measured, ids)
+
+  is_rejected = parallel.map(
+    made.boxes,
+    box => not acceptance.reasons_to_reject(box.unpacked(), pipe).is_empty(),
+  )
+  rejected = numbers_of(is_rejected)
+  stretches = repair.plan(rejected.map(number => made.flaw(number)), pipe.circumference)
+  by_id = unmeasured.sorted_by(each => ids.get(each.id))
+  Assessment {
+    pipe,
+    acceptance,
+    ids,
+    measured,
+    unmeasured: by_id,
+    groups: made,
+    is_rejected,
+    rejected,
+    stretches,
+  }
 }

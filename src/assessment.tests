@@ -1,7 +1,8 @@
 import random
-import ./acceptance { Acceptance, Limit }
+import ./acceptance { Limit }
+import ./flaw { Flaw, Packed }
 import ./repair { Repair }
-import ./samples { PipeSize, any_weld, fixed_spacings, flaw_at, metre_pipe }
+import ./samples { Indication, PipeSize, any_weld, fixed_spacings, flaw_at, gathered, metre_pipe }
 import ./units { Mm }
 
 const rules = Project {
@@ -15,21 +16,60 @@ fn found(id: Str, at: Flaw) -> Indication { Indication { id, measurement: :compl
 
 fn blank(id: Str) -> Indication { Indication { id, measurement: :missing([:depth]) } }
 
-test "a clean weld passes" { expect assess([], rules).verdict() == :pass }
+fn assess_rows(rows: [Indication], by: Project) -> Assessment { assess(gathered(rows), by) }
+
+fn Assessment.member_ids(self) -> List<Text> {
+  @groups.members.map(index => @ids.text(@measured[index].id))
+}
+
+fn Assessment.unmeasured_ids(self) -> List<Text> { @unmeasured.map(each => @ids.text(each.id)) }
+
+// All that it says, apart from where it keeps each indication.
+data Findings {
+  boxes: List<Packed>,
+  ends: List<Size>,
+  members: List<Packed>,
+  ids: List<Text>,
+  rejected: List<Size>,
+  stretches: List<Stretch>,
+}
+
+fn Assessment.findings(self) -> Findings {
+  Findings {
+    boxes: @groups.boxes,
+    ends: @groups.ends,
+    members: @groups.members.map(index => @measured[index].flaw),
+    ids: @member_ids() + @unmeasured_ids(),
+    rejected: @rejected,
+    stretches: @stretches,
+  }
+}
+
+test "members are listed by start, and then by id" {
+  rows = [
+    found("C", flaw_at(1, 5, 5, 7)),
+    found("B", flaw_at(1, 5, 6, 7)),
+    found("A", flaw_at(2, 5)),
+    found("D", flaw_at(0, 5)),
+  ]
+  expect assess_rows(rows, rules).member_ids() == ["D", "B", "C", "A"]
+}
+
+test "a clean weld passes" { expect assess_rows([], rules).verdict() == :pass }
 
 test "two flaws that pass apart are rejected together" {
   first = found("A", flaw_at(980, 20))
-  expect assess([first, found("B", flaw_at(5.001, 20))], rules).verdict() == :pass
+  expect assess_rows([first, found("B", flaw_at(5.001, 20))], rules).verdict() == :pass
 
-  together = assess([first, found("B", flaw_at(5, 20))], rules)
+  together = assess_rows([first, found("B", flaw_at(5, 20))], rules)
   expect together.verdict() == :reject
   expect together.stretches == [Stretch { arc: flaw_at(970, 65).arc, depth: 7 }]
 }
 
 test "a missing measurement stops a pass, but not a rejection" {
-  expect assess([blank("A")], rules).verdict() == :incomplete
-  expect assess([blank("A"), found("B", flaw_at(0, 30))], rules).verdict() == :incomplete
-  expect assess([blank("A"), found("B", flaw_at(0, 31))], rules).verdict() == :reject
+  expect assess_rows([blank("A")], rules).verdict() == :incomplete
+  expect assess_rows([blank("A"), found("B", flaw_at(0, 30))], rules).verdict() == :incomplete
+  expect assess_rows([blank("A"), found("B", flaw_at(0, 31))], rules).verdict() == :reject
 }
 
 test "each indication is in one group, whatever the order" (seed: u64, count: u8, size: PipeSize) {
@@ -48,10 +88,8 @@ test "each indication is in one group, whatever the order" (seed: u64, count: u8
     if rng.below(20) == 0 { blank("{i}") } else { found("{i}", weld.flaws[i]) }
   })
 
-  assessed = assess(all, weld_rules)
-  ids = assessed.findings.flat_map(finding => finding.members.map(member => member.id))
-    + assessed.unmeasured.map(each => each.id)
-  expect ids.sorted() == all.map(each => each.id).sorted()
+  assessed = assess_rows(all, weld_rules)
+  expect assessed.findings().ids.sorted() == all.map(each => each.id).sorted()
 
   // An indication that breaks the limit by itself is always cut out.
   for each in all {
@@ -61,5 +99,5 @@ test "each indication is in one group, whatever the order" (seed: u64, count: u8
   }
 
   rng.shuffle(edit all)
-  expect assess(all, weld_rules) == assessed
+  expect assess_rows(all, weld_rules).findings() == assessed.findings()
 }

@@ -44,6 +44,9 @@ pub inline fn Packed.unpacked(self) -> Flaw {
   }
 }
 
+// Puts flaws in order by their start, and then by their top.
+pub inline fn Packed.corner(self) -> Int { (Int(@start) << 30) + Int(@top) }
+
 // The sound metal between two flaws, through the wall. It's 0 if they share a depth.
 pub fn depth_gap(a: Flaw, b: Flaw) -> Distance {
   max(max(a.top, b.top) - min(a.bottom, b.bottom), 0)

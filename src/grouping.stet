@@ -103,6 +103,10 @@ simd fn settle(
 // Merges one screen's flaws among themselves.
 simd fn merged_screen(edit boxes: [Packed], edit links: [Link], layout: Layout) -> Screen {
   simd512.enable()
+  for edit box in boxes {
+    box = layout.spacings.closed(box.unpacked(), layout.pipe).packed()
+  }
+
   var screens = [Screen(boxes, layout.spacings, layout.pipe)]
   for slot, box in boxes { screens[0].put(slot, screens[0].outline(box.unpacked())) }
   for slot in 0..boxes.size {
@@ -118,20 +122,20 @@ simd fn merged_screen(edit boxes: [Packed], edit links: [Link], layout: Layout) 
 
 // It's quickest if the flaws are in order around the pipe.
 pub fn group(
-  flaws: [Packed],
+  take boxes: List<Packed>,
   spacings: Spacings,
   pipe: Pipe,
   per_screen: PerScreen = screen.max_flaws,
 ) -> Groups {
-  require flaws.all(given => given.unpacked().fits(pipe))
+  require boxes.all(given => given.unpacked().fits(pipe))
 
   // Every flaw is in exactly one group, whose box encloses it, and nothing more joins.
-  tested claim result.members.sorted() == range_list(0, flaws.size)
+  tested claim result.members.sorted() == range_list(0, old boxes.size)
   tested claim result.ends.size == result.boxes.size
-    and result.start_of(result.ends.size) == flaws.size
+    and result.start_of(result.ends.size) == old boxes.size
   tested claim every number in 0..result.boxes.size {
     result.flaw(number).fits(pipe) and every member in result.members_of(number) {
-      result.flaw(number).encloses(flaws[member].unpacked(), pipe)
+      result.flaw(number).encloses((old boxes)[member].unpacked(), pipe)
     }
   }
 
@@ -139,12 +143,11 @@ pub fn group(
     every j in 0..i { not spacings.interact(result.flaw(i), result.flaw(j), pipe) }
   }
 
-  if flaws.is_empty() { return Groups([], []) }
+  if boxes.is_empty() { return Groups([], []) }
   layout = Layout { spacings, pipe, per_screen }
-  count = flaws.size.ceil_div(per_screen)
-  var boxes = parallel.map(flaws, given => spacings.closed(given.unpacked(), pipe).packed())
-  var links = List<Link>.filled(flaws.size, 0), longest = List<Size>.filled(count, 0)
-  var screens = List.filled(count, Screen(flaws[..1], spacings, pipe))
+  count = boxes.size.ceil_div(per_screen)
+  var links = List<Link>.filled(boxes.size, 0), longest = List<Size>.filled(count, 0)
+  var screens = List.filled(count, Screen(boxes[..1], spacings, pipe))
   parallel.each_index(count, number => {
     edit own = boxes.chunk_up_to(number, per_screen)
     first = number * per_screen

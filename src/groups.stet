@@ -18,7 +18,7 @@ inline fn root_of(edit links: [Link], index: Size) -> Size {
 }
 
 // The groups, in order around the pipe. `members` has each group's indexes into the flaws that were
-// grouped, in rising order, and `ends` says where each group's stop.
+// grouped, and `ends` says where each group's stop.
 pub data Groups { boxes: List<Packed>, ends: List<Size>, members: List<Size> }
 
 pub inline fn Groups.flaw(self, number: Size) -> Flaw { @boxes[number].unpacked() }
@@ -31,29 +31,29 @@ pub inline fn Groups.members_of(self, number: Size) -> [Size] {
   @members[@start_of(number)..@ends[number]]
 }
 
-// No two groups have the same key, as boxes that shared a corner would have merged.
-inline fn key(box: Packed) -> Int { (Int(box.start) << 32) + Int(box.top) }
-
 // Leaves only the roots' boxes, in order, and returns those roots. It's quickest if they're nearly
-// in order already.
+// in order already. No two have the same corner, as they would have merged.
 fn sorted_roots(edit boxes: List<Packed>, links: [Link]) -> List<Size> {
   count = links.count(link => link >= 0)
-  var roots = List<Size>.filled(count, 0), strays = List<(Packed, Size)>(), kept = 0, last_key = -1
+  var roots = List<Size>.filled(count, 0)
+  var strays = List<(Packed, Size)>()
+  var kept = 0
+  var last_corner = -1
   for index, link in links {
     if link < 0 { continue }
     box = boxes[index]
-    if key(box) < last_key {
+    if box.corner() < last_corner {
       strays.push((box, index))
       continue
     }
 
-    (boxes[kept], roots[kept], last_key) = (box, index, key(box))
+    (boxes[kept], roots[kept], last_corner) = (box, index, box.corner())
     kept += 1
   }
 
-  strays.sort_by_int(stray => key(stray.0))
+  strays.sort_by_int(stray => stray.0.corner())
   for earlier, (box, root) in reverse strays {
-    while kept > 0 and key(boxes[kept - 1]) > key(box) {
+    while kept > 0 and boxes[kept - 1].corner() > box.corner() {
       (boxes[kept + earlier], roots[kept + earlier]) = (boxes[kept - 1], roots[kept - 1])
       kept -= 1
     }
@@ -65,7 +65,7 @@ fn sorted_roots(edit boxes: List<Packed>, links: [Link]) -> List<Size> {
   roots
 }
 
-// `boxes` has each group's box at its root.
+// `boxes` has each group's box at its root. Each group's members are listed in rising order.
 pub fn Groups.new(take boxes: List<Packed>, take links: List<Link>) -> Groups {
   var ends = sorted_roots(edit boxes, links)
   if boxes.size < links.size / 2 { boxes.shrink_to_fit() }

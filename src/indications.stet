@@ -1,7 +1,8 @@
 // Reads the inspector's CSV file.
 import csv
 import ./arc { Arc }
-import ./flaw { Flaw, Pipe }
+import ./flaw { Flaw, Packed, Pipe }
+import ./ids { Id, Ids }
 import ./units { Distance, Extent, Mm }
 
 pub type Column = position | length | depth | height
@@ -9,7 +10,26 @@ pub type Column = position | length | depth | height
 // `missing` lists the columns that were left blank.
 pub type Measurement = complete(Flaw) | missing(List<Column>)
 
-pub data Indication { id: Text, measurement: Measurement }
+pub data Measured { id: Id, flaw: Packed }
+
+// It can't be compared with the others, so it's a group by itself.
+pub data Unmeasured { id: Id, missing: List<Column> }
+
+pub data Indications {
+  ids: Ids = Ids(),
+  measured: List<Measured> = [],
+  unmeasured: List<Unmeasured> = [],
+}
+
+pub fn Indications.add(edit self, name: Str, measurement: Measurement) {
+  claim @unmeasured.size == old @unmeasured.size + Int(measurement is :missing(_))
+
+  id = @ids.add(name)
+  match measurement {
+    :complete(found) => @measured.push(Measured { id, flaw: found.packed() })
+    :missing(missing) => @unmeasured.push(Unmeasured { id, missing })
+  }
+}
 
 pub data InvalidLine { line: Size, problem: Text }
 
@@ -68,7 +88,7 @@ fn column_at(reader: csv.Reader, name: Str) -> Int {
     else fail InvalidLine { line: 1, problem: "the header has no column called {name}" }
 }
 
-pub fn read(text: Str, pipe: Pipe) -> List<Indication> {
+pub fn read(text: Str, pipe: Pipe) -> Indications {
   var reader = csv.named_reader(text, ',')
   reader.rename_columns(name => name.trim().lower_ascii())
   id_at = column_at(reader, "id")
@@ -76,7 +96,7 @@ pub fn read(text: Str, pipe: Pipe) -> List<Indication> {
   length_at = column_at(reader, "length")
   depth_at = column_at(reader, "depth")
 
-  var indications = List<Indication>(), line_of = Map<Text, Size>()
+  var indications = Indications {}, line_of = Map<Text, Size>()
   while reader.next() {
     (row, line) = (reader.row, reader.line)
     if row.all(cell => cell.is_blank()) { continue }  // Spreadsheets leave rows of bare commas.
@@ -96,7 +116,7 @@ pub fn read(text: Str, pipe: Pipe) -> List<Indication> {
       height: reader.get("height")?.trim(),
     }
 
-    indications.push(Indication { id, measurement: cells.measurement(pipe) })
+    indications.add(id, cells.measurement(pipe))
   }
 
   indications

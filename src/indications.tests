@@ -1,23 +1,25 @@
-import ./samples { flaw_at, metre_pipe }
+import ./samples { Indication, flaw_at, metre_pipe, rows_of }
 
 const header = "id,position,length,depth,height\n"
 
-fn measurement_of(row: Str) -> Measurement { read("{header}{row}", metre_pipe)[0].measurement }
+fn rows(text: Str, pipe: Pipe) -> List<Indication> { rows_of(read(text, pipe)) }
+
+fn measurement_of(row: Str) -> Measurement { rows("{header}{row}", metre_pipe)[0].measurement }
 
 test "a row is a box that rises from its depth" {
-  expect read("{header}A,999.999,12.5,7,2\n", metre_pipe)
+  expect rows("{header}A,999.999,12.5,7,2\n", metre_pipe)
     == [Indication { id: "A", measurement: :complete(flaw_at(999.999, 12.5, 5, 7)) }]
   expect measurement_of("A,0,1000,20,20") == :complete(flaw_at(0, 1000, 0, 20))
 }
 
 test "with no height column, a flaw reaches the outer surface" {
-  expect read("id,position,length,depth\nA,10,5,3\n", metre_pipe)[0].measurement
+  expect rows("id,position,length,depth\nA,10,5,3\n", metre_pipe)[0].measurement
     == :complete(flaw_at(10, 5, 0, 3))
 }
 
 test "a spreadsheet's file is read" {
   text = "\u{feff}Depth, Note ,ID,Length,Position\r\n 3 ,\"slag, faint\", A ,5,10\r\n,,,,\r\n\r\n"
-  expect read(text, metre_pipe)
+  expect rows(text, metre_pipe)
     == [Indication { id: "A", measurement: :complete(flaw_at(10, 5, 0, 3)) }]
 }
 
@@ -46,16 +48,16 @@ test "a measurement that can't be true is refused" {
 }
 
 test "a repeated id, a short row, a missing column and an empty file are refused" {
-  expect read("{header}A,1,1,1,1\nA,5,1,1,1\n", metre_pipe) fails InvalidLine {
+  expect rows("{header}A,1,1,1,1\nA,5,1,1,1\n", metre_pipe) fails InvalidLine {
     line: 3,
     problem: `the id "A" is also on line 2`,
   }
 
-  expect read("{header}A,1,1,1\n", metre_pipe) fails csv.ParseError { line: 2, .. }
-  expect read("id,position,length\n", metre_pipe) fails InvalidLine {
+  expect rows("{header}A,1,1,1\n", metre_pipe) fails csv.ParseError { line: 2, .. }
+  expect rows("id,position,length\n", metre_pipe) fails InvalidLine {
     line: 1,
     problem: "the header has no column called depth",
   }
 
-  expect read("", metre_pipe) fails InvalidLine { line: 1, .. }
+  expect rows("", metre_pipe) fails InvalidLine { line: 1, .. }
 }

@@ -7,7 +7,7 @@ import io
 import json
 import system
 import ./assessment { Assessment, Verdict }
-import ./indications { Indication }
+import ./indications { Indications }
 import ./project { Project }
 import ./report
 import ./svg_drawing
@@ -33,7 +33,7 @@ fn read_rules(path: Path) -> Project {
   project.read(io.read(path)) catch json.Error(e) { fail Trouble { message: "{path}: {e}" } }
 }
 
-fn read_indications(path: Path, rules: Project) -> List<Indication> {
+fn read_indications(path: Path, rules: Project) -> Indications {
   text = io.read_text(path)
   indications.read(text, rules.pipe) catch e {
     message = match e {

@@ -3,12 +3,12 @@ import printf
 import unicode
 import ./acceptance { Reason }
 import ./arc { Arc }
-import ./assessment { Assessment, Finding, group_name, stretch_name }
+import ./assessment { Assessment, group_name, stretch_name }
 import ./text_drawing
 import ./units { Extent, shown }
 
 pub fn headline(weld: Assessment) -> Text {
-  rejected = weld.findings.count(finding => finding.is_rejected())
+  rejected = weld.rejected.size
   lacking =
     "measurements are missing for {weld.unmeasured.size.with_noun("indication", "indications")}"
   match weld.verdict() {
@@ -22,8 +22,8 @@ pub fn headline(weld: Assessment) -> Text {
 }
 
 pub fn summary(weld: Assessment) -> Text {
-  indications = weld.findings.sum(finding => finding.members.size) + weld.unmeasured.size
-  groups = weld.findings.size + weld.unmeasured.size
+  indications = weld.measured.size + weld.unmeasured.size
+  groups = weld.groups.boxes.size + weld.unmeasured.size
   "{indications.with_noun("indication", "indications")} in {groups.with_noun("group", "groups")}. "
     + "Circumference {shown(weld.pipe.circumference)}, wall {shown(weld.pipe.wall)}. "
     + "All sizes are in mm."
@@ -51,18 +51,23 @@ fn group_table(weld: Assessment) -> Text {
 
   // A missing measurement could still join an accepted group to another.
   within_limits = if weld.unmeasured.is_empty() { "accepted" } else { "provisional" }
-  for index, finding in weld.findings {
+  for index in 0..weld.groups.boxes.size {
+    box = weld.groups.flaw(index)
     var row: List<Text> = [group_name(index)]
-    row.append(arc_cells(finding.flaw.arc, weld.pipe.circumference))
-    row.append([shown(finding.flaw.bottom), shown(finding.flaw.height())])
-    row.push(if finding.is_rejected() { "REJECTED" } else { within_limits })
-    row.push(finding.members.map(member => member.id).join(", "))
+    row.append(arc_cells(box.arc, weld.pipe.circumference))
+    row.append([shown(box.bottom), shown(box.height())])
+    row.push(if weld.is_rejected[index] { "REJECTED" } else { within_limits })
+    row.push(
+      weld.groups.members_of(index)
+        .map(member => Text(weld.ids.text(weld.measured[member].id)))
+        .join(", ")
+    )
     rows.push(row)
   }
 
   for index, each in weld.unmeasured {
-    name = group_name(weld.findings.size + index)
-    rows.push([name, "?", "?", "?", "?", "?", "UNMEASURED", each.id])
+    name = group_name(weld.groups.boxes.size + index)
+    rows.push([name, "?", "?", "?", "?", "?", "UNMEASURED", weld.ids.text(each.id)])
   }
 
   unicode.format_table(rows, [:left, :right, :right, :right, :right, :right])
@@ -70,9 +75,9 @@ fn group_table(weld: Assessment) -> Text {
 
 fn rejections(weld: Assessment) -> Text {
   var lines = "Reasons for rejection\n"
-  for index, finding in weld.findings {
-    for reason in finding.reasons {
-      lines.add("{group_name(index)}: {explanation(reason, finding.flaw.arc.length)}\n")
+  for index in weld.rejected {
+    for reason in weld.reasons(index) {
+      lines.add("{group_name(index)}: {explanation(reason, weld.groups.flaw(index).arc.length)}\n")
     }
   }
 
@@ -83,7 +88,7 @@ fn missing_measurements(weld: Assessment) -> Text {
   var lines = "Missing measurements, which may change the groups and the repairs\n"
   for each in weld.unmeasured {
     columns = each.missing.map(column => column.name).join(", ")
-    lines.add("{printf.replace_control_chars(each.id)}: {columns}\n")
+    lines.add("{printf.replace_control_chars(weld.ids.text(each.id))}: {columns}\n")
   }
 
   lines
@@ -91,15 +96,15 @@ fn missing_measurements(weld: Assessment) -> Text {
 
 // A rejected group is in the last stretch that starts no later than it does, or else in the one
 // that crosses the datum.
-fn stretch_of(finding: Finding, weld: Assessment) -> Size {
-  started = weld.stretches.partition_point(stretch => stretch.arc.start <= finding.flaw.arc.start)
+fn stretch_of(rejected: Arc, weld: Assessment) -> Size {
+  started = weld.stretches.partition_point(stretch => stretch.arc.start <= rejected.start)
   if started > 0 { started - 1 } else { weld.stretches.size - 1 }
 }
 
 fn repair_table(weld: Assessment) -> Text {
   var groups_in = List.filled(weld.stretches.size, List<Text>())
-  for index, finding in weld.findings {
-    if finding.is_rejected() { groups_in[stretch_of(finding, weld)].push(group_name(index)) }
+  for index in weld.rejected {
+    groups_in[stretch_of(weld.groups.flaw(index).arc, weld)].push(group_name(index))
   }
 
   var rows: List<List<Text>> = [["Repair", "From", "To", "Length", "Depth", "Groups"]]
@@ -117,7 +122,7 @@ fn repair_table(weld: Assessment) -> Text {
 
 pub fn text(weld: Assessment) -> Text {
   var sections: List<Text> = ["{headline(weld)}\n{summary(weld)}\n", text_drawing.draw(weld)]
-  if weld.findings.size + weld.unmeasured.size > 0 { sections.push(group_table(weld)) }
+  if weld.groups.boxes.size + weld.unmeasured.size > 0 { sections.push(group_table(weld)) }
   if not weld.unmeasured.is_empty() { sections.push(missing_measurements(weld)) }
   if weld.verdict() == :reject { sections.append([rejections(weld), repair_table(weld)]) }
   sections.join("\n")

@@ -1,8 +1,13 @@
 // Values that several modules' tests share.
 import random
+import ./acceptance { Acceptance, Limit }
 import ./arc { Arc }
+import ./assessment { Assessment }
 import ./flaw { Flaw, Pipe }
+import ./indications { Indications, Measurement }
 import ./interaction { Basis, Spacing, Spacings }
+import ./project { Project }
+import ./repair { Repair }
 import ./units { Distance, Extent, Mm }
 
 pub const metre_pipe = Pipe { circumference: 1000, wall: 20 }
@@ -13,6 +18,41 @@ pub fn flaw_at(start: Distance, length: Extent, top: Distance = 5, bottom: Exten
 
 pub fn fixed_spacings(around: Distance, through: Distance) -> Spacings {
   Spacings { around: Spacing { fixed: around }, through: Spacing { fixed: through } }
+}
+
+// A row of an indications file.
+pub data Indication { id: Text, measurement: Measurement }
+
+pub fn gathered(rows: [Indication]) -> Indications {
+  var all = Indications {}
+  for row in rows { all.add(row.id, row.measurement) }
+  all
+}
+
+// The measured rows come first.
+pub fn rows_of(all: Indications) -> List<Indication> {
+  all.measured.map(each => Indication {
+    id: all.ids.text(each.id),
+    measurement: :complete(each.flaw.unpacked()),
+  })
+    + all.unmeasured.map(each => Indication {
+      id: all.ids.text(each.id),
+      measurement: :missing(each.missing),
+    })
+}
+
+// Only flaws that touch are merged, and those over `tallest` are rejected.
+pub fn assessed_alone(flaws: [Flaw], tallest: Extent, id: Str = "A") -> Assessment {
+  rules = Project {
+    pipe: metre_pipe,
+    spacing: fixed_spacings(0, 0),
+    acceptance: Acceptance { limits: [Limit { height: tallest, length: 1000 }], surface: none },
+    repair: Repair {},
+  }
+
+  rows =
+    List.filled_by(flaws.size, i => Indication { id: "{id}{i}", measurement: :complete(flaws[i]) })
+  assessment.assess(gathered(rows), rules)
 }
 
 // A made-up weld. Its sizes are all drawn in proportion, so that some pairs interact and some

@@ -1,7 +1,7 @@
 // Draws the unrolled weld as an SVG picture. Each direction has its own scale, since a wall is
 // about a hundredth of the circumference.
 import markup
-import ./assessment { Assessment, Finding, group_name, stretch_name }
+import ./assessment { Assessment, group_name, stretch_name }
 import ./flaw { Flaw, Pipe }
 import ./report
 import ./units { Distance, Extent, Mm, shown }
@@ -116,19 +116,22 @@ fn repairs(weld: Assessment, edit labels: Labels) -> List<Html> {
   drawn
 }
 
-fn group(index: Size, finding: Finding, pipe: Pipe, edit labels: Labels) -> List<Html> {
-  outer: Paint = if finding.is_rejected() { :rejected_group } else { :group }
-  inner: Paint = if finding.is_rejected() { :rejected_member } else { :indication }
-  reasons = finding.reasons.map(reason => report.explanation(reason, finding.flaw.arc.length))
-  outcome = if finding.is_rejected() { reasons.join("; ") } else { "within the limits" }
+fn group(index: Size, weld: Assessment, edit labels: Labels) -> List<Html> {
+  (box, pipe, is_rejected) = (weld.groups.flaw(index), weld.pipe, weld.is_rejected[index])
+  outer: Paint = if is_rejected { :rejected_group } else { :group }
+  inner: Paint = if is_rejected { :rejected_member } else { :indication }
+  reasons = weld.reasons(index).map(reason => report.explanation(reason, box.arc.length))
+  outcome = if is_rejected { reasons.join("; ") } else { "within the limits" }
 
-  var drawn = boxes(finding.flaw, pipe, outer, "{group_name(index)}: {outcome}")
-  for member in finding.members {
-    drawn.append(boxes(member.flaw, pipe, inner, "{member.id}, in {group_name(index)}: {outcome}"))
+  var drawn = boxes(box, pipe, outer, "{group_name(index)}: {outcome}")
+  for at in weld.groups.members_of(index) {
+    member = weld.measured[at]
+    tip = "{weld.ids.text(member.id)}, in {group_name(index)}: {outcome}"
+    drawn.append(boxes(member.flaw.unpacked(), pipe, inner, tip))
   }
 
-  below = y_of(finding.flaw.bottom, pipe) + 15.0
-  labels.add(x_of(finding.flaw.arc.start, pipe), below, group_name(index), :start, outer)
+  below = y_of(box.bottom, pipe) + 15.0
+  labels.add(x_of(box.arc.start, pipe), below, group_name(index), :start, outer)
   drawn
 }
 
@@ -143,14 +146,9 @@ pub fn draw(weld: Assessment) -> Text {
 
   // Rejected groups get the first choice of labels, and are painted over the others.
   var rejected = List<Html>()
-  for index, finding in weld.findings {
-    if finding.is_rejected() {
-      rejected.append(group(index, finding, weld.pipe, edit labels))
-    }
-  }
-
-  for index, finding in weld.findings {
-    if not finding.is_rejected() { shapes.append(group(index, finding, weld.pipe, edit labels)) }
+  for index in weld.rejected { rejected.append(group(index, weld, edit labels)) }
+  for index, is_rejected in weld.is_rejected {
+    if not is_rejected { shapes.append(group(index, weld, edit labels)) }
   }
 
   picture: Html = """

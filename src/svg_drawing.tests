@@ -1,5 +1,4 @@
-import ./assessment { Measured }
-import ./samples { flaw_at, metre_pipe }
+import ./samples { assessed_alone, flaw_at, metre_pipe }
 
 test "a box across the datum is drawn to scale at both edges" {
   drawn = boxes(flaw_at(900, 150, 5, 10), metre_pipe, :group, "G1").map(shape => shape.xml())
@@ -15,8 +14,6 @@ test "ticks are round numbers on any pipe" {
 }
 
 test "an id can't add markup" {
-  member = Measured { id: "<script>&\u{1}", flaw: flaw_at(0, 1) }
-  findings = [Finding { flaw: member.flaw, members: [member], reasons: [] }]
-  picture = draw(Assessment { pipe: metre_pipe, findings, unmeasured: [], stretches: [] })
-  expect picture.contains("<title>&lt;script&gt;&amp;\u{fffd}, in G1")
+  picture = draw(assessed_alone([flaw_at(0, 1)], tallest: 3, id: "<script>&\u{1}"))
+  expect picture.contains("<title>&lt;script&gt;&amp;\u{fffd}0, in G1")
 }

@@ -25,11 +25,12 @@ fn wall(weld: Assessment) -> [Line; rows] {
 
   // Rejected groups go last, so that an accepted one never hides them.
   for (is_rejected, mark) in [(false, u8('o')), (true, u8('#'))] {
-    for finding in weld.findings {
-      if finding.is_rejected() != is_rejected { continue }
-      (top, bottom) = cells(finding.flaw.top, finding.flaw.bottom, weld.pipe.wall, rows)
+    for index in 0..weld.groups.boxes.size {
+      if weld.is_rejected[index] != is_rejected { continue }
+      box = weld.groups.flaw(index)
+      (top, bottom) = cells(box.top, box.bottom, weld.pipe.wall, rows)
       for row in top..bottom {
-        paint(edit lines[row], finding.flaw.arc, weld.pipe.circumference, mark)
+        paint(edit lines[row], box.arc, weld.pipe.circumference, mark)
       }
     }
   }
@@ -40,10 +41,10 @@ fn wall(weld: Assessment) -> [Line; rows] {
 // Names each rejected group under its start, where there's room.
 fn labels(weld: Assessment) -> Text {
   var line = ""
-  for index, finding in weld.findings {
-    column = finding.flaw.arc.start.units * columns / weld.pipe.circumference.units
+  for index in weld.rejected {
+    column = weld.groups.flaw(index).arc.start.units * columns / weld.pipe.circumference.units
     has_room = line.is_empty() or line.size < column
-    if finding.is_rejected() and has_room { line = line.pad_end(column) + group_name(index) }
+    if has_room { line = line.pad_end(column) + group_name(index) }
   }
 
   line
