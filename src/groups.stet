@@ -31,6 +31,9 @@ pub inline fn Groups.members_of(self, number: Size) -> [Size] {
   @members[@start_of(number)..@ends[number]]
 }
 
+// The group that a place in `members` belongs to.
+pub fn Groups.number_at(self, place: Size) -> Size { @ends.partition_point(end => end <= place) }
+
 // Leaves only the roots' boxes, in order, and returns those roots. It's quickest if they're nearly
 // in order already. No two have the same corner, as they would have merged.
 fn sorted_roots(edit boxes: List<Packed>, links: [Link]) -> List<Size> {

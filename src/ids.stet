@@ -23,3 +23,23 @@ pub inline fn Ids.get(self, id: Id) -> [u8] {
 }
 
 pub fn Ids.text(self, id: Id) -> Str { @get(id).utf8() else panic("an id was added as text") }
+
+pub inline fn Ids.prefetch(self, id: Id) { @bytes.prefetch(Int(id)) }
+
+// Adds an id to `out` and returns true, unless it has a byte that isn't `allowed`.
+pub inline fn Ids.add_if_made_of(self, id: Id, allowed: AsciiSet, edit out: List<u8>) -> Bool {
+  start = Int(id)
+  end = @bytes.skip(start, allowed)
+  if @bytes[end] != end_mark { return false }
+
+  // A copy of a fixed size needs no call.
+  if end <= start + 16 <= @bytes.size {
+    size = out.size + (end - start)
+    out.extend(@bytes[start..][..16])
+    out.truncate(size)
+  } else {
+    out.extend(@bytes[start..end])
+  }
+
+  true
+}

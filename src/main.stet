@@ -58,7 +58,7 @@ fn run(options: Options) -> Verdict {
   rules = read_rules(options.rules.path())
   weld = assessment.assess(read_indications(options.indications.path(), rules), rules)
   if options.svg is some(file) { save_picture(file.path(), weld, options) }
-  io.with_stdout(add => add(report.text(weld)))
+  io.with_stdout(add => report.write(weld, add: add))
   weld.verdict()
 }
 

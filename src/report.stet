@@ -4,6 +4,8 @@ import unicode
 import ./acceptance { Reason }
 import ./arc { Arc }
 import ./assessment { Assessment, group_name, stretch_name }
+import ./group_table { GroupTable }
+import ./pages
 import ./text_drawing
 import ./units { Extent, shown }
 
@@ -42,35 +44,6 @@ pub fn explanation(reason: Reason, length: Extent) -> Text {
 
 fn arc_cells(along: Arc, circumference: Extent) -> List<Text> {
   [shown(along.start), shown(along.end(circumference)), shown(along.length)]
-}
-
-fn group_table(weld: Assessment) -> Text {
-  var rows: List<List<Text>> = [
-    ["Group", "From", "To", "Length", "Depth", "Height", "Result", "Indications"],
-  ]
-
-  // A missing measurement could still join an accepted group to another.
-  within_limits = if weld.unmeasured.is_empty() { "accepted" } else { "provisional" }
-  for index in 0..weld.groups.boxes.size {
-    box = weld.groups.flaw(index)
-    var row: List<Text> = [group_name(index)]
-    row.append(arc_cells(box.arc, weld.pipe.circumference))
-    row.append([shown(box.bottom), shown(box.height())])
-    row.push(if weld.is_rejected[index] { "REJECTED" } else { within_limits })
-    row.push(
-      weld.groups.members_of(index)
-        .map(member => Text(weld.ids.text(weld.measured[member].id)))
-        .join(", ")
-    )
-    rows.push(row)
-  }
-
-  for index, each in weld.unmeasured {
-    name = group_name(weld.groups.boxes.size + index)
-    rows.push([name, "?", "?", "?", "?", "?", "UNMEASURED", weld.ids.text(each.id)])
-  }
-
-  unicode.format_table(rows, [:left, :right, :right, :right, :right, :right])
 }
 
 fn rejections(weld: Assessment) -> Text {
@@ -120,10 +93,39 @@ fn repair_table(weld: Assessment) -> Text {
     + "Repair {shown(total)} of {shown(weld.pipe.circumference)} in all.\n"
 }
 
-pub fn text(weld: Assessment) -> Text {
-  var sections: List<Text> = ["{headline(weld)}\n{summary(weld)}\n", text_drawing.draw(weld)]
-  if weld.groups.boxes.size + weld.unmeasured.size > 0 { sections.push(group_table(weld)) }
-  if not weld.unmeasured.is_empty() { sections.push(missing_measurements(weld)) }
-  if weld.verdict() == :reject { sections.append([rejections(weld), repair_table(weld)]) }
-  sections.join("\n")
+fn opening(weld: Assessment, groups: GroupTable) -> Text {
+  drawing = "{headline(weld)}\n{summary(weld)}\n\n{text_drawing.draw(weld)}"
+  if weld.measured.size + weld.unmeasured.size == 0 {
+    drawing
+  } else {
+    "{drawing}\n{groups.heading()}"
+  }
+}
+
+fn add_ending(edit out: List<u8>, weld: Assessment, groups: GroupTable) {
+  groups.add_unmeasured(edit out, weld)
+  if not weld.unmeasured.is_empty() { out.extend("\n{missing_measurements(weld)}") }
+  if weld.verdict() == :reject { out.extend("\n{rejections(weld)}\n{repair_table(weld)}") }
+}
+
+// `page_size` counts indications.
+pub fn write<E>(weld: Assessment, page_size: Size = 1024, add: fn([u8]) fails E) {
+  require page_size > 0
+
+  groups = GroupTable(weld)
+  last = weld.measured.size.ceil_div(page_size) + 1
+  pages.write(last + 1, (page, edit out) => {
+    if page == 0 {
+      out.extend(opening(weld, groups))
+    } else if page == last {
+      add_ending(edit out, weld, groups)
+    } else {
+      groups.add_members(
+        edit out,
+        weld,
+        (page - 1) * page_size,
+        min(page * page_size, weld.measured.size),
+      )
+    }
+  }, add)
 }

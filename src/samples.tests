@@ -100,3 +100,48 @@ pub table PipeSize | circumference: Int | wall: Int {
   real             | 1_916_000          | 19_100
   largest          | 1_000_000_000      | 1_000_000_000
 }
+
+// Most are plain, and the rest are long, or have to be changed before they're shown.
+fn any_id(edit rng: random.Rng, number: Int) -> Text {
+  odd = [
+    "Ø",
+    "<&>",
+    "\"'",
+    "\u{200e}",
+    "\u{202e}",
+    "\u{1b}",
+    "\u{7f}",
+    "\r\n",
+    "\u{fffe}",
+    "a b",
+    "-".repeat(rng.below(40)),
+  ]
+  "{number}{if rng.below(4) == 0 { odd[rng.below(odd.size)] } else { "" }}."
+}
+
+pub fn any_assessment(seed: u64, count: Int, size: PipeSize) -> Assessment {
+  weld = any_weld(seed, count, size.circumference, size.wall)
+  var rng = random.new(seed)
+  limit = Limit {
+    height: Mm.units(1 + rng.below(size.wall)),
+    length: Mm.units(1 + rng.below(size.circumference)),
+  }
+
+  blank_one_in = [1, 10, 1000, 1000][rng.below(4)]
+  rows = List.filled_by(count, i => Indication {
+    id: any_id(edit rng, i),
+    measurement: if rng.below(blank_one_in) == 0 {
+      :missing([:depth])
+    } else {
+      :complete(weld.flaws[i])
+    },
+  })
+
+  acceptance = Acceptance { limits: [limit], surface: none }
+  assessment.assess(gathered(rows), Project {
+    pipe: weld.pipe,
+    spacing: weld.spacings,
+    acceptance,
+    repair: Repair {},
+  })
+}

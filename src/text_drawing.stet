@@ -1,6 +1,7 @@
 // Draws the unrolled weld in characters, with the datum at both edges and the outer surface on top.
 import ./arc { Arc }
 import ./assessment { Assessment, group_name }
+import ./flaw { Flaw, Pipe }
 import ./units { Extent, Mm, shown }
 
 const columns = 72
@@ -14,25 +15,33 @@ fn cells(from: Mm, to: Mm, whole: Extent, count: Int) -> (Int, Int) {
 }
 
 fn paint(edit line: Line, along: Arc, circumference: Extent, mark: u8) {
-  for piece in along.unrolled(circumference) {
-    (left, right) = cells(piece.start, piece.start + piece.length, circumference, columns)
-    line[left..right].fill(mark)
-  }
+  (left, right) = cells(along.start, along.start + along.length, circumference, columns)
+  line[left..min(right, columns)].fill(mark)
+  if right > columns { line[..right - columns].fill(mark) }
+}
+
+fn paint_box(edit lines: [Line; rows], box: Flaw, pipe: Pipe, mark: u8) {
+  (top, bottom) = cells(box.top, box.bottom, pipe.wall, rows)
+  for row in top..bottom { paint(edit lines[row], box.arc, pipe.circumference, mark) }
 }
 
 fn wall(weld: Assessment) -> [Line; rows] {
   var lines: [Line; rows] = [[' '; columns]; rows]
+  lap = weld.pipe.circumference.units
+
+  // The groups are in order, so once a column is full, the next ones add nothing until they leave
+  // it.
+  var full_until = 0
+  for box in weld.groups.boxes {
+    if Int(box.start) + Int(box.length) <= full_until { continue }
+    paint_box(edit lines, box.unpacked(), weld.pipe, 'o')
+    column = Int(box.start) * columns / lap
+    if lines.all(line => line[column] == 'o') { full_until = (column + 1) * lap / columns }
+  }
 
   // Rejected groups go last, so that an accepted one never hides them.
-  for (is_rejected, mark) in [(false, u8('o')), (true, u8('#'))] {
-    for index in 0..weld.groups.boxes.size {
-      if weld.is_rejected[index] != is_rejected { continue }
-      box = weld.groups.flaw(index)
-      (top, bottom) = cells(box.top, box.bottom, weld.pipe.wall, rows)
-      for row in top..bottom {
-        paint(edit lines[row], box.arc, weld.pipe.circumference, mark)
-      }
-    }
+  for index in weld.rejected {
+    paint_box(edit lines, weld.groups.flaw(index), weld.pipe, '#')
   }
 
   lines

@@ -1,4 +1,38 @@
-import ./samples { assessed_alone, flaw_at }
+import ./samples { PipeSize, any_assessment, assessed_alone, flaw_at }
+
+fn plain_wall(weld: Assessment) -> [Line; rows] {
+  var lines: [Line; rows] = [[' '; columns]; rows]
+
+  // Rejected groups go last, so that an accepted one never hides them.
+  for (is_rejected, mark) in [(false, u8('o')), (true, u8('#'))] {
+    for index in 0..weld.groups.boxes.size {
+      if weld.is_rejected[index] != is_rejected { continue }
+      box = weld.groups.flaw(index)
+      (top, bottom) = cells(box.top, box.bottom, weld.pipe.wall, rows)
+      for row in top..bottom {
+        for piece in box.arc.unrolled(weld.pipe.circumference) {
+          (left, right) =
+            cells(piece.start, piece.start + piece.length, weld.pipe.circumference, columns)
+          lines[row][left..right].fill(mark)
+        }
+      }
+    }
+  }
+
+  lines
+}
+
+test "the wall is painted as the plain version paints it" (seed: u64, count: u8, size: PipeSize) {
+  set_time_limit(120s)
+  weld = any_assessment(seed, count, size)
+  expect wall(weld) == plain_wall(weld)
+}
+
+test "a group that leaves a full column is still painted" {
+  length = each(Mm(3.888), Mm(3.889))  // The first column ends at 13.888 and a bit.
+  weld = assessed_alone([flaw_at(0, 1, 0, 20), flaw_at(10, length)], tallest: 20)
+  expect wall(weld) == plain_wall(weld) and (wall(weld)[2][1] == 'o') == (length == 3.889)
+}
 
 test "a flaw across the datum shows at both edges" {
   lines = wall(assessed_alone([flaw_at(990, 30, 0, 2.5)], tallest: 3))

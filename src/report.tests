@@ -1,0 +1,59 @@
+import sim
+import ./samples { PipeSize, any_assessment, assessed_alone, flaw_at }
+
+// The plain version builds every cell, and leaves the layout to the library.
+fn plain_group_table(weld: Assessment) -> Text {
+  var rows: List<List<Text>> = [
+    ["Group", "From", "To", "Length", "Depth", "Height", "Result", "Indications"],
+  ]
+
+  // A missing measurement could still join an accepted group to another.
+  within_limits = if weld.unmeasured.is_empty() { "accepted" } else { "provisional" }
+  for index in 0..weld.groups.boxes.size {
+    box = weld.groups.flaw(index)
+    var row: List<Text> = [group_name(index)]
+    row.append(arc_cells(box.arc, weld.pipe.circumference))
+    row.append([shown(box.bottom), shown(box.height())])
+    row.push(if weld.is_rejected[index] { "REJECTED" } else { within_limits })
+    row.push(
+      weld.groups.members_of(index)
+        .map(member => Text(weld.ids.text(weld.measured[member].id)))
+        .join(", ")
+    )
+    rows.push(row)
+  }
+
+  for index, each in weld.unmeasured {
+    name = group_name(weld.groups.boxes.size + index)
+    rows.push([name, "?", "?", "?", "?", "?", "UNMEASURED", weld.ids.text(each.id)])
+  }
+
+  unicode.format_table(rows, [:left, :right, :right, :right, :right, :right])
+}
+
+fn plain_text(weld: Assessment) -> Text {
+  var sections: List<Text> = ["{headline(weld)}\n{summary(weld)}\n", text_drawing.draw(weld)]
+  if weld.groups.boxes.size + weld.unmeasured.size > 0 { sections.push(plain_group_table(weld)) }
+  if not weld.unmeasured.is_empty() { sections.push(missing_measurements(weld)) }
+  if weld.verdict() == :reject { sections.append([rejections(weld), repair_table(weld)]) }
+  sections.join("\n")
+}
+
+fn text(weld: Assessment, page_size: Size) -> Text {
+  var all = List<u8>()
+  write(weld, page_size, page => all.extend(page))
+  all.into_text() else panic("a report is text")
+}
+
+type Count = Int where 0 <= it <= 60
+
+test "the report is the plain version's" (seed: u64, count: Count, size: PipeSize) {
+  weld = any_assessment(seed, count, size)
+  expect text(weld, sim.one_of([1, 3, 1024])) == plain_text(weld)
+}
+
+test "an id that shows as nothing leaves no padding" {
+  var weld = assessed_alone([flaw_at(0, 1)], tallest: 3)
+  weld.measured[0].id = weld.ids.add("\u{200e}")
+  expect text(weld, 1) == plain_text(weld) and text(weld, 1).ends_with("accepted\n")
+}
