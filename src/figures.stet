@@ -53,3 +53,25 @@ pub inline fn Word.add_to(self, edit out: List<u8>) {
   out.put_le64(@bytes)
   out.truncate(end)
 }
+
+// The same as `to_fixed(1)`.
+pub inline fn one_decimal(value: F64) -> Word {
+  require 0.0 <= value <= 99_999.0
+
+  scaled = value * 10.0
+  below = scaled.floor()
+
+  // The product was rounded, so if it's just half way, the exact one may be a little short of that.
+  is_up = (scaled - below > 0.5) | ((scaled - below == 0.5) & (value.mul_add(10.0, -scaled) >= 0.0))
+  tenths = (below.to_int(0, 999_990) else panic("the value is in range")) + Int(is_up)
+  digits = whole(tenths / 10)
+  shift = 8 * digits.size
+  point = (0x2020_2020_2020_302e + (u64(tenths % 10) << 8)) <<% shift
+  Word { bytes: (digits.bytes & ((u64(1) << shift) - 1)) | point, size: digits.size + 2 }
+}
+
+pub inline fn digit_count(n: Size) -> Int {
+  var count = 0, rest = n
+  while rest >= 1000 { (count, rest) = (count + 3, rest / 1000) }
+  count + Int(wholes[rest].size)
+}

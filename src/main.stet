@@ -51,7 +51,7 @@ fn save_picture(path: Path, weld: Assessment, options: Options) {
     fail Trouble { message: "{path}: the picture would overwrite an input" }
   }
 
-  io.save_or_print(path, add => add(svg_drawing.draw(weld)))
+  io.save_or_print(path, add => svg_drawing.write(weld, add: add))
 }
 
 fn run(options: Options) -> Verdict {

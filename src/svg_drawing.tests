@@ -1,7 +1,113 @@
-import ./samples { assessed_alone, flaw_at, metre_pipe }
+import sim
+import ./assessment { group_name, stretch_name }
+import ./flaw { Flaw }
+import ./samples { PipeSize, any_assessment, assessed_alone, flaw_at }
+import ./svg_canvas { Anchor, least_pixels }
+
+// The plain version makes every shape as Html, and the whole picture at once.
+
+// One rectangle, or two if the area crosses the datum.
+fn boxes(area: Flaw, pipe: Pipe, paint: Paint, tip: Str) -> List<Html> {
+  y = y_of(area.top, pipe)
+  height = max(y_of(area.bottom, pipe) - y, least_pixels)
+  area.arc.unrolled(pipe.circumference).map(piece => {
+    x = x_of(piece.start, pipe)
+    width = max(x_of(piece.start + piece.length, pipe) - x, least_pixels)
+    rectangle(x, y, width, height, paint, tip)
+  })
+}
+
+// Names that would overlap an earlier one are left out. Their shapes' tips still give them.
+type Labels { places: List<(F64, F64)> = [], drawn: List<Html> = [] }
+
+fn Labels.add(edit self, x: F64, y: F64, name: Str, anchor: Anchor, paint: Paint) {
+  room = 9.0 * F64(name.size)
+  if @places.any(place => (place.0 - x).abs() < room and (place.1 - y).abs() < 14.0) { return }
+  @places.push((x, y))
+  @drawn.push(text(x, y, name, anchor, paint.outline))
+}
+
+fn repairs(weld: Assessment, edit labels: Labels) -> List<Html> {
+  var drawn = List<Html>()
+  for index, stretch in weld.stretches {
+    name = stretch_name(index)
+    span = "{shown(stretch.arc.start)} to {shown(stretch.arc.end(weld.pipe.circumference))}"
+    cut = Flaw { arc: stretch.arc, top: 0, bottom: stretch.depth }
+    drawn.append(boxes(cut, weld.pipe, :repair, "{name}: {span}, {shown(stretch.depth)} deep"))
+    for piece in stretch.arc.unrolled(weld.pipe.circumference) {
+      middle = (x_of(piece.start, weld.pipe) + x_of(piece.start + piece.length, weld.pipe)) / 2.0
+      labels.add(middle, wall_top + 16.0, name, :middle, :repair)
+    }
+  }
+
+  drawn
+}
+
+fn group(index: Size, weld: Assessment, edit labels: Labels) -> List<Html> {
+  (box, pipe, is_rejected) = (weld.groups.flaw(index), weld.pipe, weld.is_rejected[index])
+  outer: Paint = if is_rejected { :rejected_group } else { :group }
+  inner: Paint = if is_rejected { :rejected_member } else { :indication }
+  reasons = weld.reasons(index).map(reason => report.explanation(reason, box.arc.length))
+  outcome = if is_rejected { reasons.join("; ") } else { "within the limits" }
+
+  var drawn = boxes(box, pipe, outer, "{group_name(index)}: {outcome}")
+  for at in weld.groups.members_of(index) {
+    member = weld.measured[at]
+    tip = "{weld.ids.text(member.id)}, in {group_name(index)}: {outcome}"
+    drawn.append(boxes(member.flaw.unpacked(), pipe, inner, tip))
+  }
+
+  below = y_of(box.bottom, pipe) + 15.0
+  labels.add(x_of(box.arc.start, pipe), below, group_name(index), :start, outer)
+  drawn
+}
+
+fn plain_draw(weld: Assessment) -> Text {
+  var labels = Labels {}
+  var shapes = repairs(weld, edit labels)
+
+  // Rejected groups get the first choice of labels, and are painted over the others.
+  var rejected = List<Html>()
+  for index in weld.rejected { rejected.append(group(index, weld, edit labels)) }
+  for index, is_rejected in weld.is_rejected {
+    if not is_rejected { shapes.append(group(index, weld, edit labels)) }
+  }
+
+  picture: Html = """
+    <svg xmlns="http://www.w3.org/2000/svg" viewBox="0 0 1200 410" font-family="sans-serif" font-size="13">
+    <rect width="1200" height="410" fill="white"/>
+    <g font-size="20" font-weight="bold">{text(wall_left, 34.0, report.headline(weld))}</g>
+    {text(wall_left, 56.0, report.summary(weld))}
+    <rect x="{wall_left}" y="{wall_top}" width="{wall_width}" height="{wall_height}" fill="#f1f3f5" stroke="{ink}"/>
+    {text(12.0, wall_top + 4.0, "outer")}{text(12.0, wall_bottom + 4.0, "inner")}
+    {grid(weld.pipe)}{shapes}{rejected}{labels.drawn}
+    {key(wall_left, :indication, "Indication")}
+    {key(wall_left + 140.0, :group, "Group within the limits")}
+    {key(wall_left + 360.0, :rejected_group, "Rejected group")}
+    {key(wall_left + 530.0, :repair, "Stretch to repair")}
+    </svg>
+
+    """
+
+  picture.xml()
+}
+
+fn draw(weld: Assessment, page_size: Size = 512) -> Text {
+  var all = List<u8>()
+  write(weld, page_size, page => all.extend(page))
+  all.into_text() else panic("a picture is text")
+}
+
+type Count = Int where 0 <= it <= 60
+
+test "the picture is the plain version's" (seed: u64, count: Count, size: PipeSize) {
+  weld = any_assessment(seed, count, size)
+  expect draw(weld, sim.one_of([1, 3, 512])) == plain_draw(weld)
+}
 
 test "a box across the datum is drawn to scale at both edges" {
-  drawn = boxes(flaw_at(900, 150, 5, 10), metre_pipe, :group, "G1").map(shape => shape.xml())
+  picture = draw(assessed_alone([flaw_at(900, 150, 5, 10)], tallest: 5))
+  drawn = picture.split_text("<rect").filter(shape => shape.contains("<title>G1:"))
   expect drawn.size == 2
   expect drawn[0].contains(`x="1052.0" y="160.0" width="108.0" height="60.0"`)
   expect drawn[1].contains(`x="80.0" y="160.0" width="54.0" height="60.0"`)
