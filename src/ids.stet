@@ -10,12 +10,38 @@ pub type Ids { bytes: List<u8> = [] }
 
 pub fn Ids.new() -> Ids { Ids {} }
 
-pub fn Ids.add(edit self, name: Str) -> Id {
+// Adds the first bytes of some text. It's quicker if there are more after them, since a copy of a
+// fixed size needs no call.
+inline fn add_first_to(edit out: List<u8>, size: Size, text: [u8]) {
+  if size <= 16 <= text.size {
+    end = out.size + size
+    out.extend(text[..16])
+    out.truncate(end)
+  } else {
+    out.extend(text[..size])
+  }
+}
+
+// The first `size` bytes have to be UTF-8.
+pub inline fn Ids.add_first(edit self, size: Size, of: [u8]) -> Id {
   id = Id(@bytes.size)
-  @bytes.extend(name)
+  add_first_to(edit @bytes, size, of)
   @bytes.push(end_mark)
   id
 }
+
+pub fn Ids.add(edit self, name: Str) -> Id { @add_first(name.size, of: name) }
+
+// Returns what to add to each of the other's Ids, to find it here.
+pub fn Ids.extend(edit self, more: Ids) -> Id {
+  shift = Id(@bytes.size)
+  @bytes.extend(more.bytes)
+  shift
+}
+
+pub fn Ids.reserve_for(edit self, times: Size) { @bytes.reserve_exact(@bytes.size * times) }
+
+pub fn Ids.clear(edit self) { @bytes.clear() }
 
 pub inline fn Ids.get(self, id: Id) -> [u8] {
   rest = @bytes[Int(id)..]
@@ -31,15 +57,20 @@ pub inline fn Ids.add_if_made_of(self, id: Id, allowed: AsciiSet, edit out: List
   start = Int(id)
   end = @bytes.skip(start, allowed)
   if @bytes[end] != end_mark { return false }
-
-  // A copy of a fixed size needs no call.
-  if end <= start + 16 <= @bytes.size {
-    size = out.size + (end - start)
-    out.extend(@bytes[start..][..16])
-    out.truncate(size)
-  } else {
-    out.extend(@bytes[start..end])
-  }
-
+  add_first_to(edit out, end - start, @bytes[start..])
   true
+}
+
+// Passes on an id and its end mark, eight bytes at a time, and padded with zeros.
+pub inline fn Ids.each_word(self, id: Id, visit: fn(u64)) {
+  var rest = @bytes[Int(id)..]
+  loop {
+    word = rest.load_le64_padded()
+
+    // The lowest of these bits is the top one of the end mark.
+    marks = (~word -% 0x0101_0101_0101_0101) & word & 0x8080_8080_8080_8080
+    visit(word & (marks ^ (marks -% 1)))
+    if marks != 0 { return }
+    rest = rest[8..]
+  }
 }

@@ -1,4 +1,4 @@
-// Reads the inspector's CSV file.
+// Reads the inspector's CSV file. This is the plain reader, which has every rule and message.
 import csv
 import ./arc { Arc }
 import ./flaw { Flaw, Packed, Pipe }
@@ -29,6 +29,26 @@ pub fn Indications.add(edit self, name: Str, measurement: Measurement) {
     :complete(found) => @measured.push(Measured { id, flaw: found.packed() })
     :missing(missing) => @unmeasured.push(Unmeasured { id, missing })
   }
+}
+
+pub fn Indications.extend(edit self, more: Indications) {
+  shift = @ids.extend(more.ids)
+  first = @measured.size
+  @measured.extend(more.measured)
+  for edit each in @measured[first..] { each.id += shift }
+  for each in more.unmeasured { @unmeasured.push(Unmeasured { ..each, id: each.id + shift }) }
+}
+
+// Makes room for this many times what it has, so that the lists needn't be moved as they grow.
+pub fn Indications.reserve_for(edit self, times: Size) {
+  @ids.reserve_for(times)
+  @measured.reserve_exact(@measured.size * times)
+}
+
+pub fn Indications.clear(edit self) {
+  @ids.clear()
+  @measured.clear()
+  @unmeasured.clear()
 }
 
 pub data InvalidLine { line: Size, problem: Text }
@@ -88,20 +108,38 @@ fn column_at(reader: csv.Reader, name: Str) -> Int {
     else fail InvalidLine { line: 1, problem: "the header has no column called {name}" }
 }
 
-pub fn read(text: Str, pipe: Pipe) -> Indications {
+// Where each column is in a row of `count` cells.
+pub data Columns { count: Size, id: Size, position: Size, length: Size, depth: Size, height: Size? }
+
+fn reader_of(text: Str) -> csv.Reader {
   var reader = csv.named_reader(text, ',')
   reader.rename_columns(name => name.trim().lower_ascii())
-  id_at = column_at(reader, "id")
-  position_at = column_at(reader, "position")
-  length_at = column_at(reader, "length")
-  depth_at = column_at(reader, "depth")
+  reader
+}
+
+fn columns_in(reader: csv.Reader) -> Columns {
+  Columns {
+    count: reader.names.size,
+    id: column_at(reader, "id"),
+    position: column_at(reader, "position"),
+    length: column_at(reader, "length"),
+    depth: column_at(reader, "depth"),
+    height: reader.names.find("height"),
+  }
+}
+
+pub fn columns_of(header: Str) -> Columns { columns_in(reader_of(header)) }
+
+pub fn read(text: Str, pipe: Pipe) -> Indications {
+  var reader = reader_of(text)
+  columns = columns_in(reader)
 
   var indications = Indications {}, line_of = Map<Text, Size>()
   while reader.next() {
     (row, line) = (reader.row, reader.line)
     if row.all(cell => cell.is_blank()) { continue }  // Spreadsheets leave rows of bare commas.
 
-    id = row[id_at].trim()
+    id = row[columns.id].trim()
     if id.is_empty() { fail InvalidLine { line, problem: "the id is blank" } }
     if line_of.get(id) is some(earlier) {
       fail InvalidLine { line, problem: "the id \"{id}\" is also on line {earlier}" }
@@ -110,10 +148,10 @@ pub fn read(text: Str, pipe: Pipe) -> Indications {
     line_of[id] = line
     cells = Cells {
       line,
-      position: row[position_at].trim(),
-      length: row[length_at].trim(),
-      depth: row[depth_at].trim(),
-      height: reader.get("height")?.trim(),
+      position: row[columns.position].trim(),
+      length: row[columns.length].trim(),
+      depth: row[columns.depth].trim(),
+      height: columns.height.map(at => row[at].trim()),
     }
 
     indications.add(id, cells.measurement(pipe))

@@ -9,6 +9,7 @@ import system
 import ./assessment { Assessment, Verdict }
 import ./indications { Indications }
 import ./project { Project }
+import ./quick_file
 import ./report
 import ./svg_drawing
 
@@ -33,7 +34,23 @@ fn read_rules(path: Path) -> Project {
   project.read(io.read(path)) catch json.Error(e) { fail Trouble { message: "{path}: {e}" } }
 }
 
+// Only a regular file can be read a second time, as it has to be if this returns none.
+fn read_quickly(path: Path, rules: Project) -> Indications? {
+  if io.stat(path)?.kind != :file { return none }
+  file = io.open(path)
+  file.fail_if_changed(() => {
+    quick_file.read(
+      file.size(),
+      rules.pipe,
+      read_at: (at, edit buffer) => file.read_at(at, edit buffer),
+    )
+  })
+}
+
 fn read_indications(path: Path, rules: Project) -> Indications {
+  // Whatever stops the quick reader, the plain one gets past it or says what's wrong.
+  if (read_quickly(path, rules) catch _ { none }) is some(all) { return all }
+
   text = io.read_text(path)
   indications.read(text, rules.pipe) catch e {
     message = match e {
