@@ -2,7 +2,8 @@
 
     python3 bench/time_load.py FOLDER ROUNDS PROGRAM...
 
-Each weld counts with its median time. The report and the picture go to files in FOLDER.
+Each weld counts with its best time, since a shared machine only ever adds to it.
+The report and the picture go to files in FOLDER.
 """
 import hashlib
 import os
@@ -47,7 +48,7 @@ for _ in range(rounds):
             times[program][number].append(run([program], number))
 
 for program in programs:
-    each = [statistics.median(runs) for runs in times[program]]
+    each = [min(runs) for runs in times[program]]
     parts = [
         f"{name} {statistics.median(each[part]):.1f} ms {statistics.median(megabytes[program][part]):.1f} MB"
         for name, part in (("report", slice(0, None, 2)), ("drawn", slice(1, None, 2)), ("crowded", slice(7, 8)))

@@ -1,78 +1,97 @@
 // Compares the flaws of each screen with those of all the other screens.
 //
-// That's billions of pairs on a large weld, so each gets only a one-byte subtraction at first: does
-// the earlier flaw reach the sector where the later one's reach begins? The pipe has 128 sectors,
-// which leaves a byte's top bit for the answer. The few flaws that do reach go on to the screen.
+// That's billions of pairs on a large weld, so each gets only a four-bit subtraction at first: does
+// the earlier flaw reach the sector where the later one's reach begins? Sectors are counted from
+// the later screen's first, up to 7, which leaves the fourth bit for the sign. The few flaws that
+// do reach go on to that screen.
 import masks
 import parallel
 import cpu/simd512
 import ./flaw { Packed, Pipe }
 import ./interaction { Spacings }
-import ./screen { Scale, Screen, lanes }
+import ./reach { Reach }
+import ./scale { Scale }
+import ./screen { Screen, lanes }
 
 type Row = [u8; lanes]
 
 // The flaws that a screen shows, with no gaps between them.
 data Sectors {
   slots: List<u16> = [],
-  first: List<Row> = [],
-  past_last: List<Row> = [],
+  past_last: List<Row> = [],     // the sector after the last that each one reaches
+  base: u8 = 255,                // the first sector that any of them reaches
+  first: List<Row> = [],         // Each one's first, counted from `base`. There are two to a byte.
   across_datum: List<u16> = [],  // These slots have no lane.
 }
 
-fn sectors(shown: Screen, flaws: [Packed], spacings: Spacings, pipe: Pipe) -> Sectors {
-  scale = Scale(0, pipe.circumference)
-  count = shown.in_use.sum(bits => bits.count_ones())
+fn sectors(shown: Screen, flaws: [Packed], around: Reach, pipe: Pipe) -> Sectors {
+  scale = Scale(0, i32(pipe.circumference.units))
+  var found = Sectors {}, count = 0, slots = [u16(0); screen.max_flaws]
 
   // Spare lanes begin in the last sector, and reach none.
-  var found = Sectors {
-    first: List.filled(count.ceil_div(lanes), [127; lanes]),
-    past_last: List.filled(count.ceil_div(lanes), [0; lanes]),
-  }
-
-  found.slots.reserve_exact(count)
+  var first = [[u8(255); lanes]; screen.max_blocks], past_last = [[u8(0); lanes]; screen.max_blocks]
   for number in 0..screen.max_blocks {
     var left = shown.in_use[number]
     while left != 0 {
       slot = number * lanes + left.trailing_zeros()
       left = masks.clear_first_set_bit(left)
-      reach = screen.reach_around(flaws[slot].unpacked(), spacings)
-      if reach.crosses_datum(pipe) {
+      span = screen.span_around(flaws[slot], around)
+      if span.crosses_datum(pipe) {
         found.across_datum.push(u16(slot))
         continue
       }
 
-      (row, lane) = (found.slots.size / lanes, found.slots.size % lanes)
-      found.first[row][lane] = scale.cell(reach.from) / 2
-      found.past_last[row][lane] = scale.cell(reach.to) / 2 + 1
-      found.slots.push(u16(slot))
+      // The last two sectors count as one, so that there's a number for the one after.
+      (row, lane) = (count / lanes, count % lanes)
+      first[row][lane] = min(scale.cell(span.from), 254)
+      past_last[row][lane] = min(scale.cell(span.to), 254) + 1
+      found.base = min(found.base, first[row][lane])
+      slots[count] = u16(slot)
+      count += 1
     }
   }
+
+  found.slots.extend(slots[..count])
+  found.past_last.extend(past_last[..count.ceil_div(lanes)])
+  found.first = List.filled_by(count.ceil_div(2 * lanes), row => {
+    var both: Row = [0; lanes]
+    for lane in 0..lanes {
+      both[lane] = min(first[2 * row][lane] - found.base, 7)
+        | (min(first[2 * row + 1][lane] - found.base, 7) << 4)
+    }
+
+    both
+  })
 
   found
 }
 
-// Says whether any of 64 earlier flaws reaches the first sector of any later one.
-inline fn any_reaches(past_last: Row, first: [Row]) -> Bool {
-  var signs: [Row; 4] = [[0; lanes]; 4]
-  for eighth in 0..8 {
-    var probes: [Row; 8] = [[0; lanes]; 8]
-    for row in 0..8 {
-      for lane in 0..lanes { probes[row][lane] = past_last[eighth * 8 + row] }
+// Says whether any of 64 earlier flaws reaches the first sector of any later one. A borrow between
+// the halves of a byte does no harm, as it only comes once the answer is yes.
+inline fn any_reaches(past_last: Row, base: u8, first: [Row]) -> Bool {
+  var doubled: Row = [0; lanes], signs: [Row; 4] = [[0; lanes]; 4]
+  for lane in 0..lanes {
+    doubled[lane] = min(past_last[lane].saturating_sub(base), 8) * 0x11
+  }
+
+  for quarter in 0..4 {
+    var probes: [Row; 16] = [[0; lanes]; 16]
+    for row in 0..16 {
+      for lane in 0..lanes { probes[row][lane] = doubled[quarter * 16 + row] }
     }
 
     for later in first {
-      for row in 0..4 {
+      for row in 0..8 {
         for lane in 0..lanes {
-          signs[row][lane] |= (later[lane] -% probes[row][lane])
-            | (later[lane] -% probes[row + 4][lane])
+          signs[row % 4][lane] |= (later[lane] -% probes[row][lane])
+            | (later[lane] -% probes[row + 8][lane])
         }
       }
     }
   }
 
   masks.bitmask_x64(
-    lane => signs[0][lane] | signs[1][lane] | signs[2][lane] | signs[3][lane] >= 128
+    lane => (signs[0][lane] | signs[1][lane] | signs[2][lane] | signs[3][lane]) & 0x88 != 0
   ) != 0
 }
 
@@ -87,9 +106,7 @@ inline fn find_interacting(
 ) {
   for slot in slots {
     probe = flaws[start + Int(slot)]
-    if shown.has_interacting(own, probe, shown.outline(probe.unpacked())) {
-      found.push(start + Int(slot))
-    }
+    if shown.has_interacting(own, probe, shown.outline(probe)) { found.push(start + Int(slot)) }
   }
 }
 
@@ -112,7 +129,7 @@ simd fn unsettled_by(
     find_interacting(shown, own, flaws, start, theirs.across_datum, edit found)
     if other > number or first.is_empty() { continue }
     for row, past_last in theirs.past_last {
-      if not any_reaches(past_last, first) { continue }
+      if not any_reaches(past_last, all[number].base, first) { continue }
       find_interacting(shown, own, flaws, start, theirs.slots.chunk_up_to(row, lanes), edit found)
     }
   }
@@ -130,7 +147,12 @@ pub fn unsettled(
   pipe: Pipe,
 ) -> List<Size> {
   all = parallel.filled_by(screens.size, number => {
-    sectors(screens[number], flaws.chunk_up_to(number, per_screen), spacings, pipe)
+    sectors(
+      screens[number],
+      flaws.chunk_up_to(number, per_screen),
+      Reach.stored(spacings.around),
+      pipe,
+    )
   })
 
   // The last screens have the most to be compared with, so they start first.

@@ -44,25 +44,6 @@ pub fn Assessment.verdict(self) -> Verdict {
   if @unmeasured.is_empty() { :pass } else { :incomplete }
 }
 
-// The members are in order by start already, so this only sorts those that have the same one.
-fn order_ties_by_id(edit made: Groups, measured: [Measured], ids: Ids) {
-  var from = 0
-  for end in made.ends {
-    while from + 1 < end {
-      start = measured[made.members[from]].flaw.start
-      var to = from + 1
-      while to < end and measured[made.members[to]].flaw.start == start { to += 1 }
-      if to > from + 1 {
-        made.members[from..to].sort_by(index => ids.get(measured[index].id))
-      }
-
-      from = to
-    }
-
-    from = end
-  }
-}
-
 fn numbers_of(is_chosen: [Bool]) -> List<Size> {
   claim every number in result { number < is_chosen.size and is_chosen[number] }
   claim every number in 0..is_chosen.size {
@@ -99,10 +80,9 @@ pub fn assess(take all: Indications, rules: Project) -> Assessment {
   }
 
   Project { pipe, spacing, acceptance, repair } = rules
-  ordering.sort(edit all.measured, pipe.circumference)
+  ordering.sort(edit all.measured, all.ids, pipe.circumference)
   Indications { ids, measured, unmeasured } = take all
-  var made = grouping.group(parallel.map(measured, each => each.flaw), spacing, pipe)
-  order_ties_by_id(edit made, measured, ids)
+  made = grouping.group(parallel.map(measured, each => each.flaw), spacing, pipe)
 
   is_rejected = parallel.map(
     made.boxes,

@@ -2,14 +2,13 @@
 //
 // The flaws are dealt into screens, and each screen's are merged by themselves, on any core. Then
 // what's left of each is compared with all the others, and the few that interact are merged too.
-import masks
 import parallel
 import cpu/simd512
 import ./all_pairs
-import ./flaw { Flaw, Packed, Pipe }
+import ./flaw { Packed, Pipe }
 import ./groups { Groups, Link, link_to }
 import ./interaction { Spacings }
-import ./screen { BlockNumber, Screen, lanes }
+import ./screen { Screen, Slot, lanes }
 
 pub type PerScreen = Int where 1 <= it <= screen.max_flaws
 
@@ -17,87 +16,73 @@ pub type PerScreen = Int where 1 <= it <= screen.max_flaws
 data Layout { spacings: Spacings, pipe: Pipe, per_screen: PerScreen, first: Size = 0 }
 
 // A box that has been taken off its screen to grow. `leader` is the part that it starts with.
-data Growing { flaw: Flaw, index: Size, leader: Size }
+data Growing { box: Packed, index: Size, leader: Size }
 
-// Merges all of one block's flaws that it interacts with, or comes to. The screen's flaws begin
-// at index `start`.
-simd fn Growing.absorb(
+// Clears the lowest or the highest bit that's set, and returns its number.
+inline fn take_bit(edit bits: u64, is_lowest: Bool) -> Int {
+  require bits != 0
+
+  number = if is_lowest { bits.trailing_zeros() } else { 63 - bits.leading_zeros() }
+  bits ^= u64(1) << number
+  number
+}
+
+// Merges all of one screen's flaws that it interacts with, or comes to. They begin at index
+// `start`. A chain of merges is followed soonest if it runs in the direction that's given.
+inline fn Growing.absorb(
   edit self,
-  block: BlockNumber,
   edit shown: Screen,
   start: Size,
   boxes: [Packed],
   edit links: [Link],
   layout: Layout,
+  is_forward: Bool,
 ) {
-  simd512.enable()
-  var grown = @flaw, absorbed = 0
   loop {
-    before = grown
-    var found = shown.near(block, shown.outline(grown))
-    while found != 0 {
-      slot = block * lanes + found.trailing_zeros()
-      found = masks.clear_first_set_bit(found)
-      other = boxes[start + slot].unpacked()
-      if not grown.encloses(other, layout.pipe) {
-        if not layout.spacings.interact(grown, other, layout.pipe) { continue }
-        grown = layout.spacings.merged(grown, other, layout.pipe)
-        if grown.arc.start == other.arc.start { @leader = start + slot }
-      }
+    cells = shown.outline(@box)
+    var blocks = shown.blocks_near(cells)
+    if blocks == 0 { return }
 
-      shown.hide(slot)
-      absorbed += 1 + replace(edit links[start + slot], link_to(layout.first + @index))
+    var grown = @box.unpacked(), absorbed = 0
+    while blocks != 0 {
+      block = take_bit(edit blocks, is_forward)
+      var found = shown.near(block, cells)
+      while found != 0 {
+        slot = block * lanes + take_bit(edit found, is_forward)
+        other = boxes[start + slot].unpacked()
+        if not grown.encloses(other, layout.pipe) {
+          if not layout.spacings.interact(grown, other, layout.pipe) { continue }
+          grown = layout.spacings.merged(grown, other, layout.pipe)
+          if grown.arc.start == other.arc.start { @leader = start + slot }
+        }
+
+        shown.hide(slot)
+        absorbed += 1 + replace(edit links[start + slot], link_to(layout.first + @index))
+      }
     }
 
-    if grown == before { break }
+    links[@index] += absorbed
+    if grown.packed() == @box { return }
+    @box = grown.packed()
   }
-
-  @flaw = grown
-  links[@index] += absorbed
 }
 
-// Compares one box with all that the screens show, and merges it until it interacts with none.
-simd fn settle(
-  index: Size,
-  edit screens: [Screen],
+// Makes the leader the group's root, which keeps the groups in order around the pipe.
+inline fn Growing.finish(
+  self,
+  edit home: Screen,
+  slot: Slot,
   edit boxes: [Packed],
   edit links: [Link],
   layout: Layout,
 ) {
-  simd512.enable()
-  screens[index / layout.per_screen].hide(index % layout.per_screen)
-  var growing = Growing { flaw: boxes[index].unpacked(), index, leader: index }
-
-  // A pass follows a chain of merges only in its own direction, so the passes go back and forth.
-  var is_forward = false
-  loop {
-    before = growing.flaw
-    for step in 0..screens.size {
-      number = if is_forward { step } else { screens.size - 1 - step }
-      edit shown = screens[number]
-      var cells = shown.outline(growing.flaw)
-      for block_step in 0..screen.max_blocks {
-        block = if is_forward { block_step } else { screen.max_blocks - 1 - block_step }
-        if shown.near(block, cells) == 0 { continue }
-        growing.absorb(block, edit shown, number * layout.per_screen, boxes, edit links, layout)
-        cells = shown.outline(growing.flaw)
-      }
-    }
-
-    if growing.flaw == before { break }
-    is_forward = not is_forward
+  if @leader != @index {
+    links[@leader] = replace(edit links[@index], link_to(layout.first + @leader))
   }
 
-  // With its leader as its root, the group stays in order around the pipe.
-  root = growing.leader
-  if root != index {
-    links[root] = replace(edit links[index], link_to(layout.first + root))
-  }
-
-  boxes[root] = growing.flaw.packed()
-  edit home = screens[root / layout.per_screen]
-  home.put(root % layout.per_screen, home.outline(growing.flaw))
-  home.show(root % layout.per_screen)
+  boxes[@leader] = @box
+  home.put(slot, @box)
+  home.show(slot)
 }
 
 // Merges one screen's flaws among themselves.
@@ -107,17 +92,58 @@ simd fn merged_screen(edit boxes: [Packed], edit links: [Link], layout: Layout) 
     box = layout.spacings.closed(box.unpacked(), layout.pipe).packed()
   }
 
-  var screens = [Screen(boxes, layout.spacings, layout.pipe)]
-  for slot, box in boxes { screens[0].put(slot, screens[0].outline(box.unpacked())) }
+  var shown = Screen(boxes, layout.spacings, layout.pipe)
+  for slot, box in boxes { shown.put(slot, box) }
   for slot in 0..boxes.size {
-    if screens[0].has_interacting(boxes[..slot], boxes[slot], screens[0].stored(slot)) {
-      settle(slot, edit screens, edit boxes, edit links, layout)
-    } else {
-      screens[0].show(slot)
+    if not shown.has_interacting(boxes, boxes[slot], shown.stored(slot)) {
+      shown.show(slot)
+      continue
     }
+
+    var growing = Growing { box: boxes[slot], index: slot, leader: slot }
+    growing.absorb(edit shown, 0, boxes, edit links, layout, is_forward: false)
+    growing.finish(edit shown, growing.leader, edit boxes, edit links, layout)
   }
 
-  screens[0]
+  shown
+}
+
+// Compares one box with all that the screens show, and merges it until it interacts with none. It
+// does nothing if another box has absorbed this one.
+simd fn settle(
+  index: Size,
+  edit screens: [Screen],
+  edit boxes: [Packed],
+  edit links: [Link],
+  layout: Layout,
+) {
+  simd512.enable()
+  if links[index] < 0 { return }
+  screens[index / layout.per_screen].hide(index % layout.per_screen)
+  var growing = Growing { box: boxes[index], index, leader: index }
+
+  // A pass follows a chain of merges only in its own direction, so the passes go back and forth.
+  var is_forward = false
+  loop {
+    before = growing.box
+    for step in 0..screens.size {
+      number = if is_forward { step } else { screens.size - 1 - step }
+      growing.absorb(
+        edit screens[number],
+        number * layout.per_screen,
+        boxes,
+        edit links,
+        layout,
+        is_forward,
+      )
+    }
+
+    if growing.box == before { break }
+    is_forward = not is_forward
+  }
+
+  edit home = screens[growing.leader / layout.per_screen]
+  growing.finish(edit home, growing.leader % layout.per_screen, edit boxes, edit links, layout)
 }
 
 // It's quickest if the flaws are in order around the pipe.
@@ -160,12 +186,10 @@ pub fn group(
   })
 
   // In a crowded weld a long box may swallow the rest, and leave few pairs to compare.
-  for index in longest {
-    if links[index] >= 0 { settle(index, edit screens, edit boxes, edit links, layout) }
-  }
+  for index in longest { settle(index, edit screens, edit boxes, edit links, layout) }
 
   for index in all_pairs.unsettled(screens, boxes, per_screen, spacings, pipe) {
-    if links[index] >= 0 { settle(index, edit screens, edit boxes, edit links, layout) }
+    settle(index, edit screens, edit boxes, edit links, layout)
   }
 
   Groups(boxes, links)

@@ -1,6 +1,7 @@
 import random
 import sim
 import ./arc { Arc }
+import ./flaw { Flaw }
 import ./interaction { Basis, Spacing }
 import ./samples { PipeSize, Weld, any_weld, fixed_spacings, flaw_at, metre_pipe }
 import ./units { Mm }

@@ -29,19 +29,6 @@ pub fn Spacing.bridges(self, gap: Distance, a: Extent, b: Extent) -> Bool {
   gap <= @fixed or gap * 200 <= twice_size * @percent
 }
 
-// One flaw's share of the widest gap that it could be bridged across, whatever the other flaw is.
-pub inline fn Spacing.reach(self, size: Extent) -> Mm {
-  claim 0 <= result <= units.max_distance * 10_000
-
-  twice_share = size.units * @percent * if @of is :larger { 2 } else { 1 }
-  Mm.units(max(@fixed.units + 1, (twice_share + 199) / 100) / 2)
-}
-
-// So flaws whose reaches don't meet can be ruled out.
-pub proof fn reaches_meet_across_a_bridge(spacing: Spacing, gap: Distance, a: Extent, b: Extent) {
-  claim if spacing.bridges(gap, a, b) { gap <= spacing.reach(a) + spacing.reach(b) }
-}
-
 pub fn Spacings.interact(self, a: Flaw, b: Flaw, pipe: Pipe) -> Bool {
   require a.fits(pipe), b.fits(pipe)
 

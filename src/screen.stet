@@ -3,10 +3,12 @@
 // A lane is one byte. It holds the first or last cell of a 256 by 256 grid that a flaw and its
 // reach touch. Flaws that share no cell can't interact, and the exact rule decides the few pairs
 // that do.
-import masks { Lane64 }
-import ./flaw { Flaw, Microns, Packed, Pipe }
+import hint
+import masks
+import ./flaw { Packed, Pipe }
 import ./interaction { Spacings }
-import ./units { Mm }
+import ./reach { Reach, Reaches }
+import ./scale { Scale }
 
 pub const lanes = 64
 pub const max_blocks = 16
@@ -15,38 +17,16 @@ pub const max_flaws = lanes * max_blocks
 pub type BlockNumber = Int where 0 <= it < max_blocks
 pub type Slot = Int where 0 <= it < max_flaws
 
-type Position = Mm where -units.max_distance <= it <= units.max_distance * 2
+// Where a flaw's reach begins and ends around the pipe, in micrometres and without wrapping.
+pub data Span { from: Int, to: Int }
 
-// Cuts a distance into 256 cells. The first and last also stand for all that's beyond them.
-pub type Scale { from: Position, to: Position, factor: Int where 0 <= it <= 1 << 40 }
-
-pub fn Scale.new(from: Position, to: Position) -> Scale {
-  require from <= to
-
-  Scale { from, to, factor: (1 << 40) / ((to - from).units + 1) }
+pub inline fn span_around(given: Packed, around: Reach) -> Span {
+  extra = around.of(given.length)
+  Span { from: Int(given.start) - extra, to: Int(given.start) + Int(given.length) + extra }
 }
 
-// Leaves a few cells spare at each end, so that what's beyond them shares none with what's inside.
-fn Scale.with_margins(from: Microns, to: Microns) -> Scale {
-  margin = (to - from) / 32
-  Scale(Mm.units(from - margin), Mm.units(to + margin))
-}
-
-pub inline fn Scale.cell(self, position: Mm) -> u8 {
-  offset = min(max(position, @from), @to) - @from
-  u8((offset.units * @factor) >> 32)
-}
-
-// Where a flaw's reach begins and ends around the pipe, without wrapping.
-pub data Reach { from: Mm, to: Mm }
-
-pub inline fn reach_around(given: Flaw, spacings: Spacings) -> Reach {
-  reach = spacings.around.reach(given.arc.length)
-  Reach { from: given.arc.start - reach, to: given.arc.start + given.arc.length + reach }
-}
-
-pub inline fn Reach.crosses_datum(self, pipe: Pipe) -> Bool {
-  @from < 0 or @to >= pipe.circumference
+pub inline fn Span.crosses_datum(self, pipe: Pipe) -> Bool {
+  (@from < 0) | (@to >= pipe.circumference.units)
 }
 
 // The cells that a flaw reaches. If it `wraps`, they run from `first` on, and from 0 to `last`.
@@ -62,10 +42,13 @@ data Block {
 pub type Screen {
   pipe: Pipe,
   spacings: Spacings,
+  stored_reaches: Reaches,
+  probing_reaches: Reaches,
   around: Scale,
   through: Scale,
   blocks: [Block; max_blocks] = [Block {}; max_blocks],
   pub readonly in_use: [u64; max_blocks] = [0; max_blocks],  // a bit for each slot
+  block_count: Int where 0 <= it <= max_blocks = 0,          // No later block has been used.
 }
 
 // Returns an empty screen. It works for any flaws, but its grid is laid over these.
@@ -78,30 +61,46 @@ pub simd fn Screen.new(flaws: [Packed], spacings: Spacings, pipe: Pipe) -> Scree
     (top, bottom) = (min(top, given.top), max(bottom, given.top))
   }
 
-  around = Scale.with_margins(left, right)
-  Screen { pipe, spacings, around, through: Scale.with_margins(top, bottom) }
+  Screen {
+    pipe,
+    spacings,
+    stored_reaches: Reaches.stored(spacings),
+    probing_reaches: Reaches.probing(spacings),
+    around: Scale(left, right),
+    through: Scale(top, bottom),
+  }
 }
 
-pub inline fn Screen.outline(self, given: Flaw) -> Outline {
-  var along = reach_around(given, @spacings)
+inline fn Screen.outline_with(self, given: Packed, reaches: Reaches) -> Outline {
+  var along = span_around(given, reaches.around)
   wraps = along.crosses_datum(@pipe)
   if wraps {
     // One end comes back onto the pipe. If they pass each other, every cell is reached.
-    if along.from < 0 { along.from += @pipe.circumference } else { along.to -= @pipe.circumference }
+    hint.cold_path()
+    if along.from < 0 {
+      along.from += @pipe.circumference.units
+    } else {
+      along.to -= @pipe.circumference.units
+    }
   }
 
-  reach = @spacings.through.reach(given.height())
+  extra = reaches.through.of(given.bottom - given.top)
   Outline {
     first: @around.cell(along.from),
     last: @around.cell(along.to),
-    top: @through.cell(given.top - reach),
-    bottom: @through.cell(given.bottom + reach),
+    top: @through.cell(Int(given.top) - extra),
+    bottom: @through.cell(Int(given.bottom) + extra),
     wraps,
   }
 }
 
+pub inline fn Screen.outline(self, probe: Packed) -> Outline {
+  @outline_with(probe, @probing_reaches)
+}
+
 // Fills a slot's lanes. It isn't compared with anything until it's shown.
-pub inline fn Screen.put(edit self, slot: Slot, cells: Outline) {
+pub inline fn Screen.put(edit self, slot: Slot, given: Packed) {
+  cells = @outline_with(given, @stored_reaches)
   edit block = @blocks[slot / lanes]
   lane = slot % lanes
 
@@ -126,6 +125,7 @@ pub inline fn Screen.stored(self, slot: Slot) -> Outline {
 
 pub inline fn Screen.show(edit self, slot: Slot) {
   @in_use[slot / lanes] |= u64(1) << (slot % lanes)
+  @block_count = max(@block_count, slot / lanes + 1)
 }
 
 pub inline fn Screen.hide(edit self, slot: Slot) {
@@ -137,19 +137,27 @@ pub inline fn Screen.near(self, number: BlockNumber, probe: Outline) -> u64 {
   block = @blocks[number]
   begun = masks.bitmask_x64(lane => block.first[lane] <= probe.last)
   unfinished = masks.bitmask_x64(lane => block.last[lane] >= probe.first)
-  beside = @in_use[number] & if probe.wraps { begun | unfinished } else { begun & unfinished }
-
-  // Nearly every block is far away around the pipe, and then its depths are never loaded.
-  if beside == 0 { return 0 }
+  beside = if probe.wraps { begun | unfinished } else { begun & unfinished }
   beside
     & masks.bitmask_x64(lane => block.top[lane] <= probe.bottom)
     & masks.bitmask_x64(lane => block.bottom[lane] >= probe.top)
+    & @in_use[number]
+}
+
+// Returns a bit for each block that has such a flaw.
+pub inline fn Screen.blocks_near(self, probe: Outline) -> u64 {
+  var found: u64 = 0
+  for number in reverse 0..@block_count { found = found +% found +% u64(@near(number, probe) != 0) }
+  found
 }
 
 // Says whether a flaw that's shown interacts with `probe`, whose outline is `cells`. `flaws` has
-// each slot's flaw, and may stop after the last one that's shown.
+// each slot's flaw.
 pub inline fn Screen.has_interacting(self, flaws: [Packed], probe: Packed, cells: Outline) -> Bool {
-  for number in 0..flaws.size.ceil_div(lanes) {
+  var blocks = @blocks_near(cells)
+  while blocks != 0 {
+    number = blocks.trailing_zeros()
+    blocks = masks.clear_first_set_bit(blocks)
     var found = @near(number, cells)
     while found != 0 {
       other = flaws[number * lanes + found.trailing_zeros()]

@@ -1,4 +1,6 @@
+import ./flaw { Flaw }
 import ./interaction { Basis, Spacing }
+import ./units { Mm }
 import ./samples { PipeSize, any_weld, fixed_spacings, flaw_at, metre_pipe }
 
 // A screen beside the flaws in its slots.
@@ -11,13 +13,13 @@ fn empty_over(flaws: [Flaw], spacings: Spacings, pipe: Pipe) -> Filled {
 fn Screen.is_shown(self, slot: Slot) -> Bool { (@in_use[slot / lanes] >> (slot % lanes)) & 1 == 1 }
 
 fn Filled.push(edit self, added: Flaw) {
-  @screen.put(@flaws.size, @screen.outline(added))
+  @screen.put(@flaws.size, added.packed())
   @screen.show(@flaws.size)
   @flaws.push(added.packed())
 }
 
 fn Filled.finds(self, probe: Flaw) -> Bool {
-  @screen.has_interacting(@flaws, probe.packed(), @screen.outline(probe))
+  @screen.has_interacting(@flaws, probe.packed(), @screen.outline(probe.packed()))
 }
 
 fn Filled.plain_finds(self, probe: Flaw) -> Bool {
