@@ -3,15 +3,17 @@
 // Reads the two files, prints the report, and exits with the verdict's code.
 import cli
 import csv
+import file_changes
 import io
 import json
 import system
 import ./assessment { Assessment, Verdict }
 import ./indications { Indications }
+import ./pages
 import ./project { Project }
 import ./quick_file
-import ./report
-import ./svg_drawing
+import ./report { Report }
+import ./svg_drawing { Picture }
 
 // The weld couldn't be checked, or the result couldn't be written. No verdict has this code.
 const trouble_exit_code = 2
@@ -62,20 +64,34 @@ fn read_indications(path: Path, rules: Project) -> Indications {
   }
 }
 
+// Says whether the path is a new name or a regular file, and not a link, a pipe or a device.
+fn is_ordinary(path: Path) -> Bool {
+  found = io.stat_no_follow(path) catch _ { return false }
+  (found?.kind else :file) == :file and not "{path}".starts_with("/dev/")
+}
+
 fn save_picture(path: Path, weld: Assessment, options: Options) {
   if io.is_same_file(path, options.rules.path())
       or io.is_same_file(path, options.indications.path()) {
     fail Trouble { message: "{path}: the picture would overwrite an input" }
   }
 
-  io.save_or_print(path, add => svg_drawing.write(weld, add: add))
+  picture = Picture(weld)
+  if is_ordinary(path) {
+    file_changes.save_by_writer(path, (edit file) => pages.write(picture, page => file.add(page)))
+  } else {
+    io.save_or_print(path, add => pages.write_in_turn(picture, add))
+  }
 }
 
 fn run(options: Options) -> Verdict {
   rules = read_rules(options.rules.path())
   weld = assessment.assess(read_indications(options.indications.path(), rules), rules)
   if options.svg is some(file) { save_picture(file.path(), weld, options) }
-  io.with_stdout(add => report.write(weld, add: add))
+
+  // Stdout.write never waits, so it can run beside the other cores. with_stdout reports lost
+  // output.
+  io.with_stdout(_ => pages.write(Report(weld), page => Stdout.write(page)))
   weld.verdict()
 }
 

@@ -5,7 +5,7 @@ import ./acceptance { Reason }
 import ./arc { Arc }
 import ./assessment { Assessment, group_name, stretch_name }
 import ./group_table { GroupTable }
-import ./pages
+import ./pages { Paged }
 import ./text_drawing
 import ./units { Extent, shown }
 
@@ -109,23 +109,21 @@ fn add_ending(edit out: List<u8>, weld: Assessment, groups: GroupTable) {
 }
 
 // `page_size` counts indications.
-pub fn write<E>(weld: Assessment, page_size: Size = 1024, add: fn([u8]) fails E) {
+pub type Report { weld: read Assessment, groups: GroupTable, page_size: Size where it > 0 }
+
+pub fn Report.new(weld: Assessment, page_size: Size = 2048) -> Report {
   require page_size > 0
 
-  groups = GroupTable(weld)
-  last = weld.measured.size.ceil_div(page_size) + 1
-  pages.write(last + 1, (page, edit out) => {
-    if page == 0 {
-      out.extend(opening(weld, groups))
-    } else if page == last {
-      add_ending(edit out, weld, groups)
-    } else {
-      groups.add_members(
-        edit out,
-        weld,
-        (page - 1) * page_size,
-        min(page * page_size, weld.measured.size),
-      )
-    }
-  }, add)
+  Report { weld, groups: GroupTable(weld), page_size }
+}
+
+pub Report is Paged {
+  fn page_count(self) -> Size { @weld.measured.size.ceil_div(@page_size) + 2 }
+
+  fn fill(self, page: Size, edit out: List<u8>) {
+    if page == 0 { return out.extend(opening(@weld, @groups)) }
+    if page == @page_count() - 1 { return add_ending(edit out, @weld, @groups) }
+    to = min(page * @page_size, @weld.measured.size)
+    @groups.add_members(edit out, @weld, (page - 1) * @page_size, to)
+  }
 }

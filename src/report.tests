@@ -41,7 +41,7 @@ fn plain_text(weld: Assessment) -> Text {
 
 fn text(weld: Assessment, page_size: Size) -> Text {
   var all = List<u8>()
-  write(weld, page_size, page => all.extend(page))
+  pages.write(Report(weld, page_size), page => all.extend(page))
   all.into_text() else panic("a report is text")
 }
 

@@ -2,7 +2,7 @@
 import markup
 import ./assessment { Assessment }
 import ./flaw { Pipe }
-import ./pages
+import ./pages { Paged }
 import ./report
 import ./svg_boxes
 import ./svg_canvas {
@@ -72,22 +72,30 @@ fn ending(weld: Assessment) -> Html {
 }
 
 // `page_size` counts indications.
-pub fn write<E>(weld: Assessment, page_size: Size = 512, add: fn([u8]) fails E) {
+pub type Picture { weld: read Assessment, page_size: Size where it > 0 }
+
+pub fn Picture.new(weld: Assessment, page_size: Size = 512) -> Picture {
   require page_size > 0
 
-  // The indications are gone through twice, so that rejected groups are painted over the others.
-  per_pass = weld.measured.size.ceil_div(page_size)
-  last = 2 * per_pass + 1
-  pages.write(last + 1, (page, edit out) => {
+  Picture { weld, page_size }
+}
+
+// The indications are gone through twice, so that rejected groups are painted over the others.
+fn Picture.pages_per_pass(self) -> Size { @weld.measured.size.ceil_div(@page_size) }
+
+pub Picture is Paged {
+  fn page_count(self) -> Size { 2 * @pages_per_pass() + 2 }
+
+  fn fill(self, page: Size, edit out: List<u8>) {
     if page == 0 {
-      out.extend(opening(weld).xml())
-      svg_boxes.add_repairs(edit out, weld)
-    } else if page == last {
-      out.extend(ending(weld).xml())
+      out.extend(opening(@weld).xml())
+      svg_boxes.add_repairs(edit out, @weld)
+    } else if page == @page_count() - 1 {
+      out.extend(ending(@weld).xml())
     } else {
-      from = (page - 1) % per_pass * page_size
-      to = min(from + page_size, weld.measured.size)
-      svg_boxes.add_members(edit out, weld, from, to, is_rejected: page > per_pass)
+      from = (page - 1) % @pages_per_pass() * @page_size
+      to = min(from + @page_size, @weld.measured.size)
+      svg_boxes.add_members(edit out, @weld, from, to, is_rejected: page > @pages_per_pass())
     }
-  }, add)
+  }
 }

@@ -94,7 +94,7 @@ fn plain_draw(weld: Assessment) -> Text {
 
 fn draw(weld: Assessment, page_size: Size = 512) -> Text {
   var all = List<u8>()
-  write(weld, page_size, page => all.extend(page))
+  pages.write(Picture(weld, page_size), page => all.extend(page))
   all.into_text() else panic("a picture is text")
 }
 
