@@ -3,6 +3,10 @@
 // Up to eight characters, with the first in the lowest byte, and spaces after the last.
 pub data Word { bytes: u64, size: Int where 0 <= it <= 8 }
 
+pub fn Word.of(text: Str) -> Word {
+  Word { bytes: text.pad_end(8).bytes.load_le64(0), size: text.size }
+}
+
 // The same for up to four.
 data ShortWord { bytes: u32, size: u8 where it <= 4 }
 
@@ -54,16 +58,12 @@ pub inline fn Word.add_to(self, edit out: List<u8>) {
   out.truncate(end)
 }
 
-// The same as `to_fixed(1)`.
-pub inline fn one_decimal(value: F64) -> Word {
-  require 0.0 <= value <= 99_999.0
+// What `to_fixed(1)` gives for every number within `error` of this one, or none if they may differ.
+pub inline fn one_decimal(value: F64, error: F64) -> Word? {
+  scaled = value * 10.0 + 0.5
+  tenths = try scaled.to_int(0, 999_999)
+  if not 20.0 * error < scaled - F64(tenths) < 1.0 - 20.0 * error { return none }
 
-  scaled = value * 10.0
-  below = scaled.floor()
-
-  // The product was rounded, so if it's just half way, the exact one may be a little short of that.
-  is_up = (scaled - below > 0.5) | ((scaled - below == 0.5) & (value.mul_add(10.0, -scaled) >= 0.0))
-  tenths = (below.to_int(0, 999_990) else panic("the value is in range")) + Int(is_up)
   digits = whole(tenths / 10)
   shift = 8 * digits.size
   point = (0x2020_2020_2020_302e + (u64(tenths % 10) << 8)) <<% shift

@@ -17,10 +17,11 @@ test "every fraction is written as a size is shown" {
   for n in 0..1000 { expect "0{fraction(n).text()}" == units.shown(Mm.units(n)) }
 }
 
-test "one decimal is rounded as the library rounds it" (any: u32) {
+test "one decimal is rounded as the library rounds it, unless it's too close to call" (any: u32) {
   half_way = F64(Int(any) % 12_000) / 10.0 + 0.05
   near = [-1, 0, 1].map(step => F64.from_bits(u64(Int(half_way.bits()) + step)))
-  for value in near + [0.0, 0.25, 1.5, 999.95, 99_999.0, F64(any) / 1_000_000.0] {
-    expect one_decimal(value).text() == value.to_fixed(1)
+  for value in near + [0.25, 999.95] { expect one_decimal(value, 1e-7) is none }
+  for value in [0.0, 1.5, 99_999.0, half_way - 1e-6, half_way + 1e-6] {
+    expect one_decimal(value, 1e-7) == Word.of(value.to_fixed(1))
   }
 }

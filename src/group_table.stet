@@ -12,7 +12,7 @@ const gap = 2
 // Room for the widest row up to its ids, and for a word that's stored past that.
 const max_row_size = 128
 
-const printable = ascii_set_where(byte => byte is ' '..='~')
+inline fn is_printable(byte: u8) -> Bool { (byte >= ' ') & (byte <= '~') }
 
 // `number_ends` has the column after each number, and `ids_at` the one where the ids begin.
 pub type GroupTable { number_ends: [Int; 5], ids_at: Int, within_limits: Result }
@@ -90,7 +90,7 @@ fn add_unusual_id(edit out: List<u8>, id: Str) {
 }
 
 inline fn add_id(edit out: List<u8>, ids: Ids, id: Id) {
-  if not ids.add_if_made_of(id, printable, edit out) { add_unusual_id(edit out, ids.text(id)) }
+  if not ids.add_if_plain(id, edit out, is_printable) { add_unusual_id(edit out, ids.text(id)) }
 }
 
 // An id of nothing but invisible marks is left out, and then so is the padding before it.

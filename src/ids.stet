@@ -1,4 +1,5 @@
 // The ids of a weld's indications, kept end to end in one list.
+import masks
 
 // No text has this byte, so it can mark where an id stops.
 const end_mark: u8 = 0xff
@@ -10,22 +11,18 @@ pub type Ids { bytes: List<u8> = [] }
 
 pub fn Ids.new() -> Ids { Ids {} }
 
-// Adds the first bytes of some text. It's quicker if there are more after them, since a copy of a
-// fixed size needs no call.
-inline fn add_first_to(edit out: List<u8>, size: Size, text: [u8]) {
-  if size <= 16 <= text.size {
-    end = out.size + size
-    out.extend(text[..16])
-    out.truncate(end)
-  } else {
-    out.extend(text[..size])
-  }
-}
-
-// The first `size` bytes have to be UTF-8.
+// Adds the first bytes of some text, which have to be UTF-8.
 pub inline fn Ids.add_first(edit self, size: Size, of: [u8]) -> Id {
   id = Id(@bytes.size)
-  add_first_to(edit @bytes, size, of)
+
+  // A copy of a fixed size needs no call.
+  if size <= 16 <= of.size {
+    @bytes.extend(of[..16])
+    @bytes.truncate(Int(id) + size)
+  } else {
+    @bytes.extend(of[..size])
+  }
+
   @bytes.push(end_mark)
   id
 }
@@ -52,13 +49,31 @@ pub fn Ids.text(self, id: Id) -> Str { @get(id).utf8() else panic("an id was add
 
 pub inline fn Ids.prefetch(self, id: Id) { @bytes.prefetch(Int(id)) }
 
-// Adds an id to `out` and returns true, unless it has a byte that isn't `allowed`.
-pub inline fn Ids.add_if_made_of(self, id: Id, allowed: AsciiSet, edit out: List<u8>) -> Bool {
-  start = Int(id)
-  end = @bytes.skip(start, allowed)
-  if @bytes[end] != end_mark { return false }
-  add_first_to(edit out, end - start, @bytes[start..])
-  true
+// Adds an id to `out` and returns true, unless it has a byte that isn't allowed, or is one of the
+// last few. Only ASCII can be allowed.
+pub inline fn Ids.add_if_plain(
+  self,
+  id: Id,
+  edit out: List<u8>,
+  is_allowed: fn(u8) -> Bool,
+) -> Bool {
+  size_before = out.size
+  var at = Int(id)
+  while at + 16 <= @bytes.size {
+    sixteen = @bytes[at..][..16]
+    out.extend(sixteen)
+    others = masks.bitmask_x16(lane => not is_allowed(sixteen[lane]))
+    if others != 0 {
+      if sixteen[others.trailing_zeros()] != end_mark { break }
+      out.truncate(out.size - 16 + others.trailing_zeros())
+      return true
+    }
+
+    at += 16
+  }
+
+  out.truncate(size_before)
+  false
 }
 
 // Passes on an id and its end mark, eight bytes at a time, and padded with zeros.

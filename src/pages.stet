@@ -21,6 +21,17 @@ fn fill_from<T: Paged>(document: T, first: Size, edit pages: List<List<u8>>) {
 
 // Passes the pages to `add` in order, while other cores fill the next ones.
 pub fn write<T: Paged, E>(document: T, add: nonblocking fn([u8]) fails E) {
+  // A short document isn't worth starting threads for.
+  if document.page_count() <= at_once {
+    for number in 0..document.page_count() {
+      var page = List<u8>()
+      document.fill(number, edit page)
+      add(page)
+    }
+
+    return
+  }
+
   var ready = List.filled(at_once, List<u8>()), next = List.filled(at_once, List<u8>()), first = 0
   fill_from(document, first, edit ready)
   while not ready.is_empty() {

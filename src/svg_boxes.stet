@@ -1,15 +1,23 @@
 // The picture's rectangles for repairs, groups and indications. There can be a million of them, so
 // they're written as bytes, and any text that isn't plain is escaped by way of Html.
 import markup
-import ./assessment { Assessment, stretch_name }
-import ./figures { Word, one_decimal }
-import ./flaw { Flaw, Pipe }
+import ./assessment { Assessment, group_name, stretch_name }
+import ./figures { Word }
+import ./flaw { Flaw, Packed, Pipe }
 import ./ids { Id, Ids }
 import ./report
-import ./svg_canvas { Paint, least_pixels, x_of, y_of }
-import ./units { Mm, shown }
+import ./svg_canvas { Paint, RoughScale, least_pixels, pixels, rough_error, x_of, y_of }
+import ./units { shown }
 
-const needs_no_escape = ascii_set_where(byte => byte is ' '..='~' and not `<>&"'`.has(byte))
+inline fn needs_no_escape(byte: u8) -> Bool {
+  (byte >= ' ')
+    & (byte <= '~')
+    & (byte != '<')
+    & (byte != '>')
+    & (byte != '&')
+    & (byte != '"')
+    & (byte != '\'')
+}
 
 fn escaped(words: Str) -> Text {
   html: Html = "{words}"
@@ -17,54 +25,63 @@ fn escaped(words: Str) -> Text {
 }
 
 // What comes between a rectangle's height and its tip.
-fn style(paint: Paint) -> Text {
+fn style_of(paint: Paint) -> Text {
   "\"\n  fill=\"{paint.color}\" fill-opacity=\"{paint.opacity}\" stroke=\"{paint.outline}\"><title>"
 }
 
-const styles: List<Text> = Paint.all.map(paint => style(paint))
+const styles: List<Text> = Paint.all.map(paint => style_of(paint))
 
-// A rectangle's place in the picture. `wrapped_width` is that of its second piece, if it crosses
-// the datum.
-data Area { x: Word, y: Word, width: Word, height: Word, wrapped_width: Word? }
+// A rectangle's place in the picture.
+data Area { x: Word, y: Word, width: Word, height: Word }
 
-inline fn width_of(from: Mm, to: Mm, pipe: Pipe) -> Word {
-  one_decimal(max(x_of(to, pipe) - x_of(from, pipe), least_pixels))
+// There are two if the box crosses the datum.
+fn exact_areas(box: Flaw, pipe: Pipe) -> List<Area> {
+  y = y_of(box.top, pipe)
+  height = max(y_of(box.bottom, pipe) - y, least_pixels)
+  box.arc.unrolled(pipe.circumference).map(piece => {
+    x = x_of(piece.start, pipe)
+    width = max(x_of(piece.start + piece.length, pipe) - x, least_pixels)
+    Area {
+      x: Word.of(pixels(x)),
+      y: Word.of(pixels(y)),
+      width: Word.of(pixels(width)),
+      height: Word.of(pixels(height)),
+    }
+  })
 }
 
-inline fn area_of(box: Flaw, pipe: Pipe) -> Area {
-  end = box.arc.start + box.arc.length
-  y = y_of(box.top, pipe)
+inline fn rounded(rough: F64) -> Word? { figures.one_decimal(rough, rough_error) }
+
+// The same without dividing. It's none if there are two, or if the errors might change the
+// rounding.
+inline fn quick_area(box: Packed, pipe: Pipe, rough: RoughScale) -> Area? {
+  if Int(box.start) + Int(box.length) > pipe.circumference.units { return none }
   Area {
-    x: one_decimal(x_of(box.arc.start, pipe)),
-    y: one_decimal(y),
-    width: width_of(box.arc.start, min(end, pipe.circumference), pipe),
-    height: one_decimal(max(y_of(box.bottom, pipe) - y, least_pixels)),
-    wrapped_width: if end > pipe.circumference {
-      width_of(0, end - pipe.circumference, pipe)
-    } else {
-      none
-    },
+    x: try rounded(rough.x_of(box.start)),
+    y: try rounded(rough.y_of(box.top)),
+    width: try rounded(max(rough.across * F64(box.length), least_pixels)),
+    height: try rounded(max(rough.down * F64(box.bottom - box.top), least_pixels)),
   }
 }
 
-// Adds a rectangle for each piece. The tip shows when the pointer is over it.
-inline fn Area.add_to(self, edit out: List<u8>, paint: Paint, add_tip: fn(edit List<u8>)) {
-  var x = @x, width = @width, rest = @wrapped_width
-  loop {
-    out.extend(`<rect x="`)
-    x.add_to(edit out)
-    out.extend(`" y="`)
-    @y.add_to(edit out)
-    out.extend(`" width="`)
-    width.add_to(edit out)
-    out.extend(`" height="`)
-    @height.add_to(edit out)
-    out.extend(styles[Int(paint)])
-    add_tip(edit out)
-    out.extend("</title></rect>\n")
+// The tip shows when the pointer is over the rectangle.
+inline fn Area.add_to(self, edit out: List<u8>, style: [u8], add_tip: fn(edit List<u8>)) {
+  out.extend(`<rect x="`)
+  @x.add_to(edit out)
+  out.extend(`" y="`)
+  @y.add_to(edit out)
+  out.extend(`" width="`)
+  @width.add_to(edit out)
+  out.extend(`" height="`)
+  @height.add_to(edit out)
+  out.extend(style)
+  add_tip(edit out)
+  out.extend("</title></rect>\n")
+}
 
-    width = rest.take() else return
-    x = one_decimal(svg_canvas.wall_left)
+fn add_box(edit out: List<u8>, box: Flaw, pipe: Pipe, paint: Paint, tip: Str) {
+  for area in exact_areas(box, pipe) {
+    area.add_to(edit out, styles[Int(paint)], (edit rest) => rest.extend(tip))
   }
 }
 
@@ -72,9 +89,13 @@ pub fn add_repairs(edit out: List<u8>, weld: Assessment) {
   for index, stretch in weld.stretches {
     span = "{shown(stretch.arc.start)} to {shown(stretch.arc.end(weld.pipe.circumference))}"
     cut = Flaw { arc: stretch.arc, top: 0, bottom: stretch.depth }
-    area_of(cut, weld.pipe).add_to(edit out, :repair, (edit tip) => {
-      tip.extend("{stretch_name(index)}: {span}, {shown(stretch.depth)} deep")
-    })
+    add_box(
+      edit out,
+      cut,
+      weld.pipe,
+      :repair,
+      "{stretch_name(index)}: {span}, {shown(stretch.depth)} deep",
+    )
   }
 }
 
@@ -84,51 +105,85 @@ fn outcome_of(weld: Assessment, number: Size) -> Text {
 }
 
 inline fn add_id(edit out: List<u8>, ids: Ids, id: Id) {
-  if not ids.add_if_made_of(id, needs_no_escape, edit out) { out.extend(escaped(ids.text(id))) }
+  if not ids.add_if_plain(id, edit out, needs_no_escape) { out.extend(escaped(ids.text(id))) }
 }
 
-inline fn add_name(edit out: List<u8>, number: Size, outcome: Str) {
+inline fn add_name(edit out: List<u8>, number: Size) {
   out.push('G')
   out.extend_number(number + 1, 10)
   out.extend(": ")
-  out.extend(outcome)
 }
 
-// Adds the groups' members from `from` up to `to`, each group's box before its first. It leaves out
-// either the rejected groups or the others.
-pub simd fn add_members(
+// Adds a group's members from `from` up to `to`, and its box if they begin with its first.
+inline fn add_group(
   edit out: List<u8>,
   weld: Assessment,
+  number: Size,
   from: Size,
   to: Size,
-  is_rejected: Bool,
+  rough: RoughScale,
+  outer: Paint,
+  inner: Paint,
+  outcome: Str,
 ) {
-  outer: Paint = if is_rejected { :rejected_group } else { :group }
-  inner: Paint = if is_rejected { :rejected_member } else { :indication }
-  var outcome = "within the limits"
-  for number in weld.groups.number_at(from)..=weld.groups.number_at(to - 1) {
-    if weld.is_rejected[number] != is_rejected { continue }
-    if is_rejected { outcome = outcome_of(weld, number) }
+  box = weld.groups.boxes[number]
+  around = quick_area(box, weld.pipe, rough)
+  start = weld.groups.start_of(number)
+  if start >= from {
+    if around is some(area) {
+      area.add_to(edit out, styles[Int(outer)], (edit tip) => {
+        add_name(edit tip, number)
+        tip.extend(outcome)
+      })
+    } else {
+      add_box(edit out, box.unpacked(), weld.pipe, outer, "{group_name(number)}: {outcome}")
+    }
+  }
 
-    box = weld.groups.boxes[number]
-    around = area_of(box.unpacked(), weld.pipe)
-    start = weld.groups.start_of(number)
-    if start >= from {
-      around.add_to(edit out, outer, (edit tip) => add_name(edit tip, number, outcome))
+  for at in max(start, from)..min(weld.groups.ends[number], to) {
+    if at + 8 < to {
+      weld.ids.prefetch(weld.measured[weld.groups.members[at + 8]].id)
     }
 
-    for at in max(start, from)..min(weld.groups.ends[number], to) {
-      if at + 8 < to {
-        weld.ids.prefetch(weld.measured[weld.groups.members[at + 8]].id)
-      }
-
-      member = weld.measured[weld.groups.members[at]]
-      area = if member.flaw == box { around } else { area_of(member.flaw.unpacked(), weld.pipe) }
-      area.add_to(edit out, inner, (edit tip) => {
+    member = weld.measured[weld.groups.members[at]]
+    own = if member.flaw == box { around } else { quick_area(member.flaw, weld.pipe, rough) }
+    if own is some(area) {
+      area.add_to(edit out, styles[Int(inner)], (edit tip) => {
         add_id(edit tip, weld.ids, member.id)
         tip.extend(", in ")
-        add_name(edit tip, number, outcome)
+        add_name(edit tip, number)
+        tip.extend(outcome)
       })
+    } else {
+      tip = "{escaped(weld.ids.text(member.id))}, in {group_name(number)}: {outcome}"
+      add_box(edit out, member.flaw.unpacked(), weld.pipe, inner, tip)
     }
+  }
+}
+
+// Adds the accepted groups' members from `from` up to `to`, and the boxes around them.
+pub simd fn add_accepted(edit out: List<u8>, weld: Assessment, from: Size, to: Size) {
+  rough = RoughScale(weld.pipe)
+  for number in weld.groups.number_at(from)..=weld.groups.number_at(to - 1) {
+    if weld.is_rejected[number] { continue }
+    add_group(edit out, weld, number, from, to, rough, :group, :indication, "within the limits")
+  }
+}
+
+pub simd fn add_rejected(edit out: List<u8>, weld: Assessment, from: Size, to: Size) {
+  rough = RoughScale(weld.pipe)
+  for number in weld.groups.number_at(from)..=weld.groups.number_at(to - 1) {
+    if not weld.is_rejected[number] { continue }
+    add_group(
+      edit out,
+      weld,
+      number,
+      from,
+      to,
+      rough,
+      :rejected_group,
+      :rejected_member,
+      outcome_of(weld, number),
+    )
   }
 }

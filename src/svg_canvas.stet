@@ -1,7 +1,7 @@
 // Where things go in the picture, and the shapes that it's made of. Each direction has its own
 // scale, since a wall is about a hundredth of the circumference.
 import markup
-import ./flaw { Pipe }
+import ./flaw { Microns, Pipe }
 import ./units { Mm }
 
 // The wall's place in the picture, in pixels.
@@ -26,13 +26,30 @@ pub table Paint   | color: Str | opacity: F64 | outline: Str {
 
 pub type Anchor = start | middle | end
 
-pub inline fn x_of(position: Mm, pipe: Pipe) -> F64 {
+pub fn x_of(position: Mm, pipe: Pipe) -> F64 {
   wall_left + wall_width * F64(position) / F64(pipe.circumference)
 }
 
-pub inline fn y_of(depth: Mm, pipe: Pipe) -> F64 {
-  wall_top + wall_height * F64(depth) / F64(pipe.wall)
+pub fn y_of(depth: Mm, pipe: Pipe) -> F64 { wall_top + wall_height * F64(depth) / F64(pipe.wall) }
+
+// Pixels for each micrometre. It gives x_of's and y_of's answers by multiplying, but only to within
+// a small part of `rough_error`.
+pub data RoughScale { across: F64, down: F64 }
+
+pub const rough_error = 1e-7
+
+pub fn RoughScale.new(pipe: Pipe) -> RoughScale {
+  RoughScale {
+    across: wall_width / F64(pipe.circumference.units),
+    down: wall_height / F64(pipe.wall.units),
+  }
 }
+
+pub inline fn RoughScale.x_of(self, position: Microns) -> F64 {
+  wall_left + @across * F64(position)
+}
+
+pub inline fn RoughScale.y_of(self, depth: Microns) -> F64 { wall_top + @down * F64(depth) }
 
 pub fn pixels(value: F64) -> Text { value.to_fixed(1) }
 

@@ -95,7 +95,11 @@ pub Picture is Paged {
     } else {
       from = (page - 1) % @pages_per_pass() * @page_size
       to = min(from + @page_size, @weld.measured.size)
-      svg_boxes.add_members(edit out, @weld, from, to, is_rejected: page > @pages_per_pass())
+      if page <= @pages_per_pass() {
+        svg_boxes.add_accepted(edit out, @weld, from, to)
+      } else {
+        svg_boxes.add_rejected(edit out, @weld, from, to)
+      }
     }
   }
 }

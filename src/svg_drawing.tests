@@ -123,3 +123,11 @@ test "an id can't add markup" {
   picture = draw(assessed_alone([flaw_at(0, 1)], tallest: 3, id: "<script>&\u{1}"))
   expect picture.contains("<title>&lt;script&gt;&amp;\u{fffd}0, in G1")
 }
+
+test "a size that's half way between two tenths of a pixel is rounded as in the plain version" {
+  // On this pipe, 1.25 mm is 1.35 pixels across.
+  flaws =
+    List.filled_by(40, i => flaw_at(Mm.units(i * 22_500 + 1250), Mm.units(3750 + i % 3 * 2500)))
+  weld = assessed_alone(flaws, tallest: each(Mm(1), Mm(3)))
+  expect draw(weld) == plain_draw(weld)
+}
