@@ -82,7 +82,7 @@ pub fn assess(take all: Indications, rules: Project) -> Assessment {
   Project { pipe, spacing, acceptance, repair } = rules
   ordering.sort(edit all.measured, all.ids, pipe.circumference)
   Indications { ids, measured, unmeasured } = take all
-  made = grouping.group(parallel.map(measured, each => each.flaw), spacing, pipe)
+  made = grouping.group(measured.map(each => each.flaw), spacing, pipe)
 
   is_rejected = parallel.map(
     made.boxes,

@@ -88,6 +88,9 @@ inline fn Growing.finish(
 // Merges one screen's flaws among themselves.
 simd fn merged_screen(edit boxes: [Packed], edit links: [Link], layout: Layout) -> Screen {
   simd512.enable()
+
+  // They're zeros already, but fresh memory costs twice as much if it's read before it's written.
+  links.fill(0)
   for edit box in boxes {
     box = layout.spacings.closed(box.unpacked(), layout.pipe).packed()
   }

@@ -36,7 +36,7 @@ pub fn Ids.extend(edit self, more: Ids) -> Id {
   shift
 }
 
-pub fn Ids.reserve_for(edit self, times: Size) { @bytes.reserve_exact(@bytes.size * times) }
+pub fn Ids.reserve(edit self, bytes: Size) { @bytes.reserve_exact(bytes) }
 
 pub fn Ids.clear(edit self) { @bytes.clear() }
 

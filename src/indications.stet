@@ -39,10 +39,13 @@ pub fn Indications.extend(edit self, more: Indications) {
   for each in more.unmeasured { @unmeasured.push(Unmeasured { ..each, id: each.id + shift }) }
 }
 
-// Makes room for this many times what it has, so that the lists needn't be moved as they grow.
-pub fn Indications.reserve_for(edit self, times: Size) {
-  @ids.reserve_for(times)
-  @measured.reserve_exact(@measured.size * times)
+// Has room for a typical file of this size, so that the lists needn't be moved as they grow.
+// Room that isn't used takes no memory.
+pub fn Indications.with_room_for(file_size: Size) -> Indications {
+  var all = Indications {}
+  all.ids.reserve(file_size / 2)
+  all.measured.reserve_exact(file_size / 20)
+  all
 }
 
 pub fn Indications.clear(edit self) {

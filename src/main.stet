@@ -41,11 +41,7 @@ fn read_quickly(path: Path, rules: Project) -> Indications? {
   if io.stat(path)?.kind != :file { return none }
   file = io.open(path)
   file.fail_if_changed(() => {
-    quick_file.read(
-      file.size(),
-      rules.pipe,
-      read_at: (at, edit buffer) => file.read_at(at, edit buffer),
-    )
+    quick_file.read(file.size(), rules.pipe, read_exact: (at, size) => file.read_exact(at, size))
   })
 }
 

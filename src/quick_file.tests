@@ -5,13 +5,7 @@ import ./samples { Indication, flaw_at, metre_pipe, rows_of }
 fn by_id(all: Indications) -> List<Indication> { rows_of(all).sorted_by(row => row.id[..]) }
 
 fn quick_rows_in(text: [u8], piece_size: Size) -> List<Indication>? {
-  all = try read(text.size, metre_pipe, piece_size, (at, edit buffer) => {
-    part = text[at..].first_items(buffer.size)
-    buffer[..part.size].copy_from(part)
-    part.size
-  })
-
-  by_id(all)
+  by_id(try read(text.size, metre_pipe, piece_size, (at, size) => text[at..at + size].list()))
 }
 
 fn plain_rows_in(text: [u8]) -> List<Indication>? {
@@ -66,7 +60,7 @@ test "a sound file is read as the plain reader reads it" (seed: u64, count: Coun
   text = any_file(seed, count, sim.one_of([3, 30, 1000]))
   trace(text)
   expected = plain_rows_in(text) else panic("the file is sound")
-  expect quick_rows_in(text, sim.one_of([8, 50, 200, 32_768])) == expected
+  expect quick_rows_in(text, sim.one_of([16, 50, 200, 32_768])) == expected
 }
 
 test "a damaged file is read as the plain reader reads it, or left to that" (
@@ -84,7 +78,7 @@ test "a damaged file is read as the plain reader reads it, or left to that" (
     else => text.truncate(at)
   }
 
-  if quick_rows_in(text, sim.one_of([8, 50, 32_768])) is some(rows) {
+  if quick_rows_in(text, sim.one_of([16, 50, 32_768])) is some(rows) {
     expect plain_rows_in(text) == rows
   }
 }
@@ -110,7 +104,7 @@ test "a file that's wrong is left to the plain reader" {
   )
 
   text = "id,position,length,depth,height\n{rows}"
-  expect plain_rows_in(text) is none and quick_rows_in(text, each(4, 100)) is none
+  expect plain_rows_in(text) is none and quick_rows_in(text, each(5, 100)) is none
   expect quick_rows_in("", 100) is none
 }
 

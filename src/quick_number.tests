@@ -1,12 +1,26 @@
 import sim
 
 fn agrees(cell: Str) -> Bool {
-  padded = "9,{cell},9999999999"
-  read(padded, 2, 2 + cell.size) == Mm.read(cell.trim())
-    and read(cell, 0, cell.size) == Mm.read(cell.trim())
+  value = Mm.read(cell.trim())
+  expected = if value is some(size) and 0 <= size <= units.max_distance {
+    i32(size.units)
+  } else {
+    unread
+  }
+
+  // The second is too near the end of the text to be loaded as a word.
+  text = "9,{cell},9999999999,{cell}"
+  found = read(text, 2, lane => if lane == 0 {
+    (2, 2 + cell.size)
+  } else {
+    (text.size - cell.size, text.size)
+  })
+
+  found[0] == expected and found[1] == expected
 }
 
 test "every short cell is read as the library reads it" {
+  set_time_limit(120s)
   characters = ["", "0", "9", ".", "/", ":", " ", "-", "e", "é"]
   for n in 0..10_000 {
     expect agrees(

@@ -1,9 +1,10 @@
 // Reads some whole lines of an indications file by SIMD. Whatever isn't an ordinary row with all
 // its measurements is handed to the plain reader, so the rules for those are only written there.
 import masks
+import cpu/simd512
 import ./flaw { Packed, Pipe }
 import ./indications { Columns, Indications, Measured }
-import ./quick_number
+import ./quick_number { at_once }
 
 // `line` is the file's first, with its ending.
 pub data Header { line: Text, columns: Columns }
@@ -16,7 +17,7 @@ pub fn Header.of(line: [u8]) -> Header? {
 // The lists are kept from one run of lines to the next, to save allocating them.
 pub type Rows {
   pub found: Indications = Indications {},
-  cell_ends: List<u32> = [],
+  cell_starts: List<u32> = [],
   unusual: List<u8> = [],
 }
 
@@ -36,12 +37,13 @@ inline fn marks_in(block: [u8]) -> Marks {
   }
 }
 
-// Finds every comma and line feed, and returns the number of lines. Returns none if there's a quote
-// or a stray carriage return, since then those may not be where the cells end.
-inline fn find_cell_ends(lines: [u8], edit ends: List<u32>) -> Int? {
+// Lists 0 and the place after every comma and line feed, and returns the number of lines. Returns
+// none if there's a quote or a stray carriage return, since then the cells may be somewhere else.
+inline fn find_cell_starts(lines: [u8], edit starts: List<u32>) -> Int? {
   var line_count = 0, unusual: u64 = 0, carried: u64 = 0, last_block = [u8(0); 64]
   last_block[..lines.size % 64].copy_from(lines.last_items(lines.size % 64))
-  ends.clear()
+  starts.clear()
+  starts.push(0)
   for at in 0..=lines.size by 64 {
     marks = marks_in(if at + 64 <= lines.size { lines[at..][..64] } else { last_block[..] })
     line_count += marks.line_feeds.count_ones()
@@ -49,81 +51,96 @@ inline fn find_cell_ends(lines: [u8], edit ends: List<u32>) -> Int? {
     carried = marks.returns >> 63
 
     // Adding a dozen at a time, and dropping the spare ones, saves a branch for each.
-    size = ends.size + marks.separators.count_ones()
+    size = starts.size + marks.separators.count_ones()
     var left = marks.separators
     while left != 0 {
-      ends.grow_by(12, 0)
-      edit dozen = ends.last_items(12)
+      starts.grow_by(12, 0)
+      edit dozen = starts.last_items(12)
       for k in 0..12 {
-        dozen[k] = u32(at) +% u32(left.trailing_zeros())
+        dozen[k] = u32(at + 1) +% u32(left.trailing_zeros())
         left &= left -% 1
       }
     }
 
-    ends.truncate(size)
+    starts.truncate(size)
   }
 
   if unusual == 0 { line_count } else { none }
 }
 
-// One line's cells, which the last of `ends` is the line feed after.
-data Row { text: [u8], start: Size, ends: [u32] }
+// Up to 64 lines, each with `width` cells. `starts` has one more, for the line after.
+data Batch { text: [u8], starts: [u32], width: Size, count: Size }
 
-inline fn Row.cell(self, column: Size) -> (Size, Size) {
-  start = if column == 0 { @start } else { Int(@ends[column - 1]) + 1 }
-  end = Int(@ends[column])
-  (start, if end > start and @text[end - 1] == '\r' { end - 1 } else { end })
+inline fn Batch.cell(self, row: Int, column: Size) -> (Size, Size) {
+  at = row * @width + column
+  (start, end) = (Int(@starts[at]), Int(@starts[at + 1]) - 1)
+  has_return = column == @width - 1 and @text[end - 1] == '\r'
+  (start, end - Int(has_return))
 }
 
-// In micrometres.
-inline fn Row.number(self, column: Size) -> Int? {
-  (start, end) = @cell(column)
-  (try quick_number.read(@text, start, end)).units
-}
-
-inline fn Row.flaw(self, columns: Columns, pipe: Pipe) -> Packed? {
-  start = try @number(columns.position)
-  length = try @number(columns.length)
-  depth = try @number(columns.depth)
-  height = if columns.height is some(column) { try @number(column) } else { depth }
-  lap = pipe.circumference.units
-  if not (0 <= start < lap and 0 < length <= lap and 0 < height <= depth <= pipe.wall.units) {
-    return none
-  }
-
-  Packed { start: i32(start), length: i32(length), top: i32(depth - height), bottom: i32(depth) }
-}
-
-// Returns false, and adds nothing, unless it's an ordinary row.
-inline fn Row.add_to(self, edit found: Indications, columns: Columns, pipe: Pipe) -> Bool {
-  measured = @flaw(columns, pipe) else return false
-  var (start, end) = @cell(columns.id)
-  while start < end and is_trimmed(@text[start]) { start += 1 }
-  while start < end and is_trimmed(@text[end - 1]) { end -= 1 }
-  if start == end { return false }
-  found.measured.push(Measured {
-    id: found.ids.add_first(end - start, of: @text[start..]),
-    flaw: measured,
-  })
-
-  true
+simd fn Batch.numbers(self, column: Size) -> [i32; at_once] {
+  simd512.enable()
+  quick_number.read(@text, @count, row => @cell(row, column))
 }
 
 inline fn is_trimmed(byte: u8) -> Bool { byte <= ' ' and byte is ' ' | '\t' | '\u{c}' }
 
+inline fn Batch.id(self, row: Int, column: Size) -> (Size, Size) {
+  var (start, end) = @cell(row, column)
+  while start < end and is_trimmed(@text[start]) { start += 1 }
+  while start < end and is_trimmed(@text[end - 1]) { end -= 1 }
+  (start, end)
+}
+
+inline fn Batch.add_to(
+  self,
+  edit found: Indications,
+  edit unusual: List<u8>,
+  columns: Columns,
+  pipe: Pipe,
+) {
+  (lap, wall) = (i32(pipe.circumference.units), i32(pipe.wall.units))
+  positions = @numbers(columns.position)
+  lengths = @numbers(columns.length)
+  depths = @numbers(columns.depth)
+  heights = if columns.height is some(column) { @numbers(column) } else { depths }
+  for row in 0..@count {
+    (start, length, depth, height) = (positions[row], lengths[row], depths[row], heights[row])
+    (id_start, id_end) = @id(row, columns.id)
+    if id_start < id_end
+        and 0 <= start < lap
+        and 0 < length <= lap
+        and 0 < height <= depth <= wall {
+      id = found.ids.add_first(id_end - id_start, of: @text[id_start..])
+      found.measured.push(Measured {
+        id,
+        flaw: Packed { start, length, top: depth - height, bottom: depth },
+      })
+    } else {
+      unusual.extend(@text[Int(@starts[row * @width])..Int(@starts[(row + 1) * @width])])
+    }
+  }
+}
+
 simd fn Rows.add_ordinary(edit self, lines: [u8], columns: Columns, pipe: Pipe) {
-  line_count = find_cell_ends(lines, edit @cell_ends)
-  count = columns.count
-  var is_regular = line_count is some(total) and @cell_ends.size == total * count
-  for at in count - 1..@cell_ends.size by count { is_regular &= lines[Int(@cell_ends[at])] == '\n' }
+  width = columns.count
+  line_count = find_cell_starts(lines, edit @cell_starts) else return @unusual.extend(lines)
+  var is_regular = @cell_starts.size == line_count * width + 1
+  for at in width..@cell_starts.size by width {
+    is_regular &= lines[Int(@cell_starts[at]) - 1] == '\n'
+  }
+
   if not is_regular { return @unusual.extend(lines) }
 
-  var start = 0
-  for first in 0..@cell_ends.size by count {
-    row = Row { text: lines, start, ends: @cell_ends[first..][..count] }
-    end = Int(row.ends[count - 1]) + 1
-    if not row.add_to(edit @found, columns, pipe) { @unusual.extend(lines[start..end]) }
-    start = end
+  for first in 0..line_count by at_once {
+    batch = Batch {
+      text: lines,
+      starts: @cell_starts[first * width..],
+      width,
+      count: min(line_count - first, at_once),
+    }
+
+    batch.add_to(edit @found, edit @unusual, columns, pipe)
   }
 }
 
