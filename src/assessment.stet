@@ -1,7 +1,7 @@
 // Groups a weld's indications, judges each group and plans the repairs.
 import parallel
 import ./acceptance { Acceptance, Reason }
-import ./flaw { Pipe }
+import ./flaw { Packed, Pipe }
 import ./grouping
 import ./groups { Groups }
 import ./ids { Ids }
@@ -44,6 +44,19 @@ pub fn Assessment.verdict(self) -> Verdict {
   if @unmeasured.is_empty() { :pass } else { :incomplete }
 }
 
+// Says whether each box is rejected.
+fn judged(boxes: [Packed], rules: Acceptance, pipe: Pipe) -> List<Bool> {
+  claim result.size == boxes.size
+  claim every at in 0..boxes.size { result[at] == not rules.accepts(boxes[at].unpacked(), pipe) }
+
+  // A short list isn't worth starting threads for.
+  if boxes.size < 4096 {
+    return boxes.map(box => not rules.reasons_to_reject(box.unpacked(), pipe).is_empty())
+  }
+
+  parallel.map(boxes, box => not rules.reasons_to_reject(box.unpacked(), pipe).is_empty())
+}
+
 fn numbers_of(is_chosen: [Bool]) -> List<Size> {
   claim every number in result { number < is_chosen.size and is_chosen[number] }
   claim every number in 0..is_chosen.size {
@@ -84,10 +97,7 @@ pub fn assess(take all: Indications, rules: Project) -> Assessment {
   Indications { ids, measured, unmeasured } = take all
   made = grouping.group(measured.map(each => each.flaw), spacing, pipe)
 
-  is_rejected = parallel.map(
-    made.boxes,
-    box => not acceptance.reasons_to_reject(box.unpacked(), pipe).is_empty(),
-  )
+  is_rejected = judged(made.boxes, acceptance, pipe)
   rejected = numbers_of(is_rejected)
   stretches = repair.plan(rejected.map(number => made.flaw(number)), pipe.circumference)
   by_id = unmeasured.sorted_by(each => ids.get(each.id))

@@ -1,6 +1,6 @@
 import random
 import ./acceptance { Limit }
-import ./flaw { Flaw, Packed }
+import ./flaw { Flaw }
 import ./repair { Repair }
 import ./samples { Indication, PipeSize, any_weld, fixed_spacings, flaw_at, gathered, metre_pipe }
 import ./units { Mm }

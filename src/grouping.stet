@@ -12,6 +12,9 @@ import ./screen { Screen, Slot, lanes }
 
 pub type PerScreen = Int where 1 <= it <= screen.max_flaws
 
+// How many of the longest boxes are settled before all the pairs are compared.
+const early_tries = 24
+
 // `first` is the index of the first flaw, when only some of a weld's screens are being merged.
 data Layout { spacings: Spacings, pipe: Pipe, per_screen: PerScreen, first: Size = 0 }
 
@@ -189,7 +192,10 @@ pub fn group(
   })
 
   // In a crowded weld a long box may swallow the rest, and leave few pairs to compare.
-  for index in longest { settle(index, edit screens, edit boxes, edit links, layout) }
+  longest.sort_by_int(index => -Int(boxes[index].length))
+  for index in longest.first_items(early_tries) {
+    settle(index, edit screens, edit boxes, edit links, layout)
+  }
 
   for index in all_pairs.unsettled(screens, boxes, per_screen, spacings, pipe) {
     settle(index, edit screens, edit boxes, edit links, layout)

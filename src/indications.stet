@@ -43,7 +43,7 @@ pub fn Indications.extend(edit self, more: Indications) {
 // Room that isn't used takes no memory.
 pub fn Indications.with_room_for(file_size: Size) -> Indications {
   var all = Indications {}
-  all.ids.reserve(file_size / 2)
+  all.ids.reserve(file_size / 4)
   all.measured.reserve_exact(file_size / 20)
   all
 }

@@ -66,6 +66,19 @@ fn is_ordinary(path: Path) -> Bool {
   (found?.kind else :file) == :file and not "{path}".starts_with("/dev/")
 }
 
+// The system writes and syncs a file faster if each write stops at a multiple of this.
+const write_size = 256 * 1024
+
+fn add_aligned(edit file: file_changes.Writer, bytes: [u8]) {
+  var rest = bytes
+  while not rest.is_empty() {
+    part = rest.first_items(write_size - file.position() % write_size)
+    file.add(part)
+    if file.position() % write_size == 0 { file.flush() }
+    rest = rest[part.size..]
+  }
+}
+
 fn save_picture(path: Path, weld: Assessment, options: Options) {
   if io.is_same_file(path, options.rules.path())
       or io.is_same_file(path, options.indications.path()) {
@@ -74,7 +87,10 @@ fn save_picture(path: Path, weld: Assessment, options: Options) {
 
   picture = Picture(weld)
   if is_ordinary(path) {
-    file_changes.save_by_writer(path, (edit file) => pages.write(picture, page => file.add(page)))
+    file_changes.save_by_writer(
+      path,
+      (edit file) => pages.write(picture, page => add_aligned(edit file, page)),
+    )
   } else {
     io.save_or_print(path, add => pages.write_in_turn(picture, add))
   }
