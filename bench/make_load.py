@@ -44,10 +44,14 @@ def weld(rng, count):
     return "\n".join(lines) + "\n"
 
 
-folder = pathlib.Path(sys.argv[1])
-folder.mkdir(parents=True, exist_ok=True)
-(folder / "rules.json").write_text(json.dumps(RULES, indent=2))
-for number in range(20):
+def numbered_weld(number):
     rng = random.Random(number)
-    count = 300_000 if number == 7 else rng.randint(98_000, 102_000)
-    (folder / f"weld{number:02}.csv").write_text(weld(rng, count))
+    return weld(rng, 300_000 if number == 7 else rng.randint(98_000, 102_000))
+
+
+if __name__ == "__main__":
+    folder = pathlib.Path(sys.argv[1])
+    folder.mkdir(parents=True, exist_ok=True)
+    (folder / "rules.json").write_text(json.dumps(RULES, indent=2))
+    for number in range(20):
+        (folder / f"weld{number:02}.csv").write_text(numbered_weld(number))

@@ -1,5 +1,4 @@
 // Reads the sizes in up to 64 cells by SIMD, with each cell's bytes in one lane.
-import hint
 import masks
 import ./units { Distance, Mm }
 
@@ -45,7 +44,6 @@ inline fn read_word(word: u64, size: u64) -> i32 {
 }
 
 fn read_slowly(cell: [u8]) -> i32 {
-  hint.no_inline()
   value = Mm.read(cell.trim().utf8() else return unread) else return unread
   if Distance.of(value) is some(distance) { i32(distance.units) } else { unread }
 }

@@ -1,5 +1,5 @@
 // Reads some whole lines of an indications file by SIMD. Whatever isn't an ordinary row with all
-// its measurements is handed to the plain reader, so the rules for those are only written there.
+// its measurements in range is handed to the plain reader, which decides what to make of it.
 import masks
 import cpu/simd512
 import ./flaw { Packed, Pipe }

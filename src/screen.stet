@@ -3,7 +3,6 @@
 // A lane is one byte. It holds the first or last cell of a 256 by 256 grid that a flaw and its
 // reach touch. Flaws that share no cell can't interact, and the exact rule decides the few pairs
 // that do.
-import hint
 import masks
 import ./flaw { Packed, Pipe }
 import ./interaction { Spacings }
@@ -76,7 +75,6 @@ inline fn Screen.outline_with(self, given: Packed, reaches: Reaches) -> Outline 
   wraps = along.crosses_datum(@pipe)
   if wraps {
     // One end comes back onto the pipe. If they pass each other, every cell is reached.
-    hint.cold_path()
     if along.from < 0 {
       along.from += @pipe.circumference.units
     } else {

@@ -82,3 +82,21 @@ for around, through in itertools.product(["smaller", "larger", "mean"], repeat=2
     expected = plain_groups(flaws, spacings)
     assert 128 < len(expected) < 850, "the weld should merge in part, and fill several blocks"
     assert program_groups(flaws, spacings) == expected, spacings
+
+# A weld that fills several screens. Long thin flaws join those of different screens, and some of
+# them cross the datum.
+for basis in ["smaller", "larger", "mean"]:
+    spacings = {
+        "around": {"fixed": 0.5, "percent": 10, "of": basis},
+        "through": {"fixed": 0, "percent": 10, "of": basis},
+    }
+
+    flaws = []
+    for index in range(2600):
+        start, top = rng.randrange(0, CIRCUMFERENCE, 500), rng.randrange(0, WALL - 100, 40)
+        length = rng.randrange(500, 400_000 if index % 20 == 0 else 4000, 500)
+        flaws.append((start, start + length, top, top + rng.randrange(1, 6)))
+
+    expected = plain_groups(flaws, spacings)
+    assert 2048 < len(expected) < 2580, "the weld should merge in part, and fill several screens"
+    assert program_groups(flaws, spacings) == expected, spacings

@@ -23,6 +23,12 @@ examples=$(dirname "$0")/../examples
 expect_exit 1 "$PROGRAM" "$examples/rules.json" "$examples/weld.csv"
 diff "$examples/report.txt" out
 
+# A pipe can only be read once, and is written in turns.
+cat "$examples/weld.csv" | expect_exit 1 "$PROGRAM" "$examples/rules.json" /dev/stdin
+diff "$examples/report.txt" out
+"$PROGRAM" "$examples/rules.json" "$examples/weld.csv" --svg /dev/stdout | cat > out
+cat "$examples/weld.svg" "$examples/report.txt" | diff - out
+
 printf 'id,position,length,depth\nA,10,5,1\n' > sound.csv
 expect_exit 0 "$PROGRAM" "$examples/rules.json" sound.csv
 expect_text out PASS
