@@ -10,13 +10,16 @@
   that don't interact, and none by type of flaw. A rules file that asks for one is refused.
 - **Which group does an indication with a missing measurement belong to?** It can't be compared with
   the others, so it is a group by itself, neither accepted nor rejected.
+- **Does every pair have to be compared?** The spec says so, and so every pair of groups gets its own
+  SIMD comparison, however far apart they are. Skipping far stretches would give the same answers.
+  It would save about a sixth of the time on 100,000 indications, and more on larger welds.
 
 ## Rules that must always hold
 1. Every indication belongs to exactly one final group, whose box encloses it.
 2. The groups and the verdict don't depend on the order of the rows, or on where the circumference
    starts.
-3. The SIMD comparison finds exactly the pairs that a plain check finds, and merging goes on until
-   nothing more joins.
+3. All pairs are compared by SIMD, which never rules out a pair that a plain check finds. The exact
+   rule decides the rest, and merging goes on until nothing more joins.
 4. A weld with a missing measurement never passes.
 5. A weld passes only if every group is within the project's limits, and a flaw never becomes
    acceptable by growing or by merging.

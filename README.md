@@ -79,24 +79,45 @@ aren't any standard's.
   `min_length`, and joins cuts that are within `join_within` of each other. Each defaults to 0.
 
 ## What's proved
-- Every measured flaw that's grouped is in exactly one group, whose box encloses it.
-- A weld with an indication that's marked as missing a measurement never gets the verdict PASS, and
-  a row is marked so exactly when one of its measurement cells is empty.
+- A weld with an indication that's marked as missing a measurement never gets the verdict PASS. The
+  plain reader marks a row so exactly when one of its measurement cells is empty.
 - A weld is rejected exactly when a group is outside the limits, and growing never makes a flaw
-  acceptable. An indication that's outside the limits by itself always gets the weld rejected.
+  acceptable.
 - The repair stretches cover every rejected group, over its whole length and to its full depth.
 - The gap between two flaws around the pipe is the true shortest one. Whether a pair interacts, and
   the box that it makes, don't depend on which comes first or on where the circumference starts.
+- The reaches that the SIMD search gives two flaws add up to any gap that their spacing bridges.
 
 ## What's only tested
+- Every measured flaw is in exactly one group, whose box encloses it. So an indication that's outside
+  the limits by itself always gets the weld rejected, and is cut out. Both were proved before the
+  grouping was tuned, and are now `tested` claims in src/grouping.stet and src/assessment.stet.
 - The SIMD search finds just the pairs that a plain check does, and merging leaves no two groups that
   interact. Tests compare it with plain versions, one of them against the built program.
 - The final groups don't depend on the order of the rows or on where the circumference starts. The
   facts about pairs that this rests on are proved, in src/interaction.stet, but not the whole run.
+- The quick reader, which takes most files, gives what the plain reader does. That includes which
+  rows are missing a measurement.
 - Repairs have their margins and least lengths, and cut no more than the rules ask.
 - Reading the files, the reasons' figures, the ids listed in each group, the report, both drawings
-  and the exit codes.
+  and the exit codes. The table of groups and both drawings are compared with plain versions.
 
 ## Speed
-Time grows with the square of the number of groups. On one core of a server with AVX-512, 100,000
-indications that all stay apart (five billion pairs) took 1 to 3.5 seconds and about 300 MB.
+Every pair is compared by SIMD, on all cores, so time grows with the square of the number of groups.
+A pair first gets a coarse comparison, in a lane of four or eight bits, and the exact rule decides
+the few that this doesn't rule out.
+
+These are the best of several runs on four cores of a shared server with AVX-512:
+
+| Weld | Time | Memory |
+|-|-|-|
+| 100,000 indications in 88,000 groups | 13 ms | 14 MB |
+| The same with `--svg`, which saves 30 MB | 22 ms | 15 MB |
+| 300,000 that merge into one, with `--svg` | 42 ms | 24 MB |
+| The example | 1 ms | 3 MB |
+
+It's slower when the coarse comparison can't tell flaws apart. The worst weld that was tried had
+100,000 flaws at one position, which merged in twos, and took 1.7 seconds.
+
+bench/ has scripts that write those first three welds, time builds on them, and take the profile in
+src/main.counts again.
