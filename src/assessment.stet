@@ -72,6 +72,11 @@ fn numbers_of(is_chosen: [Bool]) -> List<Size> {
 }
 
 pub fn assess(take all: Indications, rules: Project) -> Assessment {
+  // Each indication comes back exactly once, measured or not, and with its own id.
+  claim is_permutation(result.measured, all.measured)
+  claim is_permutation(result.unmeasured, all.unmeasured)
+  claim result.ids == all.ids
+
   claim if old all.unmeasured.size > 0 { result.verdict() != :pass }
 
   claim (result.verdict() == :reject)
