@@ -35,7 +35,7 @@ fn sectors(shown: Screen, flaws: [Packed], around: Reach, pipe: Pipe) -> Sectors
     while left != 0 {
       slot = number * lanes + left.trailing_zeros()
       left = masks.clear_first_set_bit(left)
-      span = screen.span_around(flaws[slot], around)
+      span = reach.span_around(flaws[slot], around)
       if span.crosses_datum(pipe) {
         found.across_datum.push(u16(slot))
         continue
@@ -106,7 +106,9 @@ inline fn find_interacting(
 ) {
   for slot in slots {
     probe = flaws[start + Int(slot)]
-    if shown.has_interacting(own, probe, shown.outline(probe)) { found.push(start + Int(slot)) }
+    if shown.has_interacting(own, probe, shown.grid.outline(probe)) {
+      found.push(start + Int(slot))
+    }
   }
 }
 

@@ -44,6 +44,8 @@ pub inline fn Packed.unpacked(self) -> Flaw {
   }
 }
 
+pub spec fn Packed.fits(self, pipe: Pipe) -> Bool { @unpacked().fits(pipe) }
+
 // Puts flaws in order by their start, and then by their top.
 pub inline fn Packed.corner(self) -> Int { (Int(@start) << 30) + Int(@top) }
 

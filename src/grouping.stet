@@ -42,7 +42,7 @@ inline fn Growing.absorb(
   is_forward: Bool,
 ) {
   loop {
-    cells = shown.outline(@box)
+    cells = shown.grid.outline(@box)
     var blocks = shown.blocks_near(cells)
     if blocks == 0 { return }
 

@@ -4,7 +4,7 @@
 // finished set of groups. By the first, flaws that interact lie in the same group, and by the
 // second, so does their merged box. So no run can merge more than another did.
 import ./arc
-import ./flaw { Flaw, Pipe }
+import ./flaw { Flaw, Packed, Pipe }
 import ./units { Distance, Extent, Mm }
 
 pub type Percent = Int where 0 <= it <= 1_000_000
@@ -34,6 +34,13 @@ pub fn Spacings.interact(self, a: Flaw, b: Flaw, pipe: Pipe) -> Bool {
 
   @around.bridges(arc.gap(a.arc, b.arc, pipe.circumference), a.arc.length, b.arc.length)
     and @through.bridges(flaw.depth_gap(a, b), a.height(), b.height())
+}
+
+// The same for proofs about the long lists, which don't need to know the rule.
+pub spec fn Spacings.join(self, a: Packed, b: Packed, pipe: Pipe) -> Bool {
+  opaque
+
+  a.fits(pipe) and b.fits(pipe) and @interact(a.unpacked(), b.unpacked(), pipe)
 }
 
 // A flaw whose two ends interact around the back of the pipe becomes a full ring. Without this, a
@@ -69,6 +76,14 @@ pub proof fn a_pair_has_no_order(spacings: Spacings, a: Flaw, b: Flaw, pipe: Pip
   claim spacings.interact(a, b, pipe) == spacings.interact(b, a, pipe)
   claim if spacings.interact(a, b, pipe) {
     spacings.merged(a, b, pipe) == spacings.merged(b, a, pipe)
+  }
+}
+
+pub proof fn joining_has_no_order(spacings: Spacings, a: Packed, b: Packed, pipe: Pipe) {
+  claim spacings.join(a, b, pipe) == spacings.join(b, a, pipe)
+
+  if a.fits(pipe) and b.fits(pipe) {
+    a_pair_has_no_order(spacings, a.unpacked(), b.unpacked(), pipe)
   }
 }
 

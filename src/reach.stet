@@ -1,6 +1,7 @@
 // How far a flaw can reach toward another, worked out from its own size alone. That lets a pair be
 // ruled out by subtracting and comparing.
-import ./flaw { Microns }
+import ./arc
+import ./flaw { Microns, Packed, Pipe }
 import ./interaction { Spacing, Spacings }
 import ./units { Distance, Extent }
 
@@ -29,6 +30,34 @@ pub inline fn Reach.of(self, size: Microns) -> Int {
   max(Int(@least), (Int(size) * @rate + 0xffff) >> 16)
 }
 
+// Where a flaw's reach begins and ends around the pipe, in micrometres and without wrapping.
+pub data Span { from: Int, to: Int }
+
+pub inline fn span_around(given: Packed, around: Reach) -> Span {
+  extra = around.of(given.length)
+  Span { from: Int(given.start) - extra, to: Int(given.start) + Int(given.length) + extra }
+}
+
+pub inline fn Span.crosses_datum(self, pipe: Pipe) -> Bool {
+  (@from < 0) | (@to >= pipe.circumference.units)
+}
+
+// The same through the wall.
+pub inline fn span_through(given: Packed, through: Reach) -> Span {
+  extra = through.of(given.bottom - given.top)
+  Span { from: Int(given.top) - extra, to: Int(given.bottom) + extra }
+}
+
+// `lap` moves the other span along.
+pub spec fn Span.overlaps(self, other: Span, lap: Int) -> Bool {
+  @from <= other.to + lap and other.from + lap <= @to
+}
+
+pub spec fn Span.overlaps_on_some_lap(self, other: Span, pipe: Pipe) -> Bool {
+  lap = pipe.circumference.units
+  @overlaps(other, -lap) or @overlaps(other, 0) or @overlaps(other, lap)
+}
+
 pub data Reaches { around: Reach, through: Reach }
 
 pub fn Reaches.stored(spacings: Spacings) -> Reaches {
@@ -46,4 +75,29 @@ pub proof fn reaches_meet_across_a_bridge(spacing: Spacing, gap: Distance, a: Ex
 
   // So a stored flaw's outline will also do for a probe.
   claim Reach.probing(spacing).of(i32(b.units)) <= Reach.stored(spacing).of(i32(b.units))
+}
+
+// Two flaws that interact have spans that overlap, with either kind of reach for the probe.
+pub proof fn spans_overlap(
+  spacings: Spacings,
+  stored: Packed,
+  probe: Packed,
+  reaches: Reaches,
+  pipe: Pipe,
+) {
+  spec own = Reaches.stored(spacings)
+
+  require spacings.join(stored, probe, pipe), reaches == own or reaches == Reaches.probing(spacings)
+
+  claim span_around(stored, own.around)
+    .overlaps_on_some_lap(span_around(probe, reaches.around), pipe)
+  claim span_through(stored, own.through).overlaps(span_through(probe, reaches.through), 0)
+
+  (a, b) = (stored.unpacked(), probe.unpacked())
+  gap = arc.gap(a.arc, b.arc, pipe.circumference)
+  reaches_meet_across_a_bridge(spacings.around, gap, a.arc.length, b.arc.length)
+  prove gap.units <= own.around.of(stored.length) + reaches.around.of(probe.length)
+  reaches_meet_across_a_bridge(spacings.through, flaw.depth_gap(a, b), a.height(), b.height())
+  prove flaw.depth_gap(a, b).units
+    <= own.through.of(stored.bottom - stored.top) + reaches.through.of(probe.bottom - probe.top)
 }

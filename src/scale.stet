@@ -17,3 +17,9 @@ pub inline fn Scale.cell(self, microns: Int) -> u8 {
 
   u8(min(max((microns - @from) >> @shift, 0), 255))
 }
+
+pub proof fn cells_keep_order(scale: Scale, low: Int, high: Int) {
+  require -1 << 48 <= low <= 1 << 48, -1 << 48 <= high <= 1 << 48
+
+  claim if low <= high { scale.cell(low) <= scale.cell(high) }
+}

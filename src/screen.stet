@@ -5,9 +5,8 @@
 // that do.
 import masks
 import ./flaw { Packed, Pipe }
+import ./grid { Grid, Outline }
 import ./interaction { Spacings }
-import ./reach { Reach, Reaches }
-import ./scale { Scale }
 
 pub const lanes = 64
 pub const max_blocks = 16
@@ -16,22 +15,7 @@ pub const max_flaws = lanes * max_blocks
 pub type BlockNumber = Int where 0 <= it < max_blocks
 pub type Slot = Int where 0 <= it < max_flaws
 
-// Where a flaw's reach begins and ends around the pipe, in micrometres and without wrapping.
-pub data Span { from: Int, to: Int }
-
-pub inline fn span_around(given: Packed, around: Reach) -> Span {
-  extra = around.of(given.length)
-  Span { from: Int(given.start) - extra, to: Int(given.start) + Int(given.length) + extra }
-}
-
-pub inline fn Span.crosses_datum(self, pipe: Pipe) -> Bool {
-  (@from < 0) | (@to >= pipe.circumference.units)
-}
-
-// The cells that a flaw reaches. If it `wraps`, they run from `first` on, and from 0 to `last`.
-pub data Outline { first: u8, last: u8, top: u8, bottom: u8, wraps: Bool }
-
-data Block {
+pub data Block {
   first: [u8; lanes] = [0; lanes],
   last: [u8; lanes] = [0; lanes],
   top: [u8; lanes] = [0; lanes],
@@ -39,72 +23,49 @@ data Block {
 }
 
 pub type Screen {
-  pipe: Pipe,
-  spacings: Spacings,
-  stored_reaches: Reaches,
-  probing_reaches: Reaches,
-  around: Scale,
-  through: Scale,
-  blocks: [Block; max_blocks] = [Block {}; max_blocks],
+  pub readonly grid: Grid,
+  pub readonly blocks: [Block; max_blocks] = [Block {}; max_blocks],
   pub readonly in_use: [u64; max_blocks] = [0; max_blocks],  // a bit for each slot
-  block_count: Int where 0 <= it <= max_blocks = 0,          // No later block has been used.
+  block_count: Int where 0 <= it <= max_blocks = 0,
 }
+  claim every number in @block_count..max_blocks { @in_use[number] == 0 }
 
 // Returns an empty screen. It works for any flaws, but its grid is laid over these.
-pub simd fn Screen.new(flaws: [Packed], spacings: Spacings, pipe: Pipe) -> Screen {
+pub fn Screen.new(flaws: [Packed], spacings: Spacings, pipe: Pipe) -> Screen {
   require not flaws.is_empty()
 
-  var left = flaws[0].start, right = left, top = flaws[0].top, bottom = top
-  for given in flaws {
-    (left, right) = (min(left, given.start), max(right, given.start))
-    (top, bottom) = (min(top, given.top), max(bottom, given.top))
-  }
+  claim result.grid.is_for(spacings, pipe)
+  claim every slot in 0..max_flaws { not result.shows(slot) }
 
-  Screen {
-    pipe,
-    spacings,
-    stored_reaches: Reaches.stored(spacings),
-    probing_reaches: Reaches.probing(spacings),
-    around: Scale(left, right),
-    through: Scale(top, bottom),
-  }
+  Screen { grid: Grid(flaws, spacings, pipe) }
 }
 
-inline fn Screen.outline_with(self, given: Packed, reaches: Reaches) -> Outline {
-  var along = span_around(given, reaches.around)
-  wraps = along.crosses_datum(@pipe)
-  if wraps {
-    // One end comes back onto the pipe. If they pass each other, every cell is reached.
-    if along.from < 0 {
-      along.from += @pipe.circumference.units
-    } else {
-      along.to -= @pipe.circumference.units
-    }
-  }
-
-  extra = reaches.through.of(given.bottom - given.top)
-  Outline {
-    first: @around.cell(along.from),
-    last: @around.cell(along.to),
-    top: @through.cell(Int(given.top) - extra),
-    bottom: @through.cell(Int(given.bottom) + extra),
-    wraps,
-  }
+pub spec fn Screen.shows(self, slot: Int) -> Bool {
+  0 <= slot < max_flaws and has_bit(@in_use[slot / lanes], slot % lanes)
 }
 
-pub inline fn Screen.outline(self, probe: Packed) -> Outline {
-  @outline_with(probe, @probing_reaches)
+// Says whether a slot's lanes were filled for this flaw.
+pub spec fn Screen.holds(self, slot: Int, given: Packed) -> Bool {
+  0 <= slot < max_flaws and @grid.stores(given, @stored(slot))
+}
+
+// Says whether each slot that's shown was filled for the flaw at its index.
+pub spec fn Screen.mirrors(self, flaws: [Packed]) -> Bool {
+  every slot in 0..max_flaws {
+    if @shows(slot) { slot < flaws.size and @holds(slot, flaws[slot]) }
+  }
 }
 
 // Fills a slot's lanes. It isn't compared with anything until it's shown.
 pub inline fn Screen.put(edit self, slot: Slot, given: Packed) {
-  cells = @outline_with(given, @stored_reaches)
+  claim @holds(slot, given)
+  claim every other in 0..max_flaws { other == slot or @stored(other) == (old self).stored(other) }
+
+  cells = @grid.stored(given)
   edit block = @blocks[slot / lanes]
   lane = slot % lanes
-
-  // A flaw across the datum is taken to go all the way around, so that a lane never wraps.
-  block.first[lane] = if cells.wraps { 0 } else { cells.first }
-  block.last[lane] = if cells.wraps { 255 } else { cells.last }
+  block.first[lane] = cells.first
+  block.last[lane] = cells.last
   block.top[lane] = cells.top
   block.bottom[lane] = cells.bottom
 }
@@ -122,16 +83,28 @@ pub inline fn Screen.stored(self, slot: Slot) -> Outline {
 }
 
 pub inline fn Screen.show(edit self, slot: Slot) {
+  claim every other in 0..max_flaws { @shows(other) == (other == slot or (old self).shows(other)) }
+
   @in_use[slot / lanes] |= u64(1) << (slot % lanes)
   @block_count = max(@block_count, slot / lanes + 1)
 }
 
 pub inline fn Screen.hide(edit self, slot: Slot) {
+  claim every other in 0..max_flaws { @shows(other) == (other != slot and (old self).shows(other)) }
+
   @in_use[slot / lanes] &= ~(u64(1) << (slot % lanes))
+}
+
+pub spec fn Screen.is_near(self, slot: Int, probe: Outline) -> Bool {
+  @shows(slot) and @stored(slot).meets(probe)
 }
 
 // Returns a bit for each flaw in a block that shares a cell with the probe.
 pub inline fn Screen.near(self, number: BlockNumber, probe: Outline) -> u64 {
+  claim every lane in 0..lanes {
+    has_bit(result, lane) == @is_near(number * lanes + lane, probe)
+  }
+
   block = @blocks[number]
   begun = masks.bitmask_x64(lane => block.first[lane] <= probe.last)
   unfinished = masks.bitmask_x64(lane => block.last[lane] >= probe.first)
@@ -144,22 +117,64 @@ pub inline fn Screen.near(self, number: BlockNumber, probe: Outline) -> u64 {
 
 // Returns a bit for each block that has such a flaw.
 pub inline fn Screen.blocks_near(self, probe: Outline) -> u64 {
+  claim result < 1 << max_blocks
+  claim every slot in 0..max_flaws {
+    if @is_near(slot, probe) { has_bit(result, slot / lanes) }
+  }
+
   var found: u64 = 0
-  for number in reverse 0..@block_count { found = found +% found +% u64(@near(number, probe) != 0) }
+  for number in reverse 0..@block_count {
+    invariant found < 1 << (@block_count - number)
+    invariant every later in number..@block_count {
+      has_bit(found, later - number) == (@near(later, probe) != 0)
+    }
+
+    found = found +% found +% u64(@near(number, probe) != 0)
+  }
+
   found
+}
+
+// Says whether a slot is shown, and its flaw interacts with `probe`.
+pub spec fn Screen.joins(self, slot: Int, flaws: [Packed], probe: Packed) -> Bool {
+  @shows(slot) and slot < flaws.size and @grid.joins(probe, flaws[slot])
 }
 
 // Says whether a flaw that's shown interacts with `probe`, whose outline is `cells`. `flaws` has
 // each slot's flaw.
 pub inline fn Screen.has_interacting(self, flaws: [Packed], probe: Packed, cells: Outline) -> Bool {
+  // The answer is that of a plain check of every flaw.
+  spec is_ready = @grid.finds_all(probe, cells) and @mirrors(flaws)
+  claim if is_ready {
+    result == any slot in 0..max_flaws { @joins(slot, flaws, probe) }
+  }
+
+  prove if is_ready {
+    every slot in 0..max_flaws {
+      if @joins(slot, flaws, probe) { @is_near(slot, cells) }
+    }
+  }
+
   var blocks = @blocks_near(cells)
   while blocks != 0 {
-    number = blocks.trailing_zeros()
+    invariant every slot in 0..max_flaws {
+      if is_ready and @joins(slot, flaws, probe) { has_bit(blocks, slot / lanes) }
+    }
+
+    number = masks.first_set_bit(blocks)
     blocks = masks.clear_first_set_bit(blocks)
     var found = @near(number, cells)
     while found != 0 {
-      other = flaws[number * lanes + found.trailing_zeros()]
-      if @spacings.interact(probe.unpacked(), other.unpacked(), @pipe) { return true }
+      invariant every lane in 0..lanes {
+        if has_bit(found, lane) { @shows(number * lanes + lane) }
+      }
+
+      invariant every slot in number * lanes..(number + 1) * lanes {
+        if is_ready and @joins(slot, flaws, probe) { has_bit(found, slot - number * lanes) }
+      }
+
+      other = flaws[number * lanes + masks.first_set_bit(found)]
+      if @grid.spacings.interact(probe.unpacked(), other.unpacked(), @grid.pipe) { return true }
       found = masks.clear_first_set_bit(found)
     }
   }

@@ -19,13 +19,13 @@ fn Filled.push(edit self, added: Flaw) {
 }
 
 fn Filled.finds(self, probe: Flaw) -> Bool {
-  @screen.has_interacting(@flaws, probe.packed(), @screen.outline(probe.packed()))
+  @screen.has_interacting(@flaws, probe.packed(), @screen.grid.outline(probe.packed()))
 }
 
 fn Filled.plain_finds(self, probe: Flaw) -> Bool {
   for slot, stored in @flaws {
     if @screen.is_shown(slot)
-        and @screen.spacings.interact(stored.unpacked(), probe, @screen.pipe) {
+        and @screen.grid.spacings.interact(stored.unpacked(), probe, @screen.grid.pipe) {
       return true
     }
   }
