@@ -1,146 +1,142 @@
 // Compares the flaws of each screen with those of all the other screens.
 //
 // That's billions of pairs on a large weld, so each gets only a four-bit subtraction at first: does
-// the earlier flaw reach the sector where the later one's reach begins? Sectors are counted from
-// the later screen's first, up to 7, which leaves the fourth bit for the sign. The few flaws that
-// do reach go on to that screen.
-import masks
+// the earlier flaw reach the sector where the later one's reach begins? The few flaws that do reach
+// go on to that screen.
 import parallel
 import cpu/simd512
 import ./flaw { Packed, Pipe }
+import ./half_bytes
 import ./interaction { Spacings }
 import ./reach { Reach }
-import ./scale { Scale }
 import ./screen { Screen, lanes }
+import ./sectors { Sectors }
 
-type Row = [u8; lanes]
+// A screen that the weld's other `flaws` are compared with. `own` has each of its slots' flaws.
+data Target { shown: read Screen, own: [Packed], flaws: [Packed] }
 
-// The flaws that a screen shows, with no gaps between them.
-data Sectors {
-  slots: List<u16> = [],
-  past_last: List<Row> = [],     // the sector after the last that each one reaches
-  base: u8 = 255,                // the first sector that any of them reaches
-  first: List<Row> = [],         // Each one's first, counted from `base`. There are two to a byte.
-  across_datum: List<u16> = [],  // These slots have no lane.
+// Says whether the flaw at an index interacts with one that the screen shows.
+spec fn Target.joins(self, index: Int) -> Bool {
+  opaque
+
+  0 <= index < @flaws.size
+    and @shown.mirrors(@own)
+    and any slot in 0..screen.max_flaws { @shown.joins(slot, @own, @flaws[index]) }
 }
 
-fn sectors(shown: Screen, flaws: [Packed], around: Reach, pipe: Pipe) -> Sectors {
-  scale = Scale(0, i32(pipe.circumference.units))
-  var found = Sectors {}, count = 0, slots = [u16(0); screen.max_flaws]
-
-  // Spare lanes begin in the last sector, and reach none.
-  var first = [[u8(255); lanes]; screen.max_blocks], past_last = [[u8(0); lanes]; screen.max_blocks]
-  for number in 0..screen.max_blocks {
-    var left = shown.in_use[number]
-    while left != 0 {
-      slot = number * lanes + left.trailing_zeros()
-      left = masks.clear_first_set_bit(left)
-      span = reach.span_around(flaws[slot], around)
-      if span.crosses_datum(pipe) {
-        found.across_datum.push(u16(slot))
-        continue
-      }
-
-      // The last two sectors count as one, so that there's a number for the one after.
-      (row, lane) = (count / lanes, count % lanes)
-      first[row][lane] = min(scale.cell(span.from), 254)
-      past_last[row][lane] = min(scale.cell(span.to), 254) + 1
-      found.base = min(found.base, first[row][lane])
-      slots[count] = u16(slot)
-      count += 1
-    }
-  }
-
-  found.slots.extend(slots[..count])
-  found.past_last.extend(past_last[..count.ceil_div(lanes)])
-  found.first = List.filled_by(count.ceil_div(2 * lanes), row => {
-    var both: Row = [0; lanes]
-    for lane in 0..lanes {
-      both[lane] = min(first[2 * row][lane] - found.base, 7)
-        | (min(first[2 * row + 1][lane] - found.base, 7) << 4)
-    }
-
-    both
-  })
-
-  found
+spec fn Target.is_found(self, index: Int, found: [Size]) -> Bool {
+  not @joins(index) or any each in found { each == index }
 }
 
-// Says whether any of 64 earlier flaws reaches the first sector of any later one. A borrow between
-// the halves of a byte does no harm, as it only comes once the answer is yes.
-inline fn any_reaches(past_last: Row, base: u8, first: [Row]) -> Bool {
-  var doubled: Row = [0; lanes], signs: [Row; 4] = [[0; lanes]; 4]
-  for lane in 0..lanes {
-    doubled[lane] = min(past_last[lane].saturating_sub(base), 8) * 0x11
-  }
+// Compares some slots of another screen, whose flaws begin at `start`.
+inline fn Target.add_interacting(self, start: Size, slots: [u16], edit found: List<Size>) {
+  claim every index in old found { found.has(index) }
+  claim every slot in slots { @is_found(start + Int(slot), found) }
 
-  for quarter in 0..4 {
-    var probes: [Row; 16] = [[0; lanes]; 16]
-    for row in 0..16 {
-      for lane in 0..lanes { probes[row][lane] = doubled[quarter * 16 + row] }
-    }
+  for at, slot in slots {
+    invariant every index in old found { found.has(index) }
+    invariant every done in slots[..at] { @is_found(start + Int(done), found) }
 
-    for later in first {
-      for row in 0..8 {
-        for lane in 0..lanes {
-          signs[row % 4][lane] |= (later[lane] -% probes[row][lane])
-            | (later[lane] -% probes[row + 8][lane])
-        }
-      }
-    }
-  }
-
-  masks.bitmask_x64(
-    lane => (signs[0][lane] | signs[1][lane] | signs[2][lane] | signs[3][lane]) & 0x88 != 0
-  ) != 0
-}
-
-// Compares some slots of another screen, whose flaws begin at `start`, with all that one shows.
-inline fn find_interacting(
-  shown: Screen,
-  own: [Packed],
-  flaws: [Packed],
-  start: Size,
-  slots: [u16],
-  edit found: List<Size>,
-) {
-  for slot in slots {
-    probe = flaws[start + Int(slot)]
-    if shown.has_interacting(own, probe, shown.grid.outline(probe)) {
+    probe = @flaws[start + Int(slot)]
+    if @shown.has_interacting(@own, probe, @shown.grid.outline(probe)) {
       found.push(start + Int(slot))
     }
   }
 }
 
-// Returns the flaws of earlier screens that interact with one in screen `number`, and those of any
+spec fn Target.are_found(self, start: Int, slots: [u16], found: [Size]) -> Bool {
+  every slot in slots { @is_found(start + Int(slot), found) }
+}
+
+// The same for those of an earlier screen that reach one of this screen's sectors.
+spec fn Target.are_tried(self, ours: Sectors, start: Int, theirs: Sectors, found: [Size]) -> Bool {
+  every at in 0..theirs.slots.size {
+    if theirs.is_tried(at, ours) { @is_found(start + Int(theirs.slots[at]), found) }
+  }
+}
+
+inline fn Target.add_reaching(
+  self,
+  ours: Sectors,
+  start: Size,
+  theirs: Sectors,
+  edit found: List<Size>,
+) {
+  claim every index in old found { found.has(index) }
+  claim @are_tried(ours, start, theirs, found)
+
+  if ours.first.is_empty() { return }
+  for row, past_last in theirs.past_last {
+    invariant every index in old found { found.has(index) }
+    invariant every at in 0..row * lanes {
+      if theirs.is_tried(at, ours) { @is_found(start + Int(theirs.slots[at]), found) }
+    }
+
+    if half_bytes.any_reaches(past_last, ours.base, ours.first) {
+      @add_interacting(start, theirs.slots.chunk_up_to(row, lanes), edit found)
+    }
+  }
+}
+
+// Returns the flaws of earlier screens that interact with one in this screen, and those of any
 // other screen that do and reach across the datum.
-simd fn unsettled_by(
-  number: Size,
-  shown: Screen,
-  all: [Sectors],
-  flaws: [Packed],
-  per_screen: Size,
-) -> List<Size> {
+simd fn Target.unsettled(self, number: Size, all: [Sectors], per_screen: Size) -> List<Size> {
+  require number < all.size
+
+  claim every other in 0..all.size {
+    other == number or @are_found(other * per_screen, all[other].across_datum, result)
+  }
+
+  claim every other in 0..number {
+    @are_tried(all[number], other * per_screen, all[other], result)
+  }
+
   simd512.enable()
-  own = flaws.chunk_up_to(number, per_screen)
-  first = all[number].first[..]
   var found = List<Size>()
   for other, theirs in all {
+    invariant every done in 0..other {
+      done == number or @are_found(done * per_screen, all[done].across_datum, found)
+    }
+
+    invariant every done in 0..min(other, number) {
+      @are_tried(all[number], done * per_screen, all[done], found)
+    }
+
     if other == number { continue }
-    start = other * per_screen
-    find_interacting(shown, own, flaws, start, theirs.across_datum, edit found)
-    if other > number or first.is_empty() { continue }
-    for row, past_last in theirs.past_last {
-      if not any_reaches(past_last, all[number].base, first) { continue }
-      find_interacting(shown, own, flaws, start, theirs.slots.chunk_up_to(row, lanes), edit found)
+    @add_interacting(other * per_screen, theirs.across_datum, edit found)
+    if other < number {
+      @add_reaching(all[number], other * per_screen, theirs, edit found)
     }
   }
 
   found
 }
 
-// Returns indexes into `flaws`, which include one of each pair that interact and are shown by
-// different screens. It's quickest if the screens are in order around the pipe.
+// Says whether each screen is for these rules, and mirrors its own part of `flaws`.
+pub spec fn are_ready(
+  screens: [Screen],
+  flaws: [Packed],
+  per_screen: Size,
+  spacings: Spacings,
+  pipe: Pipe,
+) -> Bool {
+  every number, shown in screens {
+    number <= flaws.size
+      and number * per_screen <= flaws.size
+      and shown.grid.is_for(spacings, pipe)
+      and shown.mirrors(flaws.chunk_up_to(number, per_screen))
+  }
+}
+
+// Says whether the flaw at index `a` is shown by one screen, and the one at `b` by a later screen.
+pub spec fn are_on_two_screens(a: Int, b: Int, screens: [Screen], per_screen: Int) -> Bool {
+  0 < per_screen
+    and 0 <= a / per_screen < b / per_screen < screens.size
+    and screens[a / per_screen].shows(a % per_screen)
+    and screens[b / per_screen].shows(b % per_screen)
+}
+
+// Returns indexes into `flaws`. It's quickest if the screens are in order around the pipe.
 pub fn unsettled(
   screens: [Screen],
   flaws: [Packed],
@@ -148,20 +144,60 @@ pub fn unsettled(
   spacings: Spacings,
   pipe: Pipe,
 ) -> List<Size> {
+  spec is_ready = are_ready(screens, flaws, per_screen, spacings, pipe)
+
+  // They include one of each pair that interact and are shown by different screens.
+  claim every a: Size, b: Size {
+    if is_ready
+        and are_on_two_screens(a, b, screens, per_screen)
+        and a < b < flaws.size
+        and spacings.join(flaws[a], flaws[b], pipe) {
+      any index in result { index == a or index == b }
+    }
+  }
+
+  around = Reach.stored(spacings.around)
   all = parallel.filled_by(screens.size, number => {
-    sectors(
-      screens[number],
-      flaws.chunk_up_to(number, per_screen),
-      Reach.stored(spacings.around),
-      pipe,
-    )
+    Sectors(screens[number], flaws.chunk_up_to(number, per_screen), around, pipe)
   })
 
   // The last screens have the most to be compared with, so they start first.
-  parallel
-    .filled_by(screens.size, turn => {
-      number = screens.size - 1 - turn
-      unsettled_by(number, screens[number], all, flaws, per_screen)
-    })
-    .flatten()
+  found = parallel.filled_by(screens.size, turn => {
+    number = screens.size - 1 - turn
+    Target { shown: screens[number], own: flaws.chunk_up_to(number, per_screen), flaws }.unsettled(
+      number, all, per_screen,
+    )
+  })
+
+  prove every a: Size, b: Size {
+    if is_ready
+        and are_on_two_screens(a, b, screens, per_screen)
+        and a < b < flaws.size
+        and spacings.join(flaws[a], flaws[b], pipe) {
+      any list in found {
+        any index in list { index == a or index == b }
+      }
+    }
+  } by {
+    (m, a_slot, n, b_slot) = (a / per_screen, a % per_screen, b / per_screen, b % per_screen)
+    earlier = Target { shown: screens[m], own: flaws.chunk_up_to(m, per_screen), flaws }
+    later = Target { shown: screens[n], own: flaws.chunk_up_to(n, per_screen), flaws }
+    prove a == m * per_screen + a_slot and b == n * per_screen + b_slot
+    prove earlier.shown.mirrors(earlier.own) and later.shown.mirrors(later.own)
+    prove earlier.own[a_slot] == flaws[a] and later.own[b_slot] == flaws[b]
+    interaction.joining_has_no_order(spacings, flaws[a], flaws[b], pipe)
+    prove later.shown.joins(b_slot, later.own, flaws[a])
+      and earlier.shown.joins(a_slot, earlier.own, flaws[b])
+    prove later.joins(a) and earlier.joins(b)
+    prove all[m].describe(earlier.shown, earlier.own, around, pipe)
+    prove all[n].describe(later.shown, later.own, around, pipe)
+    sectors.a_pair_is_tried(all[m], a_slot, flaws[a], all[n], b_slot, flaws[b], spacings, pipe)
+    (by_m, by_n) = (found[screens.size - 1 - m], found[screens.size - 1 - n])
+    prove earlier.are_found(n * per_screen, all[n].across_datum, by_m)
+    prove later.are_found(m * per_screen, all[m].across_datum, by_n)
+    prove later.are_tried(all[n], m * per_screen, all[m], by_n)
+    prove (any index in by_n { index == a }) or any index in by_m { index == b }
+  }
+
+  found.flatten()
 }
