@@ -101,6 +101,24 @@ pub proof fn every_place_is_used_once(keys: [Int]) {
   }
 }
 
+// Each place in a key's run is that of an item with that key.
+pub proof fn a_run_has_one_key(keys: [Int], key: Int, at: Int) {
+  require start(keys, key) <= at < start(keys, key + 1)
+
+  claim any index in 0..keys.size { keys[index] == key and place(keys, index) == at }
+
+  all = range_list(0, keys.size)
+  every_place_is_used_once(keys)
+  permutation_has_same_items(all.map(index => place(keys, index)), all)
+  prove 0 <= at < keys.size and all[at] == at
+  prove every index in 0..keys.size { place(keys, index) != at or keys[index] == key } by {
+    place_is_with_its_key(keys, index)
+    if keys[index] != key {
+      starts_rise(keys, min(key, keys[index]) + 1, max(key, keys[index]))
+    }
+  }
+}
+
 pub proof fn nothing_is_lost<T: Exact>(items: [T], keys: [Int], sorted: [T]) {
   require are_placed(items, keys, keys.size, sorted)
 

@@ -46,6 +46,24 @@ pub inline fn Packed.unpacked(self) -> Flaw {
 
 pub spec fn Packed.fits(self, pipe: Pipe) -> Bool { @unpacked().fits(pipe) }
 
+pub spec fn Packed.encloses(self, inner: Packed, pipe: Pipe) -> Bool {
+  opaque
+
+  @fits(pipe) and inner.fits(pipe) and @unpacked().encloses(inner.unpacked(), pipe)
+}
+
+pub proof fn enclosing_is_transitive(outer: Packed, middle: Packed, inner: Packed, pipe: Pipe) {
+  about outer.encloses(middle, pipe), middle.encloses(inner, pipe)
+
+  claim if outer.encloses(middle, pipe) and middle.encloses(inner, pipe) {
+    outer.encloses(inner, pipe)
+  }
+}
+
+pub proof fn a_box_encloses_itself(box: Packed, pipe: Pipe) {
+  claim box.encloses(box, pipe) == box.fits(pipe)
+}
+
 // Puts flaws in order by their start, and then by their top.
 pub inline fn Packed.corner(self) -> Int { (Int(@start) << 30) + Int(@top) }
 

@@ -6,7 +6,7 @@ import parallel
 import cpu/simd512
 import ./all_pairs
 import ./flaw { Packed, Pipe }
-import ./groups { Groups, Link, link_to }
+import ./groups { Groups, Link, link_to, root_link }
 import ./interaction { Spacings }
 import ./screen { Screen, Slot, lanes }
 
@@ -46,7 +46,7 @@ inline fn Growing.absorb(
     var blocks = shown.blocks_near(cells)
     if blocks == 0 { return }
 
-    var grown = @box.unpacked(), absorbed = 0
+    var grown = @box.unpacked()
     while blocks != 0 {
       block = take_bit(edit blocks, is_forward)
       var found = shown.near(block, cells)
@@ -60,11 +60,10 @@ inline fn Growing.absorb(
         }
 
         shown.hide(slot)
-        absorbed += 1 + replace(edit links[start + slot], link_to(layout.first + @index))
+        links[start + slot] = link_to(layout.first + @index)
       }
     }
 
-    links[@index] += absorbed
     if grown.packed() == @box { return }
     @box = grown.packed()
   }
@@ -93,7 +92,7 @@ simd fn merged_screen(edit boxes: [Packed], edit links: [Link], layout: Layout) 
   simd512.enable()
 
   // They're zeros already, but fresh memory costs twice as much if it's read before it's written.
-  links.fill(0)
+  links.fill(root_link)
   for edit box in boxes {
     box = layout.spacings.closed(box.unpacked(), layout.pipe).packed()
   }
@@ -175,10 +174,10 @@ pub fn group(
     every j in 0..i { not spacings.interact(result.flaw(i), result.flaw(j), pipe) }
   }
 
-  if boxes.is_empty() { return Groups([], []) }
+  if boxes.is_empty() { return Groups([], [], proof_only(pipe)) }
   layout = Layout { spacings, pipe, per_screen }
   count = boxes.size.ceil_div(per_screen)
-  var links = List<Link>.filled(boxes.size, 0), longest = List<Size>.filled(count, 0)
+  var links = List<Link>.filled(boxes.size, root_link), longest = List<Size>.filled(count, 0)
   var screens = List.filled(count, Screen(boxes[..1], spacings, pipe))
   parallel.each_index(count, number => {
     edit own = boxes.chunk_up_to(number, per_screen)
@@ -201,5 +200,5 @@ pub fn group(
     settle(index, edit screens, edit boxes, edit links, layout)
   }
 
-  Groups(boxes, links)
+  Groups(boxes, links, proof_only(pipe))
 }
