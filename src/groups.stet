@@ -54,7 +54,23 @@ pub spec fn Groups.enclose(self, flaws: [Packed], pipe: Pipe) -> Bool {
   }
 }
 
-spec fn is_root(index: Int, links: [Link]) -> Bool { 0 <= index < links.size and links[index] >= 0 }
+pub spec fn Groups.are_in_order(self) -> Bool { are_rising(@boxes, 0, @boxes.size) }
+
+pub proof fn every_flaw_has_a_group(made: Groups, count: Int, index: Int) {
+  require made.shares_out(count), 0 <= index < count
+
+  claim any number in 0..made.ends.size {
+    any at in made.start_of(number)..made.ends[number] {
+      at < made.members.size and made.members[at] == index
+    }
+  }
+
+  prove range_list(0, count)[index] == index
+}
+
+pub spec fn is_root(index: Int, links: [Link]) -> Bool {
+  0 <= index < links.size and links[index] >= 0
+}
 
 // Says whether the box at each of these places is that of the root there.
 spec fn are_paired(boxes: [Packed], roots: [Size], from: Int, to: Int, given: [Packed]) -> Bool {
@@ -181,10 +197,6 @@ inline fn numbered(edit links: [Link], index: Size, numbering: ProofOnly<Numberi
         and (at == index or numbering.given[at].encloses(numbering.given[index], numbering.pipe))
     }
 
-    invariant every other, link in old links {
-      if link < 0 { links[other] < 0 } else { links[other] == link }
-    }
-
     parent = -1 - links[at]
     if links[parent] < 0 { links[at] = links[parent] }
     at = parent
@@ -211,10 +223,6 @@ fn listed(numbers: [Link], edit ends: [Size]) -> List<Size> {
   var total = 0
   for number in 0..ends.size {
     invariant total == counting.start(numbers, number)
-    invariant every other in 0..ends.size {
-      ends[other]
-        == if other < number { counting.start(numbers, other) } else { numbers.count_of(other) }
-    }
 
     proof counting.next_key_starts_after(numbers, number)
     total += replace(edit ends[number], total)
@@ -223,7 +231,6 @@ fn listed(numbers: [Link], edit ends: [Size]) -> List<Size> {
   spec indexes = range_list(0, numbers.size)
   var members = List<Size>.filled(numbers.size, 0)
   for index, number in numbers {
-    invariant counting.are_placed<Int>(indexes, numbers, index, members)
     invariant every other in 0..ends.size { ends[other] == counting.next(numbers, index, other) }
 
     proof counting.placing_one_more<Int>(indexes, numbers, index, members)
@@ -232,9 +239,7 @@ fn listed(numbers: [Link], edit ends: [Size]) -> List<Size> {
   }
 
   proof counting.nothing_is_lost<Int>(indexes, numbers, members)
-  prove every number in 0..ends.size { ends[number] == counting.start(numbers, number + 1) } by {
-    counting.next_key_starts_after(numbers, number)
-  }
+  prove every number in 0..ends.size { ends[number] == counting.start(numbers, number + 1) }
 
   prove every number in 0..ends.size {
     every at in counting.start(numbers, number)..ends[number] {
@@ -279,9 +284,7 @@ pub fn Groups.new(
     }
   }
 
-  claim every at in 1..result.boxes.size {
-    result.boxes[at - 1].corner() <= result.boxes[at].corner()
-  }
+  claim result.are_in_order()
 
   spec given = boxes
   spec was = links

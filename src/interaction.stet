@@ -80,11 +80,9 @@ pub proof fn a_pair_has_no_order(spacings: Spacings, a: Flaw, b: Flaw, pipe: Pip
 }
 
 pub proof fn joining_has_no_order(spacings: Spacings, a: Packed, b: Packed, pipe: Pipe) {
-  claim spacings.join(a, b, pipe) == spacings.join(b, a, pipe)
+  about spacings.join(a, b, pipe)
 
-  if a.fits(pipe) and b.fits(pipe) {
-    a_pair_has_no_order(spacings, a.unpacked(), b.unpacked(), pipe)
-  }
+  claim spacings.join(a, b, pipe) == spacings.join(b, a, pipe)
 }
 
 // The same flaw, measured from a datum that's `shift` further back.
