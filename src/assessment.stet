@@ -1,12 +1,13 @@
 // Groups a weld's indications, judges each group and plans the repairs.
 import parallel
-import ./acceptance { Acceptance, Reason }
+import ./acceptance { Acceptance, Reason, growing_never_excuses_a_flaw }
 import ./flaw { Packed, Pipe }
 import ./grouping
 import ./groups { Groups }
 import ./ids { Ids }
 import ./indications { Indications, Measured, Unmeasured }
 import ./ordering
+import ./outcome
 import ./project { Project }
 import ./repair { Stretch }
 
@@ -44,6 +45,11 @@ pub fn Assessment.verdict(self) -> Verdict {
   if @unmeasured.is_empty() { :pass } else { :incomplete }
 }
 
+// Says whether a group lists an indication.
+pub spec fn Assessment.lists(self, number: Int, each: Measured) -> Bool {
+  any index in 0..@measured.size { @measured[index] == each and @groups.lists(number, index) }
+}
+
 // Says whether each box is rejected.
 fn judged(boxes: [Packed], rules: Acceptance, pipe: Pipe) -> List<Bool> {
   claim result.size == boxes.size
@@ -58,6 +64,7 @@ fn judged(boxes: [Packed], rules: Acceptance, pipe: Pipe) -> List<Bool> {
 }
 
 fn numbers_of(is_chosen: [Bool]) -> List<Size> {
+  claim result == range_list(0, is_chosen.size).filter(number => is_chosen[number])
   claim every number in result { number < is_chosen.size and is_chosen[number] }
   claim every number in 0..is_chosen.size {
     if is_chosen[number] { result.has(number) }
@@ -77,7 +84,26 @@ pub fn assess(take all: Indications, rules: Project) -> Assessment {
   claim is_permutation(result.unmeasured, all.unmeasured)
   claim result.ids == all.ids
 
+  // Each measured one is in exactly one group, which is the only one whose box encloses it.
+  claim result.groups.shares_out(result.measured.size)
+  claim every number, box in result.groups.boxes {
+    every each in all.measured {
+      result.lists(number, each) == box.encloses(each.flaw, rules.pipe)
+    }
+  }
+
+  // Nothing more joins, and nothing has merged that didn't have to.
+  claim outcome.is_outcome(result.groups.boxes, all.flaws(), rules.spacing, rules.pipe)
+  claim result.groups.are_in_order()
+
   claim if old all.unmeasured.size > 0 { result.verdict() != :pass }
+  claim if all.unmeasured.is_empty() { result.verdict() != :incomplete }
+
+  // The report marks just the groups that are outside the limits.
+  claim result.is_rejected
+    == result.groups.boxes.map(box => not rules.acceptance.accepts(box.unpacked(), rules.pipe))
+  claim result.rejected
+    == range_list(0, result.is_rejected.size).filter(number => result.is_rejected[number])
 
   claim (result.verdict() == :reject)
     == result.groups.boxes.any(box => not rules.acceptance.accepts(box.unpacked(), rules.pipe))
@@ -89,7 +115,7 @@ pub fn assess(take all: Indications, rules: Project) -> Assessment {
   }
 
   // An indication that would be rejected by itself can't get lost in a group.
-  tested claim every each in old all.measured {
+  claim every each in old all.measured {
     if not rules.acceptance.accepts(each.flaw.unpacked(), rules.pipe) {
       result.verdict() == :reject and any stretch in result.stretches {
         stretch.removes(each.flaw.unpacked(), rules.pipe.circumference)
@@ -97,14 +123,38 @@ pub fn assess(take all: Indications, rules: Project) -> Assessment {
     }
   }
 
+  spec given = all.measured
   Project { pipe, spacing, acceptance, repair } = rules
   ordering.sort(edit all.measured, all.ids, pipe.circumference)
   Indications { ids, measured, unmeasured } = take all
+  spec flaws = measured.map(each => each.flaw)
   made = grouping.group(measured.map(each => each.flaw), spacing, pipe)
+  proof permutation_has_same_items(measured, given)
+  proof outcome.same_flaws_have_the_same_outcome(
+    made.boxes,
+    flaws,
+    given.map(each => each.flaw),
+    spacing,
+    pipe,
+  )
 
   is_rejected = judged(made.boxes, acceptance, pipe)
   rejected = numbers_of(is_rejected)
   stretches = repair.plan(rejected.map(number => made.flaw(number)), pipe.circumference)
+  prove every each in given {
+    if not acceptance.accepts(each.flaw.unpacked(), pipe) {
+      not rejected.is_empty()
+        and any stretch in stretches { stretch.removes(each.flaw.unpacked(), pipe.circumference) }
+    }
+  } by {
+    prove outcome.is_inside(each.flaw, made.boxes, pipe)
+    number = made.boxes.find_where(box => box.encloses(each.flaw, pipe)) else 0
+    unfold made.boxes[number].encloses(each.flaw, pipe)
+    growing_never_excuses_a_flaw(acceptance, each.flaw.unpacked(), made.flaw(number), pipe)
+    prove rejected.has(number)
+    prove any stretch in stretches { stretch.removes(made.flaw(number), pipe.circumference) }
+  }
+
   by_id = unmeasured.sorted_by(each => ids.get(each.id))
   Assessment {
     pipe,

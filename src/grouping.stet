@@ -117,6 +117,13 @@ pub fn group(
   // Every flaw is in exactly one group, whose box encloses it.
   claim result.shares_out(boxes.size) and result.enclose(boxes, pipe)
 
+  // No other group's box does.
+  claim every number in 0..result.boxes.size {
+    every index in 0..boxes.size {
+      result.lists(number, index) == result.boxes[number].encloses(boxes[index], pipe)
+    }
+  }
+
   // Nothing more joins, each group holds only what had to merge, and its box is the smallest.
   claim outcome.is_outcome(result.boxes, boxes, spacings, pipe)
   claim result.are_in_order()
@@ -128,6 +135,19 @@ pub fn group(
   made = Groups(boxes, links, proof_only(pipe))
   prove every index in 0..given.size { outcome.is_inside(given[index], made.boxes, pipe) } by {
     groups.every_flaw_has_a_group(made, given.size, index)
+  }
+
+  prove every number in 0..made.boxes.size {
+    every index in 0..given.size {
+      made.lists(number, index) == made.boxes[number].encloses(given[index], pipe)
+    }
+  } by {
+    groups.every_flaw_has_a_group(made, given.size, index)
+    prove every own in 0..made.boxes.size {
+      if made.lists(own, index) { own == number }
+    } by {
+      outcome.a_flaw_is_in_one_box(given[index], made.boxes, own, number, spacings, pipe)
+    }
   }
 
   made

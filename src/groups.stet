@@ -43,6 +43,11 @@ pub spec fn Groups.shares_out(self, count: Int) -> Bool {
     and every number in 0..@ends.size { @start_of(number) < @ends[number] <= count }
 }
 
+pub spec fn Groups.lists(self, number: Int, index: Int) -> Bool {
+  0 <= number < @ends.size
+    and any at in @start_of(number)..@ends[number] { at < @members.size and @members[at] == index }
+}
+
 // Says whether each group's box encloses all its members.
 pub spec fn Groups.enclose(self, flaws: [Packed], pipe: Pipe) -> Bool {
   @ends.size == @boxes.size and every number in 0..@ends.size {
@@ -59,11 +64,7 @@ pub spec fn Groups.are_in_order(self) -> Bool { are_rising(@boxes, 0, @boxes.siz
 pub proof fn every_flaw_has_a_group(made: Groups, count: Int, index: Int) {
   require made.shares_out(count), 0 <= index < count
 
-  claim any number in 0..made.ends.size {
-    any at in made.start_of(number)..made.ends[number] {
-      at < made.members.size and made.members[at] == index
-    }
-  }
+  claim any number in 0..made.ends.size { made.lists(number, index) }
 
   prove range_list(0, count)[index] == index
 }

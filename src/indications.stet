@@ -21,6 +21,8 @@ pub data Indications {
   unmeasured: List<Unmeasured> = [],
 }
 
+pub spec fn Indications.flaws(self) -> [Packed] { @measured.map(each => each.flaw) }
+
 pub fn Indications.add(edit self, name: Str, measurement: Measurement) {
   claim @unmeasured.size == old @unmeasured.size + Int(measurement is :missing(_))
 

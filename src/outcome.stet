@@ -96,6 +96,24 @@ pub proof fn a_pair_shares_a_box(
   growing_keeps_a_pair(b, boxes[i], boxes[j], spacings, pipe)
 }
 
+pub proof fn a_flaw_is_in_one_box(
+  given: Packed,
+  boxes: [Packed],
+  i: Int,
+  j: Int,
+  spacings: Spacings,
+  pipe: Pipe,
+) {
+  require are_settled(boxes, spacings, pipe), 0 <= i < boxes.size, 0 <= j < boxes.size
+  require boxes[i].encloses(given, pipe), boxes[j].encloses(given, pipe)
+
+  claim i == j
+
+  prove given.fits(pipe) and spacings.join(given, given, pipe)
+
+  a_pair_shares_a_box(given, given, boxes, i, j, spacings, pipe)
+}
+
 pub proof fn a_flaw_is_forced(flaws: [Packed], at: Int, spacings: Spacings, pipe: Pipe) {
   require 0 <= at < flaws.size
 
@@ -208,4 +226,22 @@ pub proof fn growing_is_transitive(
   require have_grown(last, boxes, spacings, pipe), have_grown(boxes, flaws, spacings, pipe)
 
   claim have_grown(last, flaws, spacings, pipe)
+}
+
+pub proof fn same_flaws_have_the_same_outcome(
+  boxes: [Packed],
+  flaws: [Packed],
+  others: [Packed],
+  spacings: Spacings,
+  pipe: Pipe,
+) {
+  require is_outcome(boxes, flaws, spacings, pipe)
+  require every given in flaws { others.has(given) }, every given in others { flaws.has(given) }
+
+  claim is_outcome(boxes, others, spacings, pipe)
+
+  prove every box in boxes { is_forced(box, others, spacings, pipe) } by {
+    unfold is_forced(box, flaws, spacings, pipe)
+    unfold is_forced(box, others, spacings, pipe)
+  }
 }
