@@ -1,6 +1,6 @@
 // Groups a weld's indications, judges each group and plans the repairs.
 import parallel
-import ./acceptance { Acceptance, Reason, growing_never_excuses_a_flaw }
+import ./acceptance { Acceptance, Reason }
 import ./flaw { Packed, Pipe }
 import ./grouping
 import ./groups { Groups }
@@ -9,7 +9,7 @@ import ./indications { Indications, Measured, Unmeasured }
 import ./ordering
 import ./outcome
 import ./project { Project }
-import ./repair { Stretch }
+import ./repair { Repair, Stretch }
 
 // The groups, each one's members and the unmeasured indications are in an order that doesn't depend
 // on the input's: around the pipe, or else by id.
@@ -47,6 +47,8 @@ pub fn Assessment.verdict(self) -> Verdict {
 
 // Says whether a group lists an indication.
 pub spec fn Assessment.lists(self, number: Int, each: Measured) -> Bool {
+  opaque
+
   any index in 0..@measured.size { @measured[index] == each and @groups.lists(number, index) }
 }
 
@@ -76,6 +78,33 @@ fn numbers_of(is_chosen: [Bool]) -> List<Size> {
   }
 
   numbers
+}
+
+spec fn is_cut_out(box: Packed, stretches: [Stretch], pipe: Pipe) -> Bool {
+  any stretch in stretches { stretch.removes(box.unpacked(), pipe.circumference) }
+}
+
+fn repairs_for(boxes: [Packed], rejected: [Size], rules: Repair, pipe: Pipe) -> List<Stretch> {
+  claim every number in rejected {
+    number < boxes.size and is_cut_out(boxes[number], result, pipe)
+  }
+
+  rules.plan(rejected.map(number => boxes[number].unpacked()), pipe.circumference)
+}
+
+proof fn a_flaw_shares_its_groups_fate(
+  given: Packed,
+  box: Packed,
+  stretches: [Stretch],
+  rules: Acceptance,
+  pipe: Pipe,
+) {
+  require box.encloses(given, pipe)
+
+  claim if not rules.accepts(given.unpacked(), pipe) { not rules.accepts(box.unpacked(), pipe) }
+  claim if is_cut_out(box, stretches, pipe) { is_cut_out(given, stretches, pipe) }
+
+  acceptance.growing_never_excuses_a_flaw(rules, given.unpacked(), box.unpacked(), pipe)
 }
 
 pub fn assess(take all: Indications, rules: Project) -> Assessment {
@@ -110,16 +139,18 @@ pub fn assess(take all: Indications, rules: Project) -> Assessment {
 
   claim every box in result.groups.boxes {
     if not rules.acceptance.accepts(box.unpacked(), rules.pipe) {
-      any stretch in result.stretches { stretch.removes(box.unpacked(), rules.pipe.circumference) }
+      is_cut_out(box, result.stretches, rules.pipe)
     }
   }
+
+  // The repairs depend on nothing else.
+  claim result.stretches
+    == repairs_for(result.groups.boxes, result.rejected, rules.repair, rules.pipe)
 
   // An indication that would be rejected by itself can't get lost in a group.
   claim every each in old all.measured {
     if not rules.acceptance.accepts(each.flaw.unpacked(), rules.pipe) {
-      result.verdict() == :reject and any stretch in result.stretches {
-        stretch.removes(each.flaw.unpacked(), rules.pipe.circumference)
-      }
+      result.verdict() == :reject and is_cut_out(each.flaw, result.stretches, rules.pipe)
     }
   }
 
@@ -140,19 +171,15 @@ pub fn assess(take all: Indications, rules: Project) -> Assessment {
 
   is_rejected = judged(made.boxes, acceptance, pipe)
   rejected = numbers_of(is_rejected)
-  stretches = repair.plan(rejected.map(number => made.flaw(number)), pipe.circumference)
+  stretches = repairs_for(made.boxes, rejected, repair, pipe)
   prove every each in given {
     if not acceptance.accepts(each.flaw.unpacked(), pipe) {
-      not rejected.is_empty()
-        and any stretch in stretches { stretch.removes(each.flaw.unpacked(), pipe.circumference) }
+      not rejected.is_empty() and is_cut_out(each.flaw, stretches, pipe)
     }
   } by {
     prove outcome.is_inside(each.flaw, made.boxes, pipe)
     number = made.boxes.find_where(box => box.encloses(each.flaw, pipe)) else 0
-    unfold made.boxes[number].encloses(each.flaw, pipe)
-    growing_never_excuses_a_flaw(acceptance, each.flaw.unpacked(), made.flaw(number), pipe)
-    prove rejected.has(number)
-    prove any stretch in stretches { stretch.removes(made.flaw(number), pipe.circumference) }
+    a_flaw_shares_its_groups_fate(each.flaw, made.boxes[number], stretches, acceptance, pipe)
   }
 
   by_id = unmeasured.sorted_by(each => ids.get(each.id))

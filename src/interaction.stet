@@ -2,7 +2,7 @@
 //
 // The two lemmas at the end are why merging has one outcome, in whatever order it's done. Take any
 // finished set of groups. By the first, flaws that interact lie in the same group, and by the
-// second, so does their merged box. So no run can merge more than another did.
+// second, so does their merged box. outcome.stet goes on from there.
 import ./arc
 import ./flaw { Flaw, Packed, Pipe }
 import ./units { Distance, Extent, Mm }
@@ -86,7 +86,7 @@ pub proof fn joining_has_no_order(spacings: Spacings, a: Packed, b: Packed, pipe
 }
 
 // The same flaw, measured from a datum that's `shift` further back.
-spec fn is_shifted(before: Flaw, after: Flaw, shift: Distance, pipe: Pipe) -> Bool {
+pub spec fn is_shifted(before: Flaw, after: Flaw, shift: Distance, pipe: Pipe) -> Bool {
   (after.top, after.bottom, after.arc.length) == (before.top, before.bottom, before.arc.length)
     and (after.arc.start == before.arc.start + shift
       or after.arc.start + pipe.circumference == before.arc.start + shift

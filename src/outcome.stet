@@ -114,6 +114,19 @@ pub proof fn a_flaw_is_in_one_box(
   a_pair_shares_a_box(given, given, boxes, i, j, spacings, pipe)
 }
 
+pub proof fn a_forced_box_is_inside(
+  box: Packed,
+  flaws: [Packed],
+  rival: Rival,
+  spacings: Spacings,
+  pipe: Pipe,
+) {
+  require is_forced(box, flaws, spacings, pipe)
+  require are_settled(rival.boxes, spacings, pipe), cover(rival.boxes, flaws, pipe)
+
+  claim is_inside(box, rival.boxes, pipe)
+}
+
 pub proof fn a_flaw_is_forced(flaws: [Packed], at: Int, spacings: Spacings, pipe: Pipe) {
   require 0 <= at < flaws.size
 

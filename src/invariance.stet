@@ -1,0 +1,369 @@
+// Why a whole run doesn't depend on the order of the rows, or on where the circumference starts.
+//
+// Turning a settled set of boxes leaves it settled. So of the outcomes for a weld and for the same
+// weld turned, each fits inside the other, and they're the same.
+import ./assessment { assess }
+import ./flaw { Packed, Pipe }
+import ./groups { Groups }
+import ./indications { Indications }
+import ./interaction { Spacings }
+import ./outcome { Rival, are_settled, cover, is_closed, is_inside, is_outcome }
+import ./project { Project }
+import ./units { Distance }
+
+// The same indications in another order get the same groups, with the same numbers and members, and
+// the same verdict and repairs.
+pub proof fn the_order_of_the_rows_does_not_matter(a: Indications, b: Indications, rules: Project) {
+  require is_permutation(a.flaws(), b.flaws()), a.unmeasured.size == b.unmeasured.size
+
+  claim if assess(a, rules) returns first and assess(b, rules) returns second {
+    first.groups.boxes == second.groups.boxes
+      and first.verdict() == second.verdict()
+      and first.rejected == second.rejected
+      and first.stretches == second.stretches
+      and every number in 0..first.groups.boxes.size {
+        every x in a.measured {
+          every y in b.measured {
+            x.flaw != y.flaw or first.lists(number, x) == second.lists(number, y)
+          }
+        }
+      }
+  } by {
+    (first, second) = (assess(a, rules), assess(b, rules))
+    permutation_has_same_items(a.flaws(), b.flaws())
+    outcome.same_flaws_have_the_same_outcome(
+      first.groups.boxes,
+      a.flaws(),
+      b.flaws(),
+      rules.spacing,
+      rules.pipe,
+    )
+    there_is_one_outcome(first.groups, second.groups, b.flaws(), rules.spacing, rules.pipe)
+    prove first.is_rejected == second.is_rejected
+    prove first.rejected == second.rejected
+  }
+}
+
+// If the flaws are measured from another datum, in any order, the groups just turn with them. They
+// keep their members, and the verdict is the same.
+pub proof fn the_start_of_the_circumference_does_not_matter(
+  a: Indications,
+  b: Indications,
+  shift: Distance,
+  rules: Project,
+) {
+  require shift < rules.pipe.circumference
+  require are_turned(a.flaws(), b.flaws(), shift, rules.pipe),
+    a.unmeasured.size == b.unmeasured.size
+
+  claim if assess(a, rules) returns first and assess(b, rules) returns second {
+    are_turned(first.groups.boxes, second.groups.boxes, shift, rules.pipe)
+      and first.verdict() == second.verdict()
+      and every m, box in first.groups.boxes {
+        every n, turned_box in second.groups.boxes {
+          if is_turned(box, turned_box, shift, rules.pipe) {
+            first.is_rejected[m] == second.is_rejected[n] and every x in a.measured {
+              every y in b.measured {
+                if is_turned(x.flaw, y.flaw, shift, rules.pipe) {
+                  first.lists(m, x) == second.lists(n, y)
+                }
+              }
+            }
+          }
+        }
+      }
+  } by {
+    (first, second) = (assess(a, rules), assess(b, rules))
+    the_outcome_turns(
+      first.groups.boxes,
+      second.groups.boxes,
+      a.flaws(),
+      b.flaws(),
+      shift,
+      rules.spacing,
+      rules.pipe,
+    )
+    turning_keeps_what_is_accepted(shift, rules)
+    prove (first.verdict() == :reject) == (second.verdict() == :reject)
+  }
+}
+
+// Says whether `after` is the same flaw, measured from a datum that's `shift` further back.
+pub spec fn is_turned(before: Packed, after: Packed, shift: Distance, pipe: Pipe) -> Bool {
+  opaque
+
+  shift < pipe.circumference
+    and before.fits(pipe)
+    and after.fits(pipe)
+    and interaction.is_shifted(before.unpacked(), after.unpacked(), shift, pipe)
+}
+
+pub spec fn are_turned(before: [Packed], after: [Packed], shift: Distance, pipe: Pipe) -> Bool {
+  (every a in before {
+    any b in after { is_turned(a, b, shift, pipe) }
+  })
+    and every b in after {
+      any a in before { is_turned(a, b, shift, pipe) }
+    }
+}
+
+// A ring always starts at 0.
+spec fn turned(box: Packed, shift: Distance, pipe: Pipe) -> Packed {
+  opaque
+
+  claim if box.fits(pipe) and shift < pipe.circumference { is_turned(box, result, shift, pipe) }
+
+  (lap, start) = (pipe.circumference.units, Int(box.start) + shift.units)
+  if box.length >= lap or start >= 2 * lap { return box }
+  Packed { ..box, start: i32(if start < lap { start } else { start - lap }) }
+}
+
+proof fn turning_keeps_what_encloses(
+  a: Packed,
+  b: Packed,
+  turned_a: Packed,
+  turned_b: Packed,
+  shift: Distance,
+  pipe: Pipe,
+) {
+  about is_turned(a, turned_a, shift, pipe),
+    is_turned(b, turned_b, shift, pipe),
+    a.encloses(b, pipe)
+
+  claim if is_turned(a, turned_a, shift, pipe) and is_turned(b, turned_b, shift, pipe) {
+    a.encloses(b, pipe) == turned_a.encloses(turned_b, pipe)
+  }
+}
+
+proof fn turning_keeps_what_joins(
+  a: Packed,
+  b: Packed,
+  turned_a: Packed,
+  turned_b: Packed,
+  shift: Distance,
+  spacings: Spacings,
+  pipe: Pipe,
+) {
+  require is_turned(a, turned_a, shift, pipe), is_turned(b, turned_b, shift, pipe)
+
+  claim spacings.join(a, b, pipe) == spacings.join(turned_a, turned_b, pipe)
+
+  interaction.the_datum_does_not_matter(
+    spacings,
+    a.unpacked(),
+    b.unpacked(),
+    turned_a.unpacked(),
+    turned_b.unpacked(),
+    shift,
+    pipe,
+  )
+}
+
+proof fn turning_keeps_what_is_accepted(shift: Distance, rules: Project) {
+  claim every box: Packed, turned_box: Packed {
+    if is_turned(box, turned_box, shift, rules.pipe) {
+      rules.acceptance.accepts(box.unpacked(), rules.pipe)
+        == rules.acceptance.accepts(turned_box.unpacked(), rules.pipe)
+    }
+  }
+}
+
+proof fn turning_keeps_a_box_closed(box: Packed, shift: Distance, spacings: Spacings, pipe: Pipe) {
+  require is_closed(box, spacings, pipe), shift < pipe.circumference
+
+  claim is_closed(turned(box, shift, pipe), spacings, pipe)
+
+  unfold turned(box, shift, pipe)
+}
+
+proof fn boxes_that_enclose_each_other_are_equal(
+  a: Packed,
+  b: Packed,
+  spacings: Spacings,
+  pipe: Pipe,
+) {
+  require is_closed(a, spacings, pipe),
+    is_closed(b, spacings, pipe),
+    a.encloses(b, pipe),
+    b.encloses(a, pipe)
+
+  claim a == b
+}
+
+// The box is one of `boxes`, which are settled, if it lies between two of them.
+proof fn a_box_between_settled_ones(
+  box: Packed,
+  boxes: [Packed],
+  at: Int,
+  spacings: Spacings,
+  pipe: Pipe,
+) {
+  require are_settled(boxes, spacings, pipe), is_closed(box, spacings, pipe)
+  require 0 <= at < boxes.size, box.encloses(boxes[at], pipe), is_inside(box, boxes, pipe)
+
+  claim box == boxes[at]
+
+  outer = boxes.find_where(each => each.encloses(box, pipe)) else 0
+  outcome.a_flaw_is_in_one_box(boxes[at], boxes, at, outer, spacings, pipe)
+  boxes_that_enclose_each_other_are_equal(box, boxes[at], spacings, pipe)
+}
+
+proof fn forced_boxes_fit_inside(
+  boxes: [Packed],
+  others: [Packed],
+  flaws: [Packed],
+  spacings: Spacings,
+  pipe: Pipe,
+) {
+  require is_outcome(boxes, flaws, spacings, pipe),
+    are_settled(others, spacings, pipe),
+    cover(others, flaws, pipe)
+
+  claim cover(others, boxes, pipe)
+
+  prove every box in boxes { is_inside(box, Rival { boxes: others }.boxes, pipe) } by {
+    outcome.a_forced_box_is_inside(box, flaws, Rival { boxes: others }, spacings, pipe)
+  }
+}
+
+// Each of `boxes` is one of `others`, if each set fits inside the other.
+proof fn nested_sets_are_equal(boxes: [Packed], others: [Packed], spacings: Spacings, pipe: Pipe) {
+  require are_settled(boxes, spacings, pipe), are_settled(others, spacings, pipe)
+  require cover(others, boxes, pipe), cover(boxes, others, pipe)
+
+  claim every box in boxes { others.has(box) }
+
+  prove every at, box in boxes { others.has(box) } by {
+    outer = others.find_where(each => each.encloses(box, pipe)) else 0
+    a_box_between_settled_ones(others[outer], boxes, at, spacings, pipe)
+  }
+}
+
+proof fn corners_differ(a: Packed, b: Packed, spacings: Spacings, pipe: Pipe) {
+  require is_closed(a, spacings, pipe), is_closed(b, spacings, pipe), not spacings.join(a, b, pipe)
+
+  claim a.corner() != b.corner()
+
+  prove a.fits(pipe) and b.fits(pipe)
+  prove a.start != b.start or a.top != b.top
+}
+
+proof fn corners_rise(made: Groups, spacings: Spacings, pipe: Pipe) {
+  require made.are_in_order(), are_settled(made.boxes, spacings, pipe)
+
+  claim made.boxes.strictly_sorted((a, b) => a.corner() < b.corner())
+
+  prove every at in 1..made.boxes.size {
+    made.boxes[at - 1].corner() < made.boxes[at].corner()
+  } by {
+    corners_differ(made.boxes[at - 1], made.boxes[at], spacings, pipe)
+  }
+}
+
+proof fn there_is_one_outcome(
+  a: Groups,
+  b: Groups,
+  flaws: [Packed],
+  spacings: Spacings,
+  pipe: Pipe,
+) {
+  require is_outcome(a.boxes, flaws, spacings, pipe), is_outcome(b.boxes, flaws, spacings, pipe)
+  require a.are_in_order(), b.are_in_order()
+
+  claim a.boxes == b.boxes
+
+  forced_boxes_fit_inside(a.boxes, b.boxes, flaws, spacings, pipe)
+  forced_boxes_fit_inside(b.boxes, a.boxes, flaws, spacings, pipe)
+  nested_sets_are_equal(a.boxes, b.boxes, spacings, pipe)
+  nested_sets_are_equal(b.boxes, a.boxes, spacings, pipe)
+  corners_rise(a, spacings, pipe)
+  corners_rise(b, spacings, pipe)
+  same_members_sorted(a.boxes, b.boxes, (x, y) => x.corner() < y.corner())
+}
+
+spec fn all_turned(boxes: [Packed], shift: Distance, pipe: Pipe) -> [Packed] {
+  boxes.map(box => turned(box, shift, pipe))
+}
+
+proof fn turning_keeps_boxes_settled(
+  boxes: [Packed],
+  shift: Distance,
+  spacings: Spacings,
+  pipe: Pipe,
+) {
+  require are_settled(boxes, spacings, pipe), shift < pipe.circumference
+
+  spec after = all_turned(boxes, shift, pipe)
+  claim are_settled(after, spacings, pipe)
+  claim every at in 0..boxes.size { is_turned(boxes[at], after[at], shift, pipe) }
+
+  prove every at in 0..boxes.size { is_closed(after[at], spacings, pipe) } by {
+    turning_keeps_a_box_closed(boxes[at], shift, spacings, pipe)
+  }
+
+  prove every i in 0..boxes.size {
+    every j in 0..boxes.size { i == j or not spacings.join(after[i], after[j], pipe) }
+  } by {
+    turning_keeps_what_joins(boxes[i], boxes[j], after[i], after[j], shift, spacings, pipe)
+  }
+}
+
+// The outcome for the turned flaws fits inside the first one, turned.
+proof fn the_turned_outcome_fits_inside(
+  boxes: [Packed],
+  after: [Packed],
+  flaws: [Packed],
+  turned_flaws: [Packed],
+  shift: Distance,
+  spacings: Spacings,
+  pipe: Pipe,
+) {
+  require is_outcome(boxes, flaws, spacings, pipe), is_outcome(after, turned_flaws, spacings, pipe)
+  require shift < pipe.circumference, are_turned(flaws, turned_flaws, shift, pipe)
+
+  spec rival = all_turned(boxes, shift, pipe)
+  claim cover(rival, after, pipe)
+
+  turning_keeps_boxes_settled(boxes, shift, spacings, pipe)
+  prove every given in turned_flaws { is_inside(given, rival, pipe) } by {
+    i = flaws.find_where(each => is_turned(each, given, shift, pipe)) else 0
+    prove is_turned(flaws[i], given, shift, pipe) and is_inside(flaws[i], boxes, pipe)
+    j = boxes.find_where(box => box.encloses(flaws[i], pipe)) else 0
+    turning_keeps_what_encloses(boxes[j], flaws[i], rival[j], given, shift, pipe)
+  }
+
+  forced_boxes_fit_inside(after, rival, turned_flaws, spacings, pipe)
+}
+
+proof fn the_outcome_turns(
+  boxes: [Packed],
+  after: [Packed],
+  flaws: [Packed],
+  turned_flaws: [Packed],
+  shift: Distance,
+  spacings: Spacings,
+  pipe: Pipe,
+) {
+  require is_outcome(boxes, flaws, spacings, pipe), is_outcome(after, turned_flaws, spacings, pipe)
+  require shift < pipe.circumference, are_turned(flaws, turned_flaws, shift, pipe)
+
+  claim are_turned(boxes, after, shift, pipe)
+
+  back: Distance = if shift == 0 { 0 } else { pipe.circumference - shift }
+  prove every a: Packed, b: Packed { is_turned(a, b, shift, pipe) == is_turned(b, a, back, pipe) }
+  the_turned_outcome_fits_inside(boxes, after, flaws, turned_flaws, shift, spacings, pipe)
+  the_turned_outcome_fits_inside(after, boxes, turned_flaws, flaws, back, spacings, pipe)
+  turning_keeps_boxes_settled(boxes, shift, spacings, pipe)
+  turning_keeps_boxes_settled(after, back, spacings, pipe)
+
+  (forward, backward) = (all_turned(boxes, shift, pipe), all_turned(after, back, pipe))
+  prove every at in 0..forward.size { is_inside(forward[at], after, pipe) } by {
+    prove is_inside(boxes[at], backward, pipe)
+    outer = backward.find_where(box => box.encloses(boxes[at], pipe)) else 0
+    turning_keeps_what_encloses(backward[outer], boxes[at], after[outer], forward[at], shift, pipe)
+  }
+
+  nested_sets_are_equal(forward, after, spacings, pipe)
+  nested_sets_are_equal(after, forward, spacings, pipe)
+  prove every at in 0..boxes.size { after.has(forward[at]) }
+}
