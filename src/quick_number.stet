@@ -9,6 +9,13 @@ pub const unread: i32 = -1
 
 const each_byte: u64 = 0x0101_0101_0101_0101
 
+// These are the bytes that `trim` takes off.
+pub spec fn is_space(byte: u8) -> Bool { byte is ' ' | '\t' | '\n' | '\r' | '\u{c}' }
+
+pub spec fn is_filled(cell: [u8]) -> Bool {
+  any byte in cell { not is_space(byte) }
+}
+
 // The first digit is in the lowest byte.
 inline fn eight_digits(digits: u64) -> u64 {
   pairs = (digits *% 10 +% (digits >> 8)) & 0x00ff_00ff_00ff_00ff
@@ -19,6 +26,8 @@ inline fn eight_digits(digits: u64) -> u64 {
 // Reads the usual spelling, which is digits with up to three more after a point, from the first
 // `size` bytes.
 inline fn read_word(word: u64, size: u64) -> i32 {
+  claim result == unread or (size > 0 and not is_space(u8.wrap(word))) by bits
+
   // Each digit becomes its value, and the cell moves up to leave zeros before it.
   cell = (word ^ (each_byte * '0')) <<% Int((64 -% 8 *% size) & 63)
 
@@ -44,19 +53,35 @@ inline fn read_word(word: u64, size: u64) -> i32 {
 }
 
 fn read_slowly(cell: [u8]) -> i32 {
+  claim result == unread or is_filled(cell)
+
   value = Mm.read(cell.trim().utf8() else return unread) else return unread
   if Distance.of(value) is some(distance) { i32(distance.units) } else { unread }
+}
+
+pub spec fn is_filled_at(text: [u8], bounds: (Size, Size)) -> Bool {
+  any at in bounds.0..min(bounds.1, text.size) { not is_space(text[at]) }
 }
 
 // Returns `Mm.read` of each trimmed cell, in micrometres. `bounds` gives a cell's start and end.
 pub inline fn read(text: [u8], count: Int, bounds: fn(Int) -> (Size, Size)) -> [i32; at_once] {
   require 0 <= count <= at_once
 
+  // A blank cell is never taken for a number.
+  claim every lane in 0..count { result[lane] == unread or is_filled_at(text, bounds(lane)) }
+
   var words = [u64(0); at_once], sizes = [u64(0); at_once]
   for lane in 0..count {
+    invariant every done in 0..at_once {
+      sizes[done] == 0
+        or (done < lane and (is_space(u8.wrap(words[done])) or is_filled_at(text, bounds(done))))
+    }
+
     (start, end) = bounds(lane)
     if start + 8 <= text.size {
       (words[lane], sizes[lane]) = (text.load_le64(start), u64(end - start))
+      proof loaded_word_has_bytes(text, start)
+      prove u8.wrap(words[lane]) == text[start]
     }
   }
 
@@ -65,6 +90,8 @@ pub inline fn read(text: [u8], count: Int, bounds: fn(Int) -> (Size, Size)) -> [
 
   var unusual = masks.bitmask_x64(lane => microns[lane] == unread)
   while unusual != 0 and unusual.trailing_zeros() < count {
+    invariant every lane in 0..count { microns[lane] == unread or is_filled_at(text, bounds(lane)) }
+
     (start, end) = bounds(unusual.trailing_zeros())
     microns[unusual.trailing_zeros()] = read_slowly(text[start..end])
     unusual = masks.clear_first_set_bit(unusual)

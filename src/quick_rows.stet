@@ -1,7 +1,7 @@
 // Reads some whole lines of an indications file by SIMD. Whatever isn't an ordinary row with all
 // its measurements in range is handed to the plain reader, which decides what to make of it.
-import masks
 import cpu/simd512
+import ./cell_starts
 import ./flaw { Packed, Pipe }
 import ./indications { Columns, Indications, Measured }
 import ./quick_number { at_once }
@@ -22,51 +22,6 @@ pub type Rows {
 }
 
 pub fn Rows.new() -> Rows { Rows {} }
-
-data Marks { separators: u64, line_feeds: u64, returns: u64, quotes: u64 }
-
-inline fn marks_in(block: [u8]) -> Marks {
-  require block.size == 64
-
-  line_feeds = masks.bitmask_x64(at => block[at] == '\n')
-  Marks {
-    separators: line_feeds | masks.bitmask_x64(at => block[at] == ','),
-    line_feeds,
-    returns: masks.bitmask_x64(at => block[at] == '\r'),
-    quotes: masks.bitmask_x64(at => block[at] == '"'),
-  }
-}
-
-// Lists 0 and the place after every comma and line feed, and returns the number of lines. Returns
-// none if there's a quote or a stray carriage return, since then the cells may be somewhere else.
-inline fn find_cell_starts(lines: [u8], edit starts: List<u32>) -> Int? {
-  var line_count = 0, unusual: u64 = 0, carried: u64 = 0, last_block = [u8(0); 64]
-  last_block[..lines.size % 64].copy_from(lines.last_items(lines.size % 64))
-  starts.clear()
-  starts.push(0)
-  for at in 0..=lines.size by 64 {
-    marks = marks_in(if at + 64 <= lines.size { lines[at..][..64] } else { last_block[..] })
-    line_count += marks.line_feeds.count_ones()
-    unusual |= marks.quotes | (((marks.returns <<% 1) | carried) & ~marks.line_feeds)
-    carried = marks.returns >> 63
-
-    // Adding a dozen at a time, and dropping the spare ones, saves a branch for each.
-    size = starts.size + marks.separators.count_ones()
-    var left = marks.separators
-    while left != 0 {
-      starts.grow_by(12, 0)
-      edit dozen = starts.last_items(12)
-      for k in 0..12 {
-        dozen[k] = u32(at + 1) +% u32(left.trailing_zeros())
-        left &= left -% 1
-      }
-    }
-
-    starts.truncate(size)
-  }
-
-  if unusual == 0 { line_count } else { none }
-}
 
 // Up to 64 lines, each with `width` cells. `starts` has one more, for the line after.
 data Batch { text: [u8], starts: [u32], width: Size, count: Size }
@@ -124,7 +79,7 @@ inline fn Batch.add_to(
 
 simd fn Rows.add_ordinary(edit self, lines: [u8], columns: Columns, pipe: Pipe) {
   width = columns.count
-  line_count = find_cell_starts(lines, edit @cell_starts) else return @unusual.extend(lines)
+  line_count = cell_starts.find(lines, edit @cell_starts) else return @unusual.extend(lines)
   var is_regular = @cell_starts.size == line_count * width + 1
   for at in width..@cell_starts.size by width {
     is_regular &= lines[Int(@cell_starts[at]) - 1] == '\n'
