@@ -16,6 +16,103 @@ pub spec fn are_starts(starts: [u32], text: [u8]) -> Bool {
   }
 }
 
+// Says whether `starts` are those of one line's cells, and then of the next line.
+pub spec fn is_line(starts: [u32], text: [u8]) -> Bool {
+  starts.size > 1 and every k in 1..starts.size {
+    starts[k - 1] < starts[k] <= text.size
+      and text[starts[k] - 1] == (if k == starts.size - 1 { '\n' } else { ',' })
+      and has_no_separator(text, starts[k - 1], starts[k] - 1)
+  }
+}
+
+// The first `count` cells of a line are what lies between its commas.
+pub proof fn cells_lie_between_starts(starts: [u32], text: [u8], count: Int) {
+  require is_line(starts, text), 0 < count < starts.size
+  decreases count
+
+  claim starts[0] < starts[count] <= text.size
+  claim text[starts[0]..starts[count] - 1].parts(',').size == count
+  claim every k in 0..count {
+    text[starts[0]..starts[count] - 1].parts(',')[k] == text[starts[k]..starts[k + 1] - 1]
+  }
+
+  claim every at in starts[0]..starts[count] - 1 { text[at] != '\n' }
+
+  last = text[starts[count - 1]..starts[count] - 1]
+  parts_one(last, ',')
+  if count > 1 {
+    cells_lie_between_starts(starts, text, count - 1)
+    before = text[starts[0]..starts[count - 1] - 1]
+    prove text[starts[0]..starts[count] - 1] == before + [','] + last
+    parts_join(before, ',', last)
+  }
+}
+
+// Says whether every `width`th cell ends a line.
+pub spec fn are_regular(starts: [u32], text: [u8], width: Int, line_count: Int) -> Bool {
+  width > 0 and starts.size == line_count * width + 1 and every row in 1..line_count + 1 {
+    0 < starts[row * width] <= text.size and text[starts[row * width] - 1] == '\n'
+  }
+}
+
+spec fn lines_before(starts: [u32], text: [u8], k: Int) -> Int {
+  if 0 <= k < starts.size and starts[k] <= text.size { text[..starts[k]].count_of('\n') } else { 0 }
+}
+
+proof fn a_cell_may_end_a_line(starts: [u32], text: [u8], from: Int, to: Int) {
+  require are_starts(starts, text), 0 <= from < to < starts.size
+  decreases to
+
+  claim lines_before(starts, text, to)
+    >= lines_before(starts, text, from) + Int(text[starts[to] - 1] == '\n')
+
+  if from < to - 1 { a_cell_may_end_a_line(starts, text, from, to - 1) }
+  count_of_concat(text[..starts[to - 1]], text[starts[to - 1]..starts[to]], '\n')
+  count_of_last(text[starts[to - 1]..starts[to]], '\n')
+}
+
+proof fn each_row_ends_a_line(
+  starts: [u32],
+  text: [u8],
+  width: Int,
+  line_count: Int,
+  from: Int,
+  to: Int,
+) {
+  require are_starts(starts, text),
+    are_regular(starts, text, width, line_count),
+    0 <= from <= to <= line_count
+  decreases to
+
+  claim lines_before(starts, text, to * width)
+    >= lines_before(starts, text, from * width) + to - from
+
+  if from < to {
+    each_row_ends_a_line(starts, text, width, line_count, from, to - 1)
+    a_cell_may_end_a_line(starts, text, (to - 1) * width, to * width)
+  }
+}
+
+// If there are no more line feeds than rows, none can be in the middle of a row.
+pub proof fn a_row_is_a_line(starts: [u32], text: [u8], width: Int, row: Int) {
+  spec line_count = text.count_of('\n')
+
+  require are_starts(starts, text),
+    are_regular(starts, text, width, line_count),
+    0 <= row < line_count
+
+  claim (row + 1) * width < starts.size and is_line(starts[row * width..=(row + 1) * width], text)
+
+  each_row_ends_a_line(starts, text, width, line_count, 0, row)
+  each_row_ends_a_line(starts, text, width, line_count, row + 1, line_count)
+  count_of_concat(text[..starts[line_count * width]], text[starts[line_count * width]..], '\n')
+  prove lines_before(starts, text, (row + 1) * width) <= lines_before(starts, text, row * width) + 1
+  prove every k in row * width + 1..(row + 1) * width { text[starts[k] - 1] != '\n' } by {
+    a_cell_may_end_a_line(starts, text, row * width, k)
+    a_cell_may_end_a_line(starts, text, k, (row + 1) * width)
+  }
+}
+
 data Marks { separators: u64, line_feeds: u64, returns: u64, quotes: u64 }
 
 proof fn the_lowest_bit_counts_once(mask: u64) {

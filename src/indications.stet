@@ -34,6 +34,10 @@ pub fn Indications.add(edit self, name: Str, measurement: Measurement) {
 }
 
 pub fn Indications.extend(edit self, more: Indications) {
+  claim @flaws() == (old self).flaws() + more.flaws()
+  claim @unmeasured.map(each => each.missing)
+    == (old @unmeasured + more.unmeasured).map(each => each.missing)
+
   shift = @ids.extend(more.ids)
   first = @measured.size
   @measured.extend(more.measured)
@@ -115,6 +119,7 @@ fn column_at(reader: csv.Reader, name: Str) -> Int {
 
 // Where each column is in a row of `count` cells.
 pub data Columns { count: Size, id: Size, position: Size, length: Size, depth: Size, height: Size? }
+  where max(max(id, position), max(length, depth)) < count and (height else 0) < count
 
 fn reader_of(text: Str) -> csv.Reader {
   var reader = csv.named_reader(text, ',')

@@ -2,7 +2,8 @@
 import parallel
 import ./flaw { Pipe }
 import ./indications { Indications }
-import ./quick_rows { Header, Rows }
+import ./quick_rows { Rows }
+import ./reading { Header }
 import ./repeats
 
 const pieces_at_once = 8

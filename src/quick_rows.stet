@@ -1,18 +1,11 @@
 // Reads some whole lines of an indications file by SIMD. Whatever isn't an ordinary row with all
 // its measurements in range is handed to the plain reader, which decides what to make of it.
 import cpu/simd512
-import ./cell_starts
+import ./cell_starts { is_line }
 import ./flaw { Packed, Pipe }
 import ./indications { Columns, Indications, Measured }
-import ./quick_number { at_once }
-
-// `line` is the file's first, with its ending.
-pub data Header { line: Text, columns: Columns }
-
-pub fn Header.of(line: [u8]) -> Header? {
-  text = try line.utf8()
-  Header { line: text, columns: indications.columns_of(text) catch _ { return none } }
-}
+import ./quick_number { at_once, is_filled_at, unread }
+import ./reading { Header, are_shared_out, is_full_row }
 
 // The lists are kept from one run of lines to the next, to save allocating them.
 pub type Rows {
@@ -33,9 +26,70 @@ inline fn Batch.cell(self, row: Int, column: Size) -> (Size, Size) {
   (start, end - Int(has_return))
 }
 
+spec fn Batch.is_filled(self, row: Int, column: Int) -> Bool {
+  at = row * @width + column
+  0 <= at < @starts.size - 1
+    and @starts[at + 1] > 0
+    and is_filled_at(@text, (Size(@starts[at]), Size(@starts[at + 1] - 1)))
+}
+
+spec fn Batch.is_line(self, row: Int) -> Bool {
+  0 <= row * @width
+    and (row + 1) * @width < @starts.size
+    and is_line(@starts[row * @width..=(row + 1) * @width], @text)
+}
+
+// Where a row begins, or the last one ends.
+spec fn Batch.start_of(self, row: Int) -> Int {
+  min(Int(@starts.get(row * @width) else 0), @text.size)
+}
+
 simd fn Batch.numbers(self, column: Size) -> [i32; at_once] {
+  proved require column < @width, every row in 0..@count { @is_line(row) }
+
+  claim @count <= at_once
+    and every row in 0..@count { result[row] == unread or @is_filled(row, column) }
+
   simd512.enable()
+  prove every row in 0..@count {
+    at = row * @width + column
+    0 <= at < @starts.size - 1 and @starts[at] < @starts[at + 1] <= @text.size
+  } by {
+    prove @is_line(row)
+  }
+
   quick_number.read(@text, @count, row => @cell(row, column))
+}
+
+proof fn a_row_is_whole(batch: Batch, row: Int, columns: Columns) {
+  require batch.is_line(row), batch.width == columns.count, not batch.text.has('"')
+
+  spec from = batch.start_of(row)
+  spec to = batch.start_of(row + 1)
+  claim from < to
+    and batch.text[to - 1] == '\n'
+    and from == batch.starts[row * batch.width]
+    and to == batch.starts[(row + 1) * batch.width]
+  claim if batch.is_filled(row, columns.position)
+      and batch.is_filled(row, columns.length)
+      and batch.is_filled(row, columns.depth)
+      and batch.is_filled(row, columns.height else columns.depth) {
+    is_full_row(batch.text[from..to], columns)
+  }
+
+  cell_starts.cells_lie_between_starts(
+    batch.starts[row * batch.width..=(row + 1) * batch.width],
+    batch.text,
+    batch.width,
+  )
+  prove batch.text[from..to][..to - from - 1] == batch.text[from..to - 1]
+  prove every column in 0..batch.width {
+    if batch.is_filled(row, column) {
+      quick_number.is_filled(batch.text[from..to - 1].parts(',')[column])
+    }
+  }
+
+  unfold is_full_row(batch.text[from..to], columns)
 }
 
 inline fn is_trimmed(byte: u8) -> Bool { byte <= ' ' and byte is ' ' | '\t' | '\u{c}' }
@@ -54,12 +108,32 @@ inline fn Batch.add_to(
   columns: Columns,
   pipe: Pipe,
 ) {
+  proved require @width == columns.count,
+    not @text.has('"'),
+    every row in 0..@count { @is_line(row) }
+  proved require are_shared_out(@text[..@start_of(0)], found.measured.size, unusual, columns)
+
+  claim are_shared_out(@text[..@start_of(@count)], found.measured.size, unusual, columns)
+  claim found.unmeasured == old found.unmeasured
+
   (lap, wall) = (i32(pipe.circumference.units), i32(pipe.wall.units))
   positions = @numbers(columns.position)
   lengths = @numbers(columns.length)
   depths = @numbers(columns.depth)
   heights = if columns.height is some(column) { @numbers(column) } else { depths }
   for row in 0..@count {
+    invariant are_shared_out(@text[..@start_of(row)], found.measured.size, unusual, columns)
+
+    proof a_row_is_whole(self, row, columns)
+    spec line = @text[@start_of(row)..@start_of(row + 1)]
+    proof reading.sharing_out_more(
+      @text[..@start_of(row)],
+      found.measured.size,
+      unusual,
+      line,
+      columns,
+    )
+    prove @text[..@start_of(row + 1)] == @text[..@start_of(row)] + line
     (start, length, depth, height) = (positions[row], lengths[row], depths[row], heights[row])
     (id_start, id_end) = @id(row, columns.id)
     if id_start < id_end
@@ -77,17 +151,54 @@ inline fn Batch.add_to(
   }
 }
 
-simd fn Rows.add_ordinary(edit self, lines: [u8], columns: Columns, pipe: Pipe) {
-  width = columns.count
-  line_count = cell_starts.find(lines, edit @cell_starts) else return @unusual.extend(lines)
-  var is_regular = @cell_starts.size == line_count * width + 1
-  for at in width..@cell_starts.size by width {
-    is_regular &= lines[Int(@cell_starts[at]) - 1] == '\n'
+// Says whether every `width`th cell ends a line, and there are as many of those as `line_count`.
+inline fn is_regular(lines: [u8], starts: [u32], width: Size, line_count: Int) -> Bool {
+  claim if result and width > 0 { cell_starts.are_regular(starts, lines, width, line_count) }
+
+  if starts.size != line_count * width + 1 { return false }
+  var ends_lines = true
+  for row in 1..line_count + 1 {
+    invariant if ends_lines {
+      every done in 1..row {
+        0 < starts[done * width] <= lines.size and lines[starts[done * width] - 1] == '\n'
+      }
+    }
+
+    ends_lines &= lines[Int(starts[row * width]) - 1] == '\n'
   }
 
-  if not is_regular { return @unusual.extend(lines) }
+  ends_lines
+}
 
-  for first in 0..line_count by at_once {
+simd fn Rows.add_ordinary(edit self, lines: [u8], columns: Columns, pipe: Pipe) {
+  proved require @found.measured.is_empty(),
+    @unusual.is_empty(),
+    lines.is_empty() or lines.last() == '\n'
+
+  claim are_shared_out(lines, @found.measured.size, @unusual, columns)
+  claim @found.unmeasured == old @found.unmeasured
+
+  proof reading.no_lines_are_shared_out(columns)
+  proof reading.sharing_out_more([], 0, [], lines, columns)
+  prove are_shared_out(lines, 0, lines, columns)
+
+  width = columns.count
+  line_count = cell_starts.find(lines, edit @cell_starts) else return @unusual.extend(lines)
+  if not is_regular(lines, @cell_starts, width, line_count) { return @unusual.extend(lines) }
+
+  prove @cell_starts[line_count * width] == lines.size
+  for number in 0..line_count.ceil_div(at_once) {
+    spec done = min(number * at_once, line_count)
+
+    invariant done * width < @cell_starts.size and @cell_starts[done * width] <= lines.size
+    invariant are_shared_out(
+      lines[..@cell_starts[done * width]],
+      @found.measured.size,
+      @unusual,
+      columns,
+    )
+
+    first = number * at_once
     batch = Batch {
       text: lines,
       starts: @cell_starts[first * width..],
@@ -95,7 +206,14 @@ simd fn Rows.add_ordinary(edit self, lines: [u8], columns: Columns, pipe: Pipe) 
       count: min(line_count - first, at_once),
     }
 
+    prove every row in 0..batch.count { batch.is_line(row) } by {
+      cell_starts.a_row_is_a_line(@cell_starts, lines, width, first + row)
+      prove batch.starts[row * width..=(row + 1) * width]
+        == @cell_starts[(first + row) * width..=(first + row + 1) * width]
+    }
+
     batch.add_to(edit @found, edit @unusual, columns, pipe)
+    prove batch.start_of(batch.count) == @cell_starts[(first + batch.count) * width]
   }
 }
 
@@ -104,15 +222,17 @@ simd fn Rows.add_ordinary(edit self, lines: [u8], columns: Columns, pipe: Pipe) 
 pub fn Rows.read(edit self, lines: [u8], header: Header, pipe: Pipe) -> Bool {
   require lines.size < 1 << 31, lines.is_empty() or lines.ends_with("\n")
 
+  claim if result {
+    reading.is_piece_read(lines, reading.found_in(@found), header, pipe)
+  }
+
   @found.clear()
   @unusual.clear()
   if lines.utf8() is none { return false }
   @add_ordinary(lines, header.columns, pipe)
-  if @unusual.is_empty() { return true }
-
-  @found.extend(indications.read(header.line + @unusual.utf8_lossy(), pipe) catch _ {
-    return false
-  })
-
+  spec taken = @found.measured.size
+  rest = header.read_plainly(@unusual, pipe) else return false
+  @found.extend(rest)
+  proof reading.a_piece_is_read(lines, taken, @unusual, reading.found_in(@found), header, pipe)
   true
 }
