@@ -13,6 +13,7 @@ import ./pages
 import ./project { Project }
 import ./quick_file
 import ./report { Report }
+import ./source { Source }
 import ./svg_drawing { Picture }
 
 // The weld couldn't be checked, or the result couldn't be written. No verdict has this code.
@@ -41,7 +42,8 @@ fn read_quickly(path: Path, rules: Project) -> Indications? {
   if io.stat(path)?.kind != :file { return none }
   file = io.open(path)
   file.fail_if_changed(() => {
-    quick_file.read(file.size(), rules.pipe, read_exact: (at, size) => file.read_exact(at, size))
+    var source = Source(file)
+    quick_file.read(edit source, rules.pipe)
   })
 }
 

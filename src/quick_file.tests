@@ -1,11 +1,18 @@
+import io
 import random
 import sim
+import system { FakeDisk }
 import ./samples { Indication, flaw_at, metre_pipe, rows_of }
+
+with Fs, Disk, FileInfo, FileControl = FakeDisk.new()
 
 fn by_id(all: Indications) -> List<Indication> { rows_of(all).sorted_by(row => row.id[..]) }
 
 fn quick_rows_in(text: [u8], piece_size: Size) -> List<Indication>? {
-  by_id(try read(text.size, metre_pipe, piece_size, (at, size) => text[at..at + size].list()))
+  Fs.files["weld.csv"] = text.list()
+  file = io.open("weld.csv")
+  var source = Source(file)
+  by_id(try read(edit source, metre_pipe, piece_size))
 }
 
 fn plain_rows_in(text: [u8]) -> List<Indication>? {

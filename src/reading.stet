@@ -107,6 +107,12 @@ pub spec fn found_in(all: Indications) -> Found {
   Found { measured: all.flaws(), missing: all.unmeasured.map(each => each.missing) }
 }
 
+pub spec fn Found.plus(self, more: Found) -> Found {
+  Found { measured: @measured + more.measured, missing: @missing + more.missing }
+}
+
+pub spec fn nothing_found() -> Found { Found { measured: [], missing: [] } }
+
 // Says whether a piece's lines gave one indication for each full row that was taken, and then all
 // that the plain reader made of the rest.
 pub spec fn is_piece_read(lines: [u8], found: Found, header: Header, pipe: Pipe) -> Bool {
@@ -135,4 +141,75 @@ pub proof fn a_piece_is_read(
     and found.missing == found_in(rest).missing
 
   claim is_piece_read(lines, found, header, pipe)
+}
+
+pub spec data Piece { lines: List<u8>, found: Found }
+
+pub spec data Pieces { all: List<Piece> }
+
+pub spec fn Pieces.make_up(self, lines: [u8], found: Found, header: Header, pipe: Pipe) -> Bool {
+  @all.flat_map(piece => piece.lines) == lines
+    and @all.flat_map(piece => piece.found.measured) == found.measured
+    and @all.flat_map(piece => piece.found.missing) == found.missing
+    and every piece in @all { is_piece_read(piece.lines, piece.found, header, pipe) }
+}
+
+// Says whether the lines were cut into pieces, and `found` has what each one gave, just once.
+pub spec fn are_read(lines: [u8], found: Found, header: Header, pipe: Pipe) -> Bool {
+  opaque
+
+  any pieces: Pieces { pieces.make_up(lines, found, header, pipe) }
+}
+
+pub proof fn no_lines_are_read(header: Header, pipe: Pipe) {
+  claim are_read([], nothing_found(), header, pipe)
+
+  prove Pieces { all: [] }.make_up([], nothing_found(), header, pipe)
+}
+
+pub proof fn one_piece_is_read(lines: [u8], found: Found, header: Header, pipe: Pipe) {
+  require is_piece_read(lines, found, header, pipe)
+
+  claim are_read(lines, found, header, pipe)
+
+  prove Pieces { all: [Piece { lines, found }] }.make_up(lines, found, header, pipe)
+}
+
+pub proof fn reading_more(
+  lines: [u8],
+  found: Found,
+  more_lines: [u8],
+  more: Found,
+  header: Header,
+  pipe: Pipe,
+) {
+  require are_read(lines, found, header, pipe), are_read(more_lines, more, header, pipe)
+
+  claim are_read(lines + more_lines, found.plus(more), header, pipe)
+
+  unfold are_read(lines, found, header, pipe)
+  unfold are_read(more_lines, more, header, pipe)
+  prove every a: Pieces, b: Pieces {
+    if a.make_up(lines, found, header, pipe) and b.make_up(more_lines, more, header, pipe) {
+      are_read(lines + more_lines, found.plus(more), header, pipe)
+    }
+  } by {
+    prove Pieces { all: a.all + b.all }.make_up(lines + more_lines, found.plus(more), header, pipe)
+  }
+}
+
+// The last line needn't have an ending.
+pub spec fn ended(contents: [u8]) -> [u8] {
+  if contents.last() == '\n' { contents } else { contents + ['\n'] }
+}
+
+// Says whether `all` was read from the whole of a file: its first line, and then all the others.
+pub spec fn is_file_read(contents: [u8], all: Indications, pipe: Pipe) -> Bool {
+  text = ended(contents)
+  any header: Header {
+    header.line.bytes.is_prefix_of(text)
+      and header.line.bytes.find('\n') == header.line.size - 1
+      and Header.of(header.line.bytes) == header
+      and are_read(text[header.line.size..], found_in(all), header, pipe)
+  }
 }
