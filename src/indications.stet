@@ -140,12 +140,40 @@ fn columns_in(reader: csv.Reader) -> Columns {
 
 pub fn columns_of(header: Str) -> Columns { columns_in(reader_of(header)) }
 
+// Says whether a row isn't wholly blank, but lacks a measurement.
+spec fn is_incomplete(row: [Text], columns: Columns) -> Bool {
+  not row.all(cell => cell.is_blank())
+    and any column in [
+      columns.position,
+      columns.length,
+      columns.depth,
+      columns.height else columns.depth,
+    ] {
+      column < row.size and row[column].trim() == ""
+    }
+}
+
 pub fn read(text: Str, pipe: Pipe) -> Indications {
+  // If the csv library gives a row with a blank measurement, the weld has an unmeasured indication.
+  claim if succeeds and result.unmeasured.is_empty() {
+    any columns_in(_) returned found {
+      every csv.Reader.next(moved) returned is_row {
+        not (is_row and is_incomplete(moved.row, found))
+      }
+    }
+  }
+
   var reader = reader_of(text)
   columns = columns_in(reader)
 
   var indications = Indications {}, line_of = Map<Text, Size>()
   while reader.next() {
+    invariant if indications.unmeasured.is_empty() {
+      every csv.Reader.next(moved) returned is_row {
+        not (is_row and is_incomplete(moved.row, columns))
+      }
+    }
+
     (row, line) = (reader.row, reader.line)
     if row.all(cell => cell.is_blank()) { continue }  // Spreadsheets leave rows of bare commas.
 

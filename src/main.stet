@@ -99,6 +99,17 @@ fn save_picture(path: Path, weld: Assessment, options: Options) {
 }
 
 fn run(options: Options) -> Verdict {
+  // A weld only passes if every indication that was read is measured, and within the limits.
+  claim if succeeds and result == :pass {
+    any read_rules(_) returned given {
+      any read_indications(_, _) returned all {
+        all.unmeasured.is_empty() and every each in all.measured {
+          given.acceptance.accepts(each.flaw.unpacked(), given.pipe)
+        }
+      }
+    }
+  }
+
   rules = read_rules(options.rules.path())
   weld = assessment.assess(read_indications(options.indications.path(), rules), rules)
   if options.svg is some(file) { save_picture(file.path(), weld, options) }
@@ -110,6 +121,9 @@ fn run(options: Options) -> Verdict {
 }
 
 fn main() -> u8 {
+  // Apart from `--help`, only a pass exits with 0.
+  claim result != 0 or run returned :pass or cli.report called
+
   options = cli.read<Options>("weldcheck") catch e { return cli.report(e) }
   verdict = run(options) catch e {
     message = match e {
