@@ -17,6 +17,13 @@ pub spec fn Arc.has(self, position: Mm, circumference: Extent) -> Bool {
     and (@start <= position <= @start + @length or position + circumference <= @start + @length)
 }
 
+// Says whether the arc includes the weld just past a position.
+spec fn Arc.has_after(self, position: Mm, circumference: Extent) -> Bool {
+  @start <= position < @start + @length
+    or position + circumference < @start + @length
+    or (position == circumference and @start == 0)
+}
+
 // The distance between two positions, going the shorter way around.
 spec fn distance(a: Mm, b: Mm, circumference: Extent) -> Mm {
   min(max(a, b) - min(a, b), circumference - (max(a, b) - min(a, b)))
@@ -80,6 +87,12 @@ pub fn Arc.covers(self, inner: Arc, circumference: Extent) -> Bool {
       if inner.has(p, circumference) { @has(p, circumference) }
     }
   }
+
+  // Otherwise the inner arc has a micrometre of weld that this one lacks.
+  claim result
+    or not @has_after(inner.start, circumference)
+    or (inner.has_after(@end(circumference), circumference)
+      and not @has_after(@end(circumference), circumference))
 
   @length == circumference or ahead(@start, inner.start, circumference) + inner.length <= @length
 }

@@ -69,5 +69,13 @@ pub inline fn Packed.corner(self) -> Int { (Int(@start) << 30) + Int(@top) }
 
 // The sound metal between two flaws, through the wall. It's 0 if they share a depth.
 pub fn depth_gap(a: Flaw, b: Flaw) -> Distance {
+  // No two depths in the flaws are closer than this, and their facing edges are just that close.
+  claim every p: Distance, q: Distance {
+    if a.top <= p <= a.bottom and b.top <= q <= b.bottom { result <= max(p, q) - min(p, q) }
+  }
+
+  claim result == 0 or result == b.top - a.bottom or result == a.top - b.bottom
+  claim if result == 0 { a.top <= b.top <= a.bottom or b.top <= a.top <= b.bottom }
+
   max(max(a.top, b.top) - min(a.bottom, b.bottom), 0)
 }

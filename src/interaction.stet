@@ -19,6 +19,15 @@ pub data Spacing { fixed: Distance = 0, percent: Percent = 0, of: Basis = :large
 pub data Spacings { around: Spacing, through: Spacing }
 
 pub fn Spacing.bridges(self, gap: Distance, a: Extent, b: Extent) -> Bool {
+  // The fixed distance is always bridged, so flaws that touch always are. Past that, a gap is
+  // bridged if it's within the percentage of both sizes, and isn't if it's within that of neither.
+  spec is_within_a = gap * 100 <= a * @percent
+  spec is_within_b = gap * 100 <= b * @percent
+  claim if gap <= @fixed or (is_within_a and is_within_b) { result }
+  claim if gap > @fixed and not is_within_a and not is_within_b { not result }
+  claim if gap > @fixed and @of is :smaller { result == (is_within_a and is_within_b) }
+  claim if gap > @fixed and @of is :larger { result == (is_within_a or is_within_b) }
+
   // Both sides are doubled, so that a mean needs no rounding.
   twice_size: Mm = match @of {
     :smaller => min(a, b) * 2
@@ -50,6 +59,15 @@ pub fn Spacings.closed(self, open: Flaw, pipe: Pipe) -> Flaw {
   require open.fits(pipe)
 
   claim result.fits(pipe) and result.encloses(open, pipe)
+
+  // It changes only if its own ends interact, and then only into a ring.
+  claim if @around.bridges(pipe.circumference - open.arc.length, open.arc.length, open.arc.length) {
+    result.arc.length == pipe.circumference
+      and result.top == open.top
+      and result.bottom == open.bottom
+  } else {
+    result == open
+  }
 
   length = open.arc.length
   if not @around.bridges(pipe.circumference - length, length, length) { return open }
