@@ -215,3 +215,13 @@ test "the groups are those of a model that paints cells" (seed: u64, count: FewF
   found = weld.groups().map(made => painted(made.flaw, made.members, weld.pipe))
   expect found.sorted_by(cells => cells.members[0]) == model
 }
+
+// The claims only cover calls that return, so this looks for a panic or a loop that never ends.
+test "any flaws at all get the plain version's groups" (given: List<Packed>, spacings: Spacings) {
+  set_time_limit(120s)
+  flaws = given.first_items(40).map(box => box.unpacked())
+  furthest = flaws.map(box => max(box.arc.start, box.arc.length)).max() else 1
+  pipe = Pipe { circumference: furthest, wall: flaws.map(box => box.bottom).max() else 1 }
+  weld = Weld { pipe, spacings, flaws: flaws.filter(box => box.fits(pipe)) }
+  expect listed(weld.flaws, spacings, pipe, sim.one_of([1, 2, 5])) == weld.plain_groups()
+}

@@ -57,3 +57,22 @@ test "an id that shows as nothing leaves no padding" {
   weld.measured[0].id = weld.ids.add("\u{200e}")
   expect text(weld, 1) == plain_text(weld) and text(weld, 1).ends_with("accepted\n")
 }
+
+// The plain version above shares the table of repairs with the code.
+test "each rejected group is listed beside a stretch that cuts it out" (
+  seed: u64,
+  count: Count,
+  size: PipeSize,
+) {
+  weld = any_assessment(seed, count, size)
+  var listed = List<Text>()
+  for index, line in repair_table(weld).lines()[1..][..weld.stretches.size] {
+    for name in line.replace(",", "").words().list()[5..] {
+      number = name[1..].to_int() else panic("a group's name has its number")
+      expect weld.stretches[index].removes(weld.groups.flaw(number - 1), weld.pipe.circumference)
+      listed.push(name)
+    }
+  }
+
+  expect listed.sorted() == weld.rejected.map(number => group_name(number)).sorted()
+}

@@ -1,0 +1,82 @@
+#!/usr/bin/env python3
+"""Follows a large weld from its file to its report, which is further than the proofs reach."""
+import json
+import os
+import random
+import re
+import subprocess
+
+CIRCUMFERENCE, WALL = 3_000_000, 40_000  # All sizes are in micrometres.
+COLUMNS = ["position", "length", "depth", "height"]
+
+with open("rules.json", "w") as file:
+    json.dump(
+        {
+            "pipe": {"circumference": CIRCUMFERENCE / 1000, "wall": WALL / 1000},
+            "spacing": {"around": {"fixed": 0.2, "percent": 20, "of": "smaller"}, "through": {"fixed": 0.05}},
+            "acceptance": {"limits": [{"height": 5, "length": 50}]},
+            "repair": {"margin": 5},
+        },
+        file,
+    )
+
+
+def check(rows):
+    """Returns the exit code, and each group's result and sizes by its ids. A size of None is blank."""
+    with open("weld.csv", "w") as file:
+        print("id", *COLUMNS, sep=",", file=file)
+        for name, sizes in rows.items():
+            print(name, *(" " if size is None else size / 1000 for size in sizes), sep=",", file=file)
+
+    run = subprocess.run([os.environ["PROGRAM"], "rules.json", "weld.csv"], capture_output=True, text=True)
+    groups, listed = {}, []
+    for line in re.findall(r"^G\d+ .*", run.stdout, re.MULTILINE):
+        _, start, _, *sizes, result, ids = line.split(maxsplit=7)
+        box = None if start == "?" else [round(float(size) * 1000) for size in (start, *sizes)]
+        groups[frozenset(ids.split(", "))] = result, box
+        listed += ids.split(", ")
+
+    assert sorted(listed) == sorted(rows), "each indication should be listed once"
+    for ids, (_, box) in groups.items():
+        assert all(None in rows[name] if box is None else encloses(box, rows[name]) for name in ids), ids
+    return run.returncode, groups
+
+
+def encloses(box, flaw):
+    (start, length, depth, height), (flaw_start, flaw_length, flaw_depth, flaw_height) = box, flaw
+    return (
+        (flaw_start - start) % CIRCUMFERENCE + flaw_length <= length
+        and depth - height <= flaw_depth - flaw_height
+        and flaw_depth <= depth
+    )
+
+
+def turned(sizes, shift):
+    return [(sizes[0] + shift) % CIRCUMFERENCE, *sizes[1:]]
+
+
+# The file is long enough to be fetched in several parts, and the flaws fill twenty screens.
+rng = random.Random(1)
+sound = {
+    f"I{row}": [rng.randrange(CIRCUMFERENCE), rng.randint(100, 1500), rng.randint(400, WALL), rng.randint(50, 400)]
+    for row in range(20_000)
+}
+
+code, groups = check(sound)
+assert code == 0 and 10_000 < len(groups) < 19_000, "the weld should pass, and merge in part"
+
+# One blank cell stops the pass, wherever it is in the file.
+for row in [0, 63, 64, 19_999] + rng.sample(range(20_000), 4):
+    name, sizes = f"I{row}", list(sound[f"I{row}"])
+    sizes[row % 4] = None
+    code, groups = check({**sound, name: sizes})
+    assert code == 3 and groups[frozenset([name])] == ("UNMEASURED", None), name
+
+# One flaw that's too long rejects it, in any order and from any datum.
+weld = {**sound, "long": [CIRCUMFERENCE - 20_000, 50_001, 20_000, 100]}
+code, groups = check(weld)
+assert code == 1 and [result for ids, (result, _) in groups.items() if "long" in ids] == ["REJECTED"]
+for shift in [0, 20_000, rng.randrange(CIRCUMFERENCE)]:
+    shuffled = {name: turned(weld[name], shift) for name in rng.sample(list(weld), len(weld))}
+    expected = {ids: (result, turned(box, shift)) for ids, (result, box) in groups.items()}
+    assert check(shuffled) == (1, expected), shift
