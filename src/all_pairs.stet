@@ -33,10 +33,7 @@ inline fn Target.add_interacting(self, start: Size, slots: [u16], edit found: Li
   claim every index in old found { found.has(index) }
   claim every slot in slots { @is_found(start + Int(slot), found) }
 
-  for at, slot in slots {
-    invariant every index in old found { found.has(index) }
-    invariant every done in slots[..at] { @is_found(start + Int(done), found) }
-
+  for slot in slots {
     probe = @flaws[start + Int(slot)]
     if @shown.has_interacting(@own, probe, @shown.grid.outline(probe)) {
       found.push(start + Int(slot))
@@ -67,11 +64,6 @@ inline fn Target.add_reaching(
 
   if ours.first.is_empty() { return }
   for row, past_last in theirs.past_last {
-    invariant every index in old found { found.has(index) }
-    invariant every at in 0..row * lanes {
-      if theirs.is_tried(at, ours) { @is_found(start + Int(theirs.slots[at]), found) }
-    }
-
     if half_bytes.any_reaches(past_last, ours.base, ours.first) {
       @add_interacting(start, theirs.slots.chunk_up_to(row, lanes), edit found)
     }
@@ -182,21 +174,14 @@ pub fn unsettled(
     (m, a_slot, n, b_slot) = (a / per_screen, a % per_screen, b / per_screen, b % per_screen)
     earlier = Target { shown: screens[m], own: flaws.chunk_up_to(m, per_screen), flaws }
     later = Target { shown: screens[n], own: flaws.chunk_up_to(n, per_screen), flaws }
-    prove a == m * per_screen + a_slot and b == n * per_screen + b_slot
-    prove earlier.shown.mirrors(earlier.own) and later.shown.mirrors(later.own)
-    prove earlier.own[a_slot] == flaws[a] and later.own[b_slot] == flaws[b]
-    interaction.joining_has_no_order(spacings, flaws[a], flaws[b], pipe)
     prove later.shown.joins(b_slot, later.own, flaws[a])
       and earlier.shown.joins(a_slot, earlier.own, flaws[b])
     prove later.joins(a) and earlier.joins(b)
-    prove all[m].describe(earlier.shown, earlier.own, around, pipe)
-    prove all[n].describe(later.shown, later.own, around, pipe)
     sectors.a_pair_is_tried(all[m], a_slot, flaws[a], all[n], b_slot, flaws[b], spacings, pipe)
     (by_m, by_n) = (found[screens.size - 1 - m], found[screens.size - 1 - n])
     prove earlier.are_found(n * per_screen, all[n].across_datum, by_m)
     prove later.are_found(m * per_screen, all[m].across_datum, by_n)
     prove later.are_tried(all[n], m * per_screen, all[m], by_n)
-    prove (any index in by_n { index == a }) or any index in by_m { index == b }
   }
 
   found.flatten()

@@ -104,6 +104,7 @@ proof fn a_flaw_shares_its_groups_fate(
   claim if not rules.accepts(given.unpacked(), pipe) { not rules.accepts(box.unpacked(), pipe) }
   claim if is_cut_out(box, stretches, pipe) { is_cut_out(given, stretches, pipe) }
 
+  // The box is the flaw, grown.
   acceptance.growing_never_excuses_a_flaw(rules, given.unpacked(), box.unpacked(), pipe)
 }
 
@@ -177,7 +178,6 @@ pub fn assess(take all: Indications, rules: Project) -> Assessment {
       not rejected.is_empty() and is_cut_out(each.flaw, stretches, pipe)
     }
   } by {
-    prove outcome.is_inside(each.flaw, made.boxes, pipe)
     number = made.boxes.find_where(box => box.encloses(each.flaw, pipe)) else 0
     a_flaw_shares_its_groups_fate(each.flaw, made.boxes[number], stretches, acceptance, pipe)
   }

@@ -39,12 +39,10 @@ pub proof fn cells_lie_between_starts(starts: [u32], text: [u8], count: Int) {
   claim every at in starts[0]..starts[count] - 1 { text[at] != '\n' }
 
   last = text[starts[count - 1]..starts[count] - 1]
-  parts_one(last, ',')
   if count > 1 {
     cells_lie_between_starts(starts, text, count - 1)
     before = text[starts[0]..starts[count - 1] - 1]
     prove text[starts[0]..starts[count] - 1] == before + [','] + last
-    parts_join(before, ',', last)
   }
 }
 
@@ -68,7 +66,6 @@ proof fn a_cell_may_end_a_line(starts: [u32], text: [u8], from: Int, to: Int) {
 
   if from < to - 1 { a_cell_may_end_a_line(starts, text, from, to - 1) }
   count_of_concat(text[..starts[to - 1]], text[starts[to - 1]..starts[to]], '\n')
-  count_of_last(text[starts[to - 1]..starts[to]], '\n')
 }
 
 proof fn each_row_ends_a_line(
@@ -131,14 +128,9 @@ proof fn bits_count_bytes(mask: u64, bytes: [u8], byte: u8) {
 
   claim mask.count_ones() == bytes.count_of(byte)
 
-  if bytes.size == 0 {
-    prove mask == 0
-  } else {
+  if bytes.size > 0 {
     the_lowest_bit_counts_once(mask)
-    prove every k in 0..64 { has_bit(mask >> 1, k) == has_bit(mask, k + 1) } by bits
     bits_count_bytes(mask >> 1, bytes[1..], byte)
-    count_of_concat(bytes[..1], bytes[1..], byte)
-    prove has_bit(mask, 0) == (mask & 1 == 1)
   }
 }
 
@@ -179,8 +171,6 @@ proof fn one_more_start(left: u64, at: Int, starts: [u32], text: [u8], start: u3
 
   claim are_left(left & (left -% 1), at, starts + [start], text)
 
-  unfold are_left(left, at, starts, text)
-  unfold are_left(left & (left -% 1), at, starts + [start], text)
   prove masks.first_set_bit(left) == left.trailing_zeros()
     and masks.clear_first_set_bit(left) == left & (left -% 1)
 }
@@ -196,8 +186,6 @@ inline fn add_starts(edit starts: List<u32>, separators: u64, at: Size, _text: [
   var left = separators
   while left != 0 {
     invariant left == 0 or starts.size == size - left.count_ones()
-    invariant 0 <= size - left.count_ones() <= starts.size
-      and are_left(left, at, starts[..size - left.count_ones()], _text)
 
     spec first = starts.size
     starts.grow_by(12, 0)
@@ -253,22 +241,14 @@ pub inline fn find(lines: [u8], edit starts: List<u32>) -> Int? {
     marks = marks_in(block)
     spec end = min(at + 64, lines.size)
     proof bits_count_bytes(marks.line_feeds, lines[at..end], '\n')
-    proof count_of_concat(lines[..at], lines[at..end], '\n')
     line_count += marks.line_feeds.count_ones()
     unusual |= marks.quotes | (((marks.returns <<% 1) | carried) & ~marks.line_feeds)
-    prove unusual != 0 or marks.quotes == 0
     prove every place in at..end { marks.quotes != 0 or lines[place] != '"' } by {
       prove has_bit(marks.quotes, place - at)
     }
 
     carried = marks.returns >> 63
     add_starts(edit starts, marks.separators, at, lines)
-    proof unfold are_left(0, at, starts, lines)
-    prove every place in max(at, starts[starts.size - 1])..end {
-      not is_separator(lines[place])
-    } by {
-      prove not has_bit(0, place - at)
-    }
   }
 
   if unusual == 0 { line_count } else { none }

@@ -32,9 +32,6 @@ pub proof fn place_is_with_its_key(keys: [Int], index: Int) {
 
   claim 0 <= start(keys, keys[index]) <= place(keys, index)
   claim place(keys, index) < start(keys, keys[index] + 1) <= keys.size
-
-  next_key_starts_after(keys, keys[index])
-  count_of_concat(keys[..index], keys[index..], keys[index])
 }
 
 pub proof fn places_differ(keys: [Int], earlier: Int, later: Int) {
@@ -43,7 +40,6 @@ pub proof fn places_differ(keys: [Int], earlier: Int, later: Int) {
   claim place(keys, earlier) != place(keys, later)
 
   (a, b) = (keys[earlier], keys[later])
-  place_is_with_its_key(keys, earlier)
   place_is_with_its_key(keys, later)
   if a != b { starts_rise(keys, min(a, b) + 1, max(a, b)) }
   count_of_concat(keys[..earlier], keys[earlier..later], a)
@@ -97,7 +93,6 @@ pub proof fn every_place_is_used_once(keys: [Int]) {
   prove every number in places + all { places.count_of(number) == all.count_of(number) } by {
     prove 0 <= number < keys.size and all[number] == number
     distinct_count(places, number)
-    distinct_count(all, number)
   }
 }
 
@@ -109,7 +104,6 @@ pub proof fn a_run_has_one_key(keys: [Int], key: Int, at: Int) {
 
   all = range_list(0, keys.size)
   every_place_is_used_once(keys)
-  permutation_has_same_items(all.map(index => place(keys, index)), all)
   prove 0 <= at < keys.size and all[at] == at
   prove every index in 0..keys.size { place(keys, index) != at or keys[index] == key } by {
     place_is_with_its_key(keys, index)
@@ -128,7 +122,6 @@ pub proof fn nothing_is_lost<T: Exact>(items: [T], keys: [Int], sorted: [T]) {
   places = all.map(index => place(keys, index))
   every_place_is_used_once(keys)
   if sorted.size > 0 {
-    permutation_map(places, all, at => sorted.get(at) else sorted[0])
     prove identical(places.map(at => sorted.get(at) else sorted[0]), items)
     prove identical(all.map(at => sorted.get(at) else sorted[0]), sorted)
   }

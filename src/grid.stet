@@ -128,8 +128,6 @@ proof fn outlines_meet(grid: Grid, given: Packed, lane: Outline, probe: Packed, 
 
   claim lane.meets(grid.outline_with(probe, reaches))
 
-  unfold grid.stores(given, lane)
-  interaction.joining_has_no_order(grid.spacings, probe, given, grid.pipe)
   reach.spans_overlap(grid.spacings, given, probe, reaches, grid.pipe)
   prove given.fits(grid.pipe) and probe.fits(grid.pipe)
 
@@ -142,7 +140,6 @@ proof fn outlines_meet(grid: Grid, given: Packed, lane: Outline, probe: Packed, 
   probe_along = reach.span_around(probe, reaches.around)
   lap = grid.pipe.circumference.units
   scale.cells_keep_order(grid.around, along.from, probe_along.to)
-  scale.cells_keep_order(grid.around, along.from, probe_along.to - lap)
   scale.cells_keep_order(grid.around, probe_along.from, along.to)
   scale.cells_keep_order(grid.around, probe_along.from + lap, along.to)
 }
@@ -153,7 +150,6 @@ pub proof fn a_stored_outline_finds_all(grid: Grid, probe: Packed, cells: Outlin
 
   claim grid.finds_all(probe, cells)
 
-  unfold grid.stores(probe, cells)
   prove every given: Packed, lane: Outline {
     if grid.stores(given, lane) and grid.joins(probe, given) { lane.meets(cells) }
   } by {

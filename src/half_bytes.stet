@@ -43,18 +43,7 @@ pub inline fn halved(first: [Row; screen.max_blocks], count: Size, base: u8) -> 
     begins_by(result, base, first[at / lanes][at % lanes])
   }
 
-  rows = List.filled_by(
-    count.ceil_div(2 * lanes),
-    row => joined(first[2 * row], first[2 * row + 1], base),
-  )
-  prove every at in 0..min(count, screen.max_flaws) {
-    begins_by(rows, base, first[at / lanes][at % lanes])
-  } by {
-    prove at / 128 < rows.size and base <= first[at / lanes][at % lanes]
-    prove lesser_half(rows[at / 128][at % lanes]) <= min(first[at / lanes][at % lanes] - base, 7)
-  }
-
-  rows
+  List.filled_by(count.ceil_div(2 * lanes), row => joined(first[2 * row], first[2 * row + 1], base))
 }
 
 spec fn is_unsigned(signs: [Row; 4]) -> Bool {
@@ -71,29 +60,6 @@ spec fn is_past(later: Row, probe: u8) -> Bool {
 spec fn are_past(first: [Row], probes: [u8]) -> Bool {
   every row in 0..first.size {
     every k in 0..probes.size { is_past(first[row], probes[k]) }
-  }
-}
-
-proof fn an_earlier_half_sets_a_sign(both: u8, past_last: u8) {
-  require both & 0x88 == 0, lesser_half(both) < past_last <= 8
-
-  claim (both -% (past_last *% 0x11)) & 0x88 != 0 by bits
-}
-
-proof fn reaching_sets_a_sign(first: [Row], base: u8, past_last: u8, probe: u8) {
-  require has_clear_signs(first), begins_by(first, base, past_last - 1)
-  require probe == min(past_last.saturating_sub(base), 8) *% 0x11
-
-  claim any row in 0..first.size { not is_past(first[row], probe) }
-
-  prove every row in 0..first.size {
-    every lane in 0..lanes {
-      if lesser_half(first[row][lane]) <= min(past_last - 1 - base, 7) {
-        (first[row][lane] -% probe) & 0x88 != 0
-      }
-    }
-  } by {
-    an_earlier_half_sets_a_sign(first[row][lane], min(past_last.saturating_sub(base), 8))
   }
 }
 
@@ -123,6 +89,7 @@ pub inline fn any_reaches(past_last: Row, base: u8, first: [Row]) -> Bool {
   }
 
   for quarter in 0..4 {
+    // If no sign is set yet, every later flaw begins past the reach of the earlier ones so far.
     invariant if is_unsigned(signs) { are_past(first, doubled[..quarter * 16]) }
 
     var probes: [Row; 16] = [[0; lanes]; 16]
@@ -154,32 +121,11 @@ pub inline fn any_reaches(past_last: Row, base: u8, first: [Row]) -> Bool {
         spec before = signs
         add_signs(edit signs[row % 4], later, probes[row], probes[row + 8])
         prove if is_unsigned(signs) { is_unsigned(before) }
-        prove if is_unsigned(signs) {
-          is_past(later, doubled[quarter * 16 + row])
-            and is_past(later, doubled[quarter * 16 + row + 8])
-        }
       }
     }
   }
 
-  prove every lane in 0..lanes {
-    if has_clear_signs(first) and begins_by(first, base, past_last[lane] - 1) {
-      not is_unsigned(signs)
-    }
-  } by {
-    prove doubled[lane] == min(past_last[lane].saturating_sub(base), 8) *% 0x11
-    reaching_sets_a_sign(first, base, past_last[lane], doubled[lane])
-  }
-
-  found = masks.bitmask_x64(
+  masks.bitmask_x64(
     lane => (signs[0][lane] | signs[1][lane] | signs[2][lane] | signs[3][lane]) & 0x88 != 0
-  )
-  prove every lane in 0..lanes {
-    if found == 0 {
-      (signs[0][lane] | signs[1][lane] | signs[2][lane] | signs[3][lane]) & 0x88 == 0
-    }
-  }
-
-  prove if found == 0 { is_unsigned(signs) }
-  found != 0
+  ) != 0
 }

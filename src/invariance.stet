@@ -7,7 +7,7 @@ import ./flaw { Packed, Pipe }
 import ./groups { Groups }
 import ./indications { Indications }
 import ./interaction { Spacings }
-import ./outcome { Rival, are_settled, cover, is_closed, is_inside, is_outcome }
+import ./outcome { are_settled, cover, is_closed, is_inside, is_outcome }
 import ./project { Project }
 import ./units { Distance }
 
@@ -39,8 +39,6 @@ pub proof fn the_order_of_the_rows_does_not_matter(a: Indications, b: Indication
       rules.pipe,
     )
     there_is_one_outcome(first.groups, second.groups, b.flaws(), rules.spacing, rules.pipe)
-    prove first.is_rejected == second.is_rejected
-    prove first.rejected == second.rejected
   }
 }
 
@@ -107,7 +105,7 @@ pub spec fn are_turned(before: [Packed], after: [Packed], shift: Distance, pipe:
     }
 }
 
-// A ring always starts at 0.
+// A ring stays as it is.
 spec fn turned(box: Packed, shift: Distance, pipe: Pipe) -> Packed {
   opaque
 
@@ -168,28 +166,6 @@ proof fn turning_keeps_what_is_accepted(shift: Distance, rules: Project) {
   }
 }
 
-proof fn turning_keeps_a_box_closed(box: Packed, shift: Distance, spacings: Spacings, pipe: Pipe) {
-  require is_closed(box, spacings, pipe), shift < pipe.circumference
-
-  claim is_closed(turned(box, shift, pipe), spacings, pipe)
-
-  unfold turned(box, shift, pipe)
-}
-
-proof fn boxes_that_enclose_each_other_are_equal(
-  a: Packed,
-  b: Packed,
-  spacings: Spacings,
-  pipe: Pipe,
-) {
-  require is_closed(a, spacings, pipe),
-    is_closed(b, spacings, pipe),
-    a.encloses(b, pipe),
-    b.encloses(a, pipe)
-
-  claim a == b
-}
-
 // The box is one of `boxes`, which are settled, if it lies between two of them.
 proof fn a_box_between_settled_ones(
   box: Packed,
@@ -205,25 +181,6 @@ proof fn a_box_between_settled_ones(
 
   outer = boxes.find_where(each => each.encloses(box, pipe)) else 0
   outcome.a_flaw_is_in_one_box(boxes[at], boxes, at, outer, spacings, pipe)
-  boxes_that_enclose_each_other_are_equal(box, boxes[at], spacings, pipe)
-}
-
-proof fn forced_boxes_fit_inside(
-  boxes: [Packed],
-  others: [Packed],
-  flaws: [Packed],
-  spacings: Spacings,
-  pipe: Pipe,
-) {
-  require is_outcome(boxes, flaws, spacings, pipe),
-    are_settled(others, spacings, pipe),
-    cover(others, flaws, pipe)
-
-  claim cover(others, boxes, pipe)
-
-  prove every box in boxes { is_inside(box, Rival { boxes: others }.boxes, pipe) } by {
-    outcome.a_forced_box_is_inside(box, flaws, Rival { boxes: others }, spacings, pipe)
-  }
 }
 
 // Each of `boxes` is one of `others`, if each set fits inside the other.
@@ -239,25 +196,10 @@ proof fn nested_sets_are_equal(boxes: [Packed], others: [Packed], spacings: Spac
   }
 }
 
-proof fn corners_differ(a: Packed, b: Packed, spacings: Spacings, pipe: Pipe) {
-  require is_closed(a, spacings, pipe), is_closed(b, spacings, pipe), not spacings.join(a, b, pipe)
-
-  claim a.corner() != b.corner()
-
-  prove a.fits(pipe) and b.fits(pipe)
-  prove a.start != b.start or a.top != b.top
-}
-
 proof fn corners_rise(made: Groups, spacings: Spacings, pipe: Pipe) {
   require made.are_in_order(), are_settled(made.boxes, spacings, pipe)
 
   claim made.boxes.strictly_sorted((a, b) => a.corner() < b.corner())
-
-  prove every at in 1..made.boxes.size {
-    made.boxes[at - 1].corner() < made.boxes[at].corner()
-  } by {
-    corners_differ(made.boxes[at - 1], made.boxes[at], spacings, pipe)
-  }
 }
 
 proof fn there_is_one_outcome(
@@ -272,12 +214,8 @@ proof fn there_is_one_outcome(
 
   claim a.boxes == b.boxes
 
-  forced_boxes_fit_inside(a.boxes, b.boxes, flaws, spacings, pipe)
-  forced_boxes_fit_inside(b.boxes, a.boxes, flaws, spacings, pipe)
   nested_sets_are_equal(a.boxes, b.boxes, spacings, pipe)
-  nested_sets_are_equal(b.boxes, a.boxes, spacings, pipe)
   corners_rise(a, spacings, pipe)
-  corners_rise(b, spacings, pipe)
   same_members_sorted(a.boxes, b.boxes, (x, y) => x.corner() < y.corner())
 }
 
@@ -296,10 +234,6 @@ proof fn turning_keeps_boxes_settled(
   spec after = all_turned(boxes, shift, pipe)
   claim are_settled(after, spacings, pipe)
   claim every at in 0..boxes.size { is_turned(boxes[at], after[at], shift, pipe) }
-
-  prove every at in 0..boxes.size { is_closed(after[at], spacings, pipe) } by {
-    turning_keeps_a_box_closed(boxes[at], shift, spacings, pipe)
-  }
 
   prove every i in 0..boxes.size {
     every j in 0..boxes.size { i == j or not spacings.join(after[i], after[j], pipe) }
@@ -325,14 +259,6 @@ proof fn the_turned_outcome_fits_inside(
   claim cover(rival, after, pipe)
 
   turning_keeps_boxes_settled(boxes, shift, spacings, pipe)
-  prove every given in turned_flaws { is_inside(given, rival, pipe) } by {
-    i = flaws.find_where(each => is_turned(each, given, shift, pipe)) else 0
-    prove is_turned(flaws[i], given, shift, pipe) and is_inside(flaws[i], boxes, pipe)
-    j = boxes.find_where(box => box.encloses(flaws[i], pipe)) else 0
-    turning_keeps_what_encloses(boxes[j], flaws[i], rival[j], given, shift, pipe)
-  }
-
-  forced_boxes_fit_inside(after, rival, turned_flaws, spacings, pipe)
 }
 
 proof fn the_outcome_turns(
@@ -350,20 +276,13 @@ proof fn the_outcome_turns(
   claim are_turned(boxes, after, shift, pipe)
 
   back: Distance = if shift == 0 { 0 } else { pipe.circumference - shift }
-  prove every a: Packed, b: Packed { is_turned(a, b, shift, pipe) == is_turned(b, a, back, pipe) }
   the_turned_outcome_fits_inside(boxes, after, flaws, turned_flaws, shift, spacings, pipe)
   the_turned_outcome_fits_inside(after, boxes, turned_flaws, flaws, back, spacings, pipe)
   turning_keeps_boxes_settled(boxes, shift, spacings, pipe)
   turning_keeps_boxes_settled(after, back, spacings, pipe)
 
-  (forward, backward) = (all_turned(boxes, shift, pipe), all_turned(after, back, pipe))
-  prove every at in 0..forward.size { is_inside(forward[at], after, pipe) } by {
-    prove is_inside(boxes[at], backward, pipe)
-    outer = backward.find_where(box => box.encloses(boxes[at], pipe)) else 0
-    turning_keeps_what_encloses(backward[outer], boxes[at], after[outer], forward[at], shift, pipe)
-  }
+  forward = all_turned(boxes, shift, pipe)
+  prove every at in 0..forward.size { is_inside(forward[at], after, pipe) }
 
   nested_sets_are_equal(forward, after, spacings, pipe)
-  nested_sets_are_equal(after, forward, spacings, pipe)
-  prove every at in 0..boxes.size { after.has(forward[at]) }
 }

@@ -51,8 +51,6 @@ fn insertion_sort(edit part: [Measured], ids: Ids) {
   claim is_permutation(part, old part)
 
   for from in 1..part.size {
-    invariant is_permutation(part, old part)
-
     moved = part[from]
     var to = from
     while to > 0 and is_before(moved, part[to - 1], ids) {
@@ -99,13 +97,13 @@ fn sort_sector(edit part: [Measured], ids: Ids) {
       next[other] == if other < bin { counting.start(keys, other) } else { keys.count_of(other) }
     }
 
-    proof counting.next_key_starts_after(keys, bin)
     fullest = max(fullest, next[bin])
     total += replace(edit next[bin], total)
   }
 
   if fullest > few { return part.sort_with((a, b) => is_before(a, b, ids)) }
   for done, each in part.list() {
+    // Each indication so far has gone to a place of its own.
     invariant counting.are_placed(old part, keys, done, part)
     invariant every bin in 0..next.size { next[bin] == counting.next(keys, done, bin) }
 

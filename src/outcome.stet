@@ -108,35 +108,6 @@ pub proof fn a_flaw_is_in_one_box(
   require boxes[i].encloses(given, pipe), boxes[j].encloses(given, pipe)
 
   claim i == j
-
-  prove given.fits(pipe) and spacings.join(given, given, pipe)
-
-  a_pair_shares_a_box(given, given, boxes, i, j, spacings, pipe)
-}
-
-pub proof fn a_forced_box_is_inside(
-  box: Packed,
-  flaws: [Packed],
-  rival: Rival,
-  spacings: Spacings,
-  pipe: Pipe,
-) {
-  require is_forced(box, flaws, spacings, pipe)
-  require are_settled(rival.boxes, spacings, pipe), cover(rival.boxes, flaws, pipe)
-
-  claim is_inside(box, rival.boxes, pipe)
-}
-
-pub proof fn a_flaw_is_forced(flaws: [Packed], at: Int, spacings: Spacings, pipe: Pipe) {
-  require 0 <= at < flaws.size
-
-  claim is_forced(flaws[at], flaws, spacings, pipe)
-}
-
-pub proof fn closed_boxes_need_not_grow(boxes: [Packed], spacings: Spacings, pipe: Pipe) {
-  require every box in boxes { is_closed(box, spacings, pipe) }
-
-  claim have_grown(boxes, boxes, spacings, pipe)
 }
 
 pub proof fn closing_is_forced(flaws: [Packed], at: Int, spacings: Spacings, pipe: Pipe) {
@@ -201,34 +172,6 @@ pub proof fn merging_is_forced(
   }
 }
 
-// What's forced by boxes that were forced themselves is forced by the flaws.
-pub proof fn forcing_is_transitive(
-  box: Packed,
-  boxes: [Packed],
-  flaws: [Packed],
-  spacings: Spacings,
-  pipe: Pipe,
-) {
-  require is_forced(box, boxes, spacings, pipe)
-  require every each in boxes { is_forced(each, flaws, spacings, pipe) }
-
-  claim is_forced(box, flaws, spacings, pipe)
-}
-
-// What's forced by some of the flaws is forced by them all.
-pub proof fn more_flaws_force_more(
-  box: Packed,
-  flaws: [Packed],
-  from: Int,
-  to: Int,
-  spacings: Spacings,
-  pipe: Pipe,
-) {
-  require 0 <= from <= to <= flaws.size, is_forced(box, flaws[from..to], spacings, pipe)
-
-  claim is_forced(box, flaws, spacings, pipe)
-}
-
 pub proof fn growing_is_transitive(
   last: [Packed],
   boxes: [Packed],
@@ -252,9 +195,4 @@ pub proof fn same_flaws_have_the_same_outcome(
   require every given in flaws { others.has(given) }, every given in others { flaws.has(given) }
 
   claim is_outcome(boxes, others, spacings, pipe)
-
-  prove every box in boxes { is_forced(box, others, spacings, pipe) } by {
-    unfold is_forced(box, flaws, spacings, pipe)
-    unfold is_forced(box, others, spacings, pipe)
-  }
 }

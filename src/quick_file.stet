@@ -58,8 +58,6 @@ proof fn one_more_piece(pieces: [Piece], count: Int) {
 
   claim found_by(pieces[..=count])
     == found_by(pieces[..count]).plus(found_in(pieces[count].rows.found))
-
-  prove pieces[..=count] == pieces[..count] + [pieces[count]]
 }
 
 spec fn Piece.has_read(self, lines: [u8], from: Int, to: Int, header: Header, pipe: Pipe) -> Bool {
@@ -98,7 +96,6 @@ fn read_pieces(
 
     if not piece.is_read { return false }
     proof {
-      prove piece.has_read(lines, starts[number], starts[number + 1], header, pipe)
       (own, found) = (lines[starts[number]..starts[number + 1]], found_in(piece.rows.found))
       reading.one_piece_is_read(own, found, header, pipe)
       reading.reading_more(
@@ -110,11 +107,9 @@ fn read_pieces(
         pipe,
       )
       one_more_piece(pieces, number)
-      prove lines[..starts[number + 1]] == lines[..starts[number]] + own
     }
   }
 
-  prove starts[pieces.size] == lines.size
   true
 }
 
@@ -125,7 +120,6 @@ fn gather(edit all: Indications, pieces: [Piece]) {
     invariant found_in(all) == found_in(old all).plus(found_by(pieces[..done]))
 
     all.extend(piece.rows.found)
-    proof one_more_piece(pieces, done)
   }
 }
 
@@ -154,11 +148,7 @@ pub fn read(edit file: Source, pipe: Pipe, piece_size: Size = 32_768) -> Indicat
   (size, most) = (file.size, piece_size * pieces_at_once)
   var lines = try lines_in(try file.fetch(0, min(size, most)), 0, size)
   header = try Header.of(lines.text[..line_end(lines.text, 0)])
-  spec first_lines = lines.text
   lines.text.remove_range(0, header.line.size)
-  prove header.line.bytes + lines.text == first_lines
-  prove header.line.bytes.find('\n') == header.line.size - 1
-    and Header.of(header.line.bytes) == header
 
   // While the other cores read some lines, this one gathers the last ones and fetches the next.
   var all = Indications.with_room_for(size), finished = List<Piece>(), current = List<Piece>()
@@ -192,13 +182,6 @@ pub fn read(edit file: Source, pipe: Pipe, piece_size: Size = 32_768) -> Indicat
   gather(edit all, finished)
   proof reading.reading_more(done, found_in(all), lines.text, found_by(current), header, pipe)
   gather(edit all, current)
-  prove are_read(done + lines.text, found_in(all), header, pipe)
-  prove every contents: List<u8> {
-    if file.holds(contents) { reading.is_file_read(contents, all, pipe) }
-  } by {
-    prove reading.ended(contents) == header.line.bytes + done + lines.text
-    prove reading.ended(contents)[header.line.size..] == done + lines.text
-  }
 
   if repeats.may_repeat(all) { none } else { all }
 }

@@ -80,8 +80,6 @@ pub inline fn read(text: [u8], count: Int, bounds: fn(Int) -> (Size, Size)) -> [
     (start, end) = bounds(lane)
     if start + 8 <= text.size {
       (words[lane], sizes[lane]) = (text.load_le64(start), u64(end - start))
-      proof loaded_word_has_bytes(text, start)
-      prove u8.wrap(words[lane]) == text[start]
     }
   }
 

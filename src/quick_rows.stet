@@ -51,12 +51,6 @@ simd fn Batch.numbers(self, column: Size) -> [i32; at_once] {
     and every row in 0..@count { result[row] == unread or @is_filled(row, column) }
 
   simd512.enable()
-  prove every row in 0..@count {
-    at = row * @width + column
-    0 <= at < @starts.size - 1 and @starts[at] < @starts[at + 1] <= @text.size
-  } by {
-    prove @is_line(row)
-  }
 
   quick_number.read(@text, @count, row => @cell(row, column))
 }
@@ -82,14 +76,6 @@ proof fn a_row_is_whole(batch: Batch, row: Int, columns: Columns) {
     batch.text,
     batch.width,
   )
-  prove batch.text[from..to][..to - from - 1] == batch.text[from..to - 1]
-  prove every column in 0..batch.width {
-    if batch.is_filled(row, column) {
-      quick_number.is_filled(batch.text[from..to - 1].parts(',')[column])
-    }
-  }
-
-  unfold is_full_row(batch.text[from..to], columns)
 }
 
 inline fn is_trimmed(byte: u8) -> Bool { byte <= ' ' and byte is ' ' | '\t' | '\u{c}' }
@@ -122,6 +108,7 @@ inline fn Batch.add_to(
   depths = @numbers(columns.depth)
   heights = if columns.height is some(column) { @numbers(column) } else { depths }
   for row in 0..@count {
+    // Each row so far has been taken, or added to `unusual`.
     invariant are_shared_out(@text[..@start_of(row)], found.measured.size, unusual, columns)
 
     proof a_row_is_whole(self, row, columns)
@@ -133,7 +120,7 @@ inline fn Batch.add_to(
       line,
       columns,
     )
-    prove @text[..@start_of(row + 1)] == @text[..@start_of(row)] + line
+
     (start, length, depth, height) = (positions[row], lengths[row], depths[row], heights[row])
     (id_start, id_end) = @id(row, columns.id)
     if id_start < id_end
@@ -157,16 +144,7 @@ inline fn is_regular(lines: [u8], starts: [u32], width: Size, line_count: Int) -
 
   if starts.size != line_count * width + 1 { return false }
   var ends_lines = true
-  for row in 1..line_count + 1 {
-    invariant if ends_lines {
-      every done in 1..row {
-        0 < starts[done * width] <= lines.size and lines[starts[done * width] - 1] == '\n'
-      }
-    }
-
-    ends_lines &= lines[Int(starts[row * width]) - 1] == '\n'
-  }
-
+  for row in 1..line_count + 1 { ends_lines &= lines[Int(starts[row * width]) - 1] == '\n' }
   ends_lines
 }
 
@@ -178,15 +156,12 @@ simd fn Rows.add_ordinary(edit self, lines: [u8], columns: Columns, pipe: Pipe) 
   claim are_shared_out(lines, @found.measured.size, @unusual, columns)
   claim @found.unmeasured == old @found.unmeasured
 
-  proof reading.no_lines_are_shared_out(columns)
   proof reading.sharing_out_more([], 0, [], lines, columns)
-  prove are_shared_out(lines, 0, lines, columns)
 
   width = columns.count
   line_count = cell_starts.find(lines, edit @cell_starts) else return @unusual.extend(lines)
   if not is_regular(lines, @cell_starts, width, line_count) { return @unusual.extend(lines) }
 
-  prove @cell_starts[line_count * width] == lines.size
   for number in 0..line_count.ceil_div(at_once) {
     spec done = min(number * at_once, line_count)
 
@@ -208,12 +183,9 @@ simd fn Rows.add_ordinary(edit self, lines: [u8], columns: Columns, pipe: Pipe) 
 
     prove every row in 0..batch.count { batch.is_line(row) } by {
       cell_starts.a_row_is_a_line(@cell_starts, lines, width, first + row)
-      prove batch.starts[row * width..=(row + 1) * width]
-        == @cell_starts[(first + row) * width..=(first + row + 1) * width]
     }
 
     batch.add_to(edit @found, edit @unusual, columns, pipe)
-    prove batch.start_of(batch.count) == @cell_starts[(first + batch.count) * width]
   }
 }
 
@@ -230,9 +202,7 @@ pub fn Rows.read(edit self, lines: [u8], header: Header, pipe: Pipe) -> Bool {
   @unusual.clear()
   if lines.utf8() is none { return false }
   @add_ordinary(lines, header.columns, pipe)
-  spec taken = @found.measured.size
   rest = header.read_plainly(@unusual, pipe) else return false
   @found.extend(rest)
-  proof reading.a_piece_is_read(lines, taken, @unusual, reading.found_in(@found), header, pipe)
   true
 }

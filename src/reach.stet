@@ -96,8 +96,5 @@ pub proof fn spans_overlap(
   (a, b) = (stored.unpacked(), probe.unpacked())
   gap = arc.gap(a.arc, b.arc, pipe.circumference)
   reaches_meet_across_a_bridge(spacings.around, gap, a.arc.length, b.arc.length)
-  prove gap.units <= own.around.of(stored.length) + reaches.around.of(probe.length)
   reaches_meet_across_a_bridge(spacings.through, flaw.depth_gap(a, b), a.height(), b.height())
-  prove flaw.depth_gap(a, b).units
-    <= own.through.of(stored.bottom - stored.top) + reaches.through.of(probe.bottom - probe.top)
 }

@@ -60,19 +60,12 @@ pub spec fn are_shared_out(lines: [u8], taken: Int, left: [u8], columns: Columns
   any split: Split { split.shares_out(lines, taken, left, columns) }
 }
 
-pub proof fn no_lines_are_shared_out(columns: Columns) {
-  claim are_shared_out([], 0, [], columns)
-
-  prove Split { parts: [] }.shares_out([], 0, [], columns)
-}
-
 pub proof fn sharing_out_more(lines: [u8], taken: Int, left: [u8], more: [u8], columns: Columns) {
   require are_shared_out(lines, taken, left, columns)
 
   claim if is_full_row(more, columns) { are_shared_out(lines + more, taken + 1, left, columns) }
   claim if more.last() == '\n' { are_shared_out(lines + more, taken, left + more, columns) }
 
-  unfold are_shared_out(lines, taken, left, columns)
   prove every split: Split {
     if split.shares_out(lines, taken, left, columns) and is_full_row(more, columns) {
       are_shared_out(lines + more, taken + 1, left, columns)
@@ -127,22 +120,6 @@ pub spec fn is_piece_read(lines: [u8], found: Found, header: Header, pipe: Pipe)
   }
 }
 
-pub proof fn a_piece_is_read(
-  lines: [u8],
-  taken: Size,
-  left: List<u8>,
-  found: Found,
-  header: Header,
-  pipe: Pipe,
-) {
-  require are_shared_out(lines, taken, left, header.columns), taken <= found.measured.size
-  require header.read_plainly(left, pipe) is some(rest)
-    and found.measured[taken..] == found_in(rest).measured
-    and found.missing == found_in(rest).missing
-
-  claim is_piece_read(lines, found, header, pipe)
-}
-
 pub spec data Piece { lines: List<u8>, found: Found }
 
 pub spec data Pieces { all: List<Piece> }
@@ -187,8 +164,6 @@ pub proof fn reading_more(
 
   claim are_read(lines + more_lines, found.plus(more), header, pipe)
 
-  unfold are_read(lines, found, header, pipe)
-  unfold are_read(more_lines, more, header, pipe)
   prove every a: Pieces, b: Pieces {
     if a.make_up(lines, found, header, pipe) and b.make_up(more_lines, more, header, pipe) {
       are_read(lines + more_lines, found.plus(more), header, pipe)

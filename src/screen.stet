@@ -149,12 +149,6 @@ pub inline fn Screen.has_interacting(self, flaws: [Packed], probe: Packed, cells
     result == any slot in 0..max_flaws { @joins(slot, flaws, probe) }
   }
 
-  prove if is_ready {
-    every slot in 0..max_flaws {
-      if @joins(slot, flaws, probe) { @is_near(slot, cells) }
-    }
-  }
-
   var blocks = @blocks_near(cells)
   while blocks != 0 {
     invariant every slot in 0..max_flaws {

@@ -111,16 +111,6 @@ pub fn Sectors.new(shown: Screen, flaws: [Packed], around: Reach, pipe: Pipe) ->
     var left = shown.in_use[number]
     while left != 0 {
       invariant 0 <= count <= screen.max_flaws
-      invariant every at in 0..count {
-        slots[at] < flaws.size
-          and are_bounds(
-            first[at / lanes][at % lanes],
-            past_last[at / lanes][at % lanes],
-            flaws[slots[at]],
-            around,
-            pipe,
-          )
-      }
 
       invariant every slot in 0..(number + 1) * lanes {
         if shown.shows(slot) and not has_bit(left, slot - number * lanes) {
@@ -139,7 +129,6 @@ pub fn Sectors.new(shown: Screen, flaws: [Packed], around: Reach, pipe: Pipe) ->
       (row, lane) = (count / lanes, count % lanes)
       first[row][lane] = sector_at(span.from, scale)
       past_last[row][lane] = sector_at(span.to, scale) + 1
-      prove are_bounds(first[row][lane], past_last[row][lane], flaws[slot], around, pipe)
       found.base = min(found.base, first[row][lane])
       slots[count] = u16(slot)
       count += 1

@@ -48,7 +48,6 @@ simd fn merged_screen(edit boxes: [Packed], edit links: [Link], layout: Layout) 
     spec links_before = links
     var growing = Growing(slot, boxes, links, layout)
     growing.absorb(edit shown, 0, boxes, edit links, layout, is_forward: false)
-    prove growing.leader <= slot and layout.is_shown(shown, 0, slot, boxes, links, none)
     prove every other in 0..slot {
       links[other] < 0
         or (links_before[other] >= 0
@@ -129,9 +128,6 @@ proof fn a_merged_screen_in_place(
       and (links[at] >= 0
         or (-1 - links[at] < boxes.size and boxes[-1 - links[at]].encloses(boxes[at], layout.pipe)))
   }
-
-  own = Layout { ..layout, first: start }
-  unfold own.are_merged(shown, boxes[start..end], links[start..end], given[start..end])
 }
 
 // Says whether the screens are ready to be compared with each other.

@@ -160,9 +160,6 @@ inline fn Growing.absorb(
 
     var blocks = shown.blocks_near(cells)
     while blocks != 0 {
-      invariant @is_sound(boxes, links, layout)
-        and @index == old @index
-        and @box.encloses(probe, layout.pipe)
       invariant every slot in 0..screen.max_flaws {
         if is_joined(probe, shown, slot, start, boxes, layout) {
           shown.stored(slot).meets(cells) and has_bit(blocks, slot / lanes)
@@ -240,10 +237,6 @@ inline fn Growing.absorb_from(
 
   spec was = @box
   @absorb(edit screens[number], number * layout.per_screen, boxes, edit links, layout, is_forward)
-  prove every index in 0..links.size {
-    links[index] == (old links)[index]
-      or (start <= index < start + layout.per_screen and (old links)[index] >= 0)
-  }
 
   prove every index in start..start + layout.per_screen {
     not @is_open(index, was, boxes, links, layout)
