@@ -79,28 +79,62 @@ aren't any standard's.
   `min_length`, and joins cuts that are within `join_within` of each other. Each defaults to 0.
 
 ## What's proved
-- A weld with an indication that's marked as missing a measurement never gets the verdict PASS. The
-  plain reader marks a row so exactly when one of its measurement cells is empty.
-- A weld is rejected exactly when a group is outside the limits, and growing never makes a flaw
-  acceptable.
+These hold for every input, in any run that finishes. It isn't proved that a run ends, or that it
+doesn't stop with a panic.
+
+**The groups** (`assess` in src/assessment.stet, and `group` in src/grouping.stet)
+- Each indication that was read comes back exactly once, measured or not, and with its own id.
+- Every measured one is in exactly one group. That group's box encloses it, and no other's does.
+- No two final groups interact.
+- A group holds only what had to merge, and its box is the smallest. Take any other set of boxes that
+  covers the flaws, and in which nothing more would join. Each group fits inside one of those
+  (src/outcome.stet).
+- The SIMD search never rules out a pair that interacts, by the cells of a screen or by the sectors
+  between screens. Within a screen, its answer is exactly that of a plain check.
+- The same indications in another order get the same groups, with the same numbers and members, and
+  the same verdict and repairs. Measured from another start of the circumference, they get the same
+  verdict, and the same groups turned to match (src/invariance.stet).
+
+**The verdict and the repairs**
+- A weld is rejected exactly when a group is outside the limits, and just those groups are marked.
+  Growing never makes a flaw acceptable.
+- An indication that's outside the limits by itself always gets the weld rejected, and is cut out.
 - The repair stretches cover every rejected group, over its whole length and to its full depth.
-- The gap between two flaws around the pipe is the true shortest one. Whether a pair interacts, and
-  the box that it makes, don't depend on which comes first or on where the circumference starts.
-- The reaches that the SIMD search gives two flaws add up to any gap that their spacing bridges.
+- A weld that isn't rejected passes exactly when no indication was read as missing a measurement.
+- A check exits with 0 only if every indication that was read is measured, and within the limits.
+
+**Blank cells**
+- The quick reader, which takes most files, reads each line just once, if the file doesn't change
+  meanwhile. A line gives one measured indication only if it has all its cells and no measurement is
+  blank. Every other line goes to the plain reader as it is, and all that's found there is kept
+  (src/reading.stet). That a line's indication has the right id and sizes is only tested.
+- The plain reader marks a row as missing a measurement exactly when one of those cells is blank, and
+  a file with such a row always gives an unmeasured indication. That starts from the cells that the
+  csv library gives it, and leaves out rows that are wholly blank.
+
+**What those rest on.** The claims use the program's own rule for when two flaws interact, which is
+`Spacings.interact` in src/interaction.stet. The gaps that it measures are proved to be the true
+shortest ones, around the pipe and through the wall. So is which gaps a spacing bridges, apart from
+the exact limit for a `mean`, which is tested. The proofs trust the compiler and its libraries, and
+that a parallel loop gives a plain loop's result.
 
 ## What's only tested
-- Every measured flaw is in exactly one group, whose box encloses it. So an indication that's outside
-  the limits by itself always gets the weld rejected, and is cut out. Both were proved before the
-  grouping was tuned, and are now `tested` claims in src/grouping.stet and src/assessment.stet.
-- The SIMD search finds just the pairs that a plain check does, and merging leaves no two groups that
-  interact. Tests compare it with plain versions, one of them against the built program.
-- The final groups don't depend on the order of the rows or on where the circumference starts. The
-  facts about pairs that this rests on are proved, in src/interaction.stet, but not the whole run.
-- The quick reader, which takes most files, gives what the plain reader does. That includes which
-  rows are missing a measurement.
-- Repairs have their margins and least lengths, and cut no more than the rules ask.
-- Reading the files, the reasons' figures, the ids listed in each group, the report, both drawings
-  and the exit codes. The table of groups and both drawings are compared with plain versions.
+- That runs finish without a panic, on generated welds, on damaged files and at full size.
+- Splitting a file into cells in the plain reader, finding the columns, and reading the rules.
+- The ids and sizes that the readers give, the refusal of a repeated id, and the choice between the
+  two readers. The quick one is compared with the plain one.
+- Repairs have their margins and least lengths, and cut no more than the rules ask. No test or proof
+  compares the repairs for two starts of the circumference, but each plan is tested against a model.
+- All that's printed or drawn: the reasons' figures, the ids in each group and their order, the
+  groups beside each repair, both drawings, and the exit codes other than 0. The table of groups and
+  both drawings are compared with plain versions.
+- That the picture is saved whole, and never over an input.
+- The built program, with its real vector instructions and threads. test/plain_check.py compares it
+  with a separate plain check. test/whole_run.py follows 20,000 indications from file to report,
+  shuffled, turned, and with one cell left blank.
+
+Nothing checks that every pair gets a comparison of its own, since skipping far ones would give the
+same answers.
 
 ## Speed
 Every pair is compared by SIMD, on all cores, so time grows with the square of the number of groups.
