@@ -123,8 +123,7 @@ that a parallel loop gives a plain loop's result.
 - Splitting a file into cells in the plain reader, finding the columns, and reading the rules.
 - The ids and sizes that the readers give, the refusal of a repeated id, and the choice between the
   two readers. The quick one is compared with the plain one.
-- Repairs have their margins and least lengths, and cut no more than the rules ask. No test or proof
-  compares the repairs for two starts of the circumference, but each plan is tested against a model.
+- Repairs have their margins and least lengths, and cut no more than the rules ask.
 - All that's printed or drawn: the reasons' figures, the ids in each group and their order, the
   groups beside each repair, both drawings, and the exit codes other than 0. The table of groups and
   both drawings are compared with plain versions.
