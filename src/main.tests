@@ -123,3 +123,13 @@ test "whatever fails, the picture is the old one or the new one" with scenarios 
     check_all_or_nothing("rules.json sound.csv --svg weld.svg")
   })
 }
+
+test "a blank height doesn't pass because its heading has a unit" with scenarios {
+  with_tool(() => {
+    write_file("rows.csv", "id,position,length,depth,Height (mm)\nA,10,5,1,\n")
+    expect run_command("rules.json rows.csv") == refusal(
+      `rows.csv: line 1: the header has no column called height, but has "height (mm)". `
+        + `Call that "height" if it has the flaws' heights, or else take the word out of its name`
+    )
+  })
+}
