@@ -61,3 +61,18 @@ test "a repeated id, a short row, a missing column and an empty file are refused
 
   expect rows("", metre_pipe) fails InvalidLine { line: 1, .. }
 }
+
+test "whatever is put around a column's name, its cells are read or the file is refused" (
+  before: Text,
+  after: Text,
+) {
+  var names: List<Text> = ["id", "position", "length", "depth", "height"]
+  at = each(0..5)
+  names[at] = "{before}{each(names[at], names[at].upper_ascii())}{after}"
+  var text = ""
+  csv.add_exact_row(edit text, names, ',')
+
+  body = "A,10,5,7,2\nB,20,5,7,\n"
+  found = rows(text + body, metre_pipe) catch InvalidLine { line: 1, .. } { return }
+  expect found == rows(header + body, metre_pipe)
+}
