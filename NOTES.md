@@ -40,6 +40,8 @@
   flaw outside the wall, a short row, and a blank or repeated id all stop the check, with no verdict.
 - A file with only its header is a weld with no flaws, and passes. An empty file is refused.
 - Column names ignore case and order, other columns are ignored, and wholly blank rows are skipped.
+- A file with no `height` column is refused if another column has that word in its name, as in
+  `Height (mm)`.
 - An empty table of limits allows no flaw. A percentage can be up to 1,000,000.
 - Groups are numbered by their start and then their top, with unmeasured ones last, by id.
 - A stretch is as deep as its deepest rejected group, measured from the outer surface. It may cut

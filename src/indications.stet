@@ -117,6 +117,17 @@ fn column_at(reader: csv.Reader, name: Str) -> Int {
     else fail InvalidLine { line: 1, problem: "the header has no column called {name}" }
 }
 
+// This column is optional, so a heading such as "Height (mm)" would otherwise be ignored unnoticed.
+fn height_at(reader: csv.Reader) -> Int? {
+  if reader.names.find("height") is some(at) { return at }
+  similar = try reader.names.first_where(name => name.contains("height"))
+  fail InvalidLine {
+    line: 1,
+    problem: "the header has no column called height, but has \"{similar}\". "
+      + "Call that \"height\" if it has the flaws' heights, or else take the word out of its name",
+  }
+}
+
 // Where each column is in a row of `count` cells.
 pub data Columns { count: Size, id: Size, position: Size, length: Size, depth: Size, height: Size? }
   where max(max(id, position), max(length, depth)) < count and (height else 0) < count
@@ -134,7 +145,7 @@ fn columns_in(reader: csv.Reader) -> Columns {
     position: column_at(reader, "position"),
     length: column_at(reader, "length"),
     depth: column_at(reader, "depth"),
-    height: reader.names.find("height"),
+    height: height_at(reader),
   }
 }
 
