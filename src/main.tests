@@ -133,3 +133,10 @@ test "a blank height doesn't pass because its heading has a unit" with scenarios
     )
   })
 }
+
+test "columns that aren't used may share a name" with scenarios {
+  with_tool(() => {
+    write_file("rows.csv", "id,position,unit,length,unit,depth,Unit,height\nA,10,mm,5,mm,9,mm,1\n")
+    expect run_command("rules.json rows.csv") == check("A,10,5,9,1\n")
+  })
+}
