@@ -1,3 +1,4 @@
+import sim
 import ./samples { Indication, flaw_at, metre_pipe, rows_of }
 
 const header = "id,position,length,depth,height\n"
@@ -75,4 +76,19 @@ test "whatever is put around a column's name, its cells are read or the file is 
   body = "A,10,5,7,2\nB,20,5,7,\n"
   found = rows(text + body, metre_pipe) catch InvalidLine { line: 1, .. } { return }
   expect found == rows(header + body, metre_pipe)
+}
+
+test "other columns change nothing, whatever they're called and whatever they hold" (
+  extras: List<(u8, Text)>,
+) {
+  var table: List<List<Text>> = csv.rows("{header}A,10,5,7,2\nB,20,5,7,\n", ',')
+  for (place, words) in extras {
+    at = Int(place) % (table[0].size + 1)
+    table[0].insert(at, sim.one_of(["", "note", " Note", "cap height", "({words})"]))
+    for edit row in table[1..] { row.insert(at, words) }
+  }
+
+  var text = ""
+  for row in table { csv.add_exact_row(edit text, row, ',') }
+  expect rows(text, metre_pipe) == rows("{header}A,10,5,7,2\nB,20,5,7,\n", metre_pipe)
 }
