@@ -112,17 +112,29 @@ fn Cells.measurement(self, pipe: Pipe) -> Measurement {
   :missing(blank)
 }
 
-fn column_at(reader: csv.Reader, name: Str) -> Int {
-  reader.names.find_where(each => each == name)
-    else fail InvalidLine { line: 1, problem: "the header has no column called {name}" }
+// A header's names, trimmed and in lower case.
+data Headings { line: Size, names: List<Text> }
+
+fn Headings.find(self, name: Str) -> Int? {
+  at = try @names.find_where(each => each == name)
+  if @names[at + 1..].any(each => each == name) {
+    fail InvalidLine { line: @line, problem: "the header has two columns called {name}" }
+  }
+
+  at
+}
+
+fn Headings.required(self, name: Str) -> Int {
+  @find(name)
+    else fail InvalidLine { line: @line, problem: "the header has no column called {name}" }
 }
 
 // This column is optional, so a heading such as "Height (mm)" would otherwise be ignored unnoticed.
-fn height_at(reader: csv.Reader) -> Int? {
-  if reader.names.find("height") is some(at) { return at }
-  similar = try reader.names.first_where(name => name.contains("height"))
+fn Headings.height(self) -> Int? {
+  if @find("height") is some(at) { return at }
+  similar = try @names.first_where(name => name.contains("height"))
   fail InvalidLine {
-    line: 1,
+    line: @line,
     problem: "the header has no column called height, but has \"{similar}\". "
       + "Call that \"height\" if it has the flaws' heights, or else take the word out of its name",
   }
@@ -132,24 +144,28 @@ fn height_at(reader: csv.Reader) -> Int? {
 pub data Columns { count: Size, id: Size, position: Size, length: Size, depth: Size, height: Size? }
   where max(max(id, position), max(length, depth)) < count and (height else 0) < count
 
-fn reader_of(text: Str) -> csv.Reader {
-  var reader = csv.named_reader(text, ',')
-  reader.rename_columns(name => name.trim().lower_ascii())
-  reader
-}
+// csv.named_reader won't do, since it refuses a repeated name even among the columns that are
+// ignored.
+fn read_header(edit reader: csv.Reader) -> Columns {
+  if not reader.next() {
+    fail InvalidLine { line: 1, problem: "the file has no header" }
+  }
 
-fn columns_in(reader: csv.Reader) -> Columns {
+  headings = Headings { line: 1, names: reader.row.map(name => name.trim().lower_ascii()) }
   Columns {
-    count: reader.names.size,
-    id: column_at(reader, "id"),
-    position: column_at(reader, "position"),
-    length: column_at(reader, "length"),
-    depth: column_at(reader, "depth"),
-    height: height_at(reader),
+    count: headings.names.size,
+    id: headings.required("id"),
+    position: headings.required("position"),
+    length: headings.required("length"),
+    depth: headings.required("depth"),
+    height: headings.height(),
   }
 }
 
-pub fn columns_of(header: Str) -> Columns { columns_in(reader_of(header)) }
+pub fn columns_of(header: Str) -> Columns {
+  var reader = csv.reader(header, ',')
+  read_header(edit reader)
+}
 
 // Says whether a row isn't wholly blank, but lacks a measurement.
 spec fn is_incomplete(row: [Text], columns: Columns) -> Bool {
@@ -167,15 +183,15 @@ spec fn is_incomplete(row: [Text], columns: Columns) -> Bool {
 pub fn read(text: Str, pipe: Pipe) -> Indications {
   // If the csv library gives a row with a blank measurement, the weld has an unmeasured indication.
   claim if succeeds and result.unmeasured.is_empty() {
-    any columns_in(_) returned found {
+    any read_header(_) returned found {
       every csv.Reader.next(moved) returned is_row {
         not (is_row and is_incomplete(moved.row, found))
       }
     }
   }
 
-  var reader = reader_of(text)
-  columns = columns_in(reader)
+  var reader = csv.reader(text, ',')
+  columns = read_header(edit reader)
 
   var indications = Indications {}, line_of = Map<Text, Size>()
   while reader.next() {
@@ -186,6 +202,7 @@ pub fn read(text: Str, pipe: Pipe) -> Indications {
     }
 
     (row, line) = (reader.row, reader.line)
+    if row.size != columns.count { fail csv.ParseError { line, kind: :wrong_cell_count } }
     if row.all(cell => cell.is_blank()) { continue }  // Spreadsheets leave rows of bare commas.
 
     id = row[columns.id].trim()

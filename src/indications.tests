@@ -92,3 +92,11 @@ test "other columns change nothing, whatever they're called and whatever they ho
   for row in table { csv.add_exact_row(edit text, row, ',') }
   expect rows(text, metre_pipe) == rows("{header}A,10,5,7,2\nB,20,5,7,\n", metre_pipe)
 }
+
+test "a column that's used can't be given twice, and a row can't be too long" {
+  name = each("id", "position", "length", "depth", "height")
+  expect rows(" {name.upper_ascii()},{header}", metre_pipe) fails InvalidLine { line: 1, problem }
+    and problem == "the header has two columns called {name}"
+
+  expect rows("{header}A,1,1,1,1,1\n", metre_pipe) fails csv.ParseError { line: 2, .. }
+}
