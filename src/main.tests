@@ -140,3 +140,19 @@ test "columns that aren't used may share a name" with scenarios {
     expect run_command("rules.json rows.csv") == check("A,10,5,9,1\n")
   })
 }
+
+test "a last line of spaces is skipped, and so is an empty row above the header" with scenarios {
+  with_tool(() => {
+    write_file("rows.csv", each("{example_weld}  \n", ",,,,\n{example_weld}"))
+    expect run_command("rules.json rows.csv")
+      == CommandResult { exit_code: 1, stdout: example_report }
+  })
+}
+
+test "a mistake in the header is reported on its own line" with scenarios {
+  with_tool(() => {
+    write_file("rows.csv", "\n\nid,position,length\n")
+    expect run_command("rules.json rows.csv")
+      == refusal("rows.csv: line 3: the header has no column called depth")
+  })
+}
