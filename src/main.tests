@@ -1,4 +1,5 @@
 // These tests run the real main on a simulated machine.
+import sim
 import server/scenarios { CommandResult, check_all_or_nothing, read_file, run_command, write_file }
 
 const example_rules: Str = embed "../examples/rules.json"
@@ -154,5 +155,20 @@ test "a mistake in the header is reported on its own line" with scenarios {
     write_file("rows.csv", "\n\nid,position,length\n")
     expect run_command("rules.json rows.csv")
       == refusal("rows.csv: line 3: the header has no column called depth")
+  })
+}
+
+test "blank rows change nothing, wherever they are and however wide" (blanks: List<(u8, u8)>)
+    with scenarios {
+  var lines = example_weld.lines().map(line => Text(line))
+  for (place, width) in blanks {
+    cells = List.filled_by(Int(width % 8), _ => Text(sim.one_of(["", " ", "\t", `""`, "\u{a0}"])))
+    lines.insert(Int(place) % (lines.size + 1), cells.join(","))
+  }
+
+  with_tool(() => {
+    write_file("rows.csv", lines.join("\n"))
+    expect run_command("rules.json rows.csv")
+      == CommandResult { exit_code: 1, stdout: example_report }
   })
 }
