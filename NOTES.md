@@ -39,7 +39,9 @@
 - Only a blank cell is a missing measurement. A cell such as `n/a`, a size of 0, a fourth decimal, a
   flaw outside the wall, a short row, and a blank or repeated id all stop the check, with no verdict.
 - A file with only its header is a weld with no flaws, and passes. An empty file is refused.
-- Column names ignore case and order, other columns are ignored, and wholly blank rows are skipped.
+- Column names ignore case and order, and other columns are ignored, even if they share a name. A
+  column that's used can't be given twice.
+- Wholly blank rows are skipped, whatever their width, and above the header too.
 - A file with no `height` column is refused if another column has that word in its name, as in
   `Height (mm)`.
 - An empty table of limits allows no flaw. A percentage can be up to 1,000,000.

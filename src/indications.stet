@@ -144,14 +144,29 @@ fn Headings.height(self) -> Int? {
 pub data Columns { count: Size, id: Size, position: Size, length: Size, depth: Size, height: Size? }
   where max(max(id, position), max(length, depth)) < count and (height else 0) < count
 
-// csv.named_reader won't do, since it refuses a repeated name even among the columns that are
-// ignored.
+// Spreadsheets leave rows of bare commas, and editors leave lines of spaces.
+fn is_blank(row: [Text]) -> Bool { row.all(cell => cell.is_blank()) }
+
+// csv.named_reader won't do. It refuses a repeated name even among the columns that are ignored,
+// and a blank row of another width.
 fn read_header(edit reader: csv.Reader) -> Columns {
-  if not reader.next() {
-    fail InvalidLine { line: 1, problem: "the file has no header" }
+  // It passes over no row that lacks a measurement.
+  claim if succeeds {
+    every csv.Reader.next(moved) returned _ { not is_incomplete(moved.row, result) }
   }
 
-  headings = Headings { line: 1, names: reader.row.map(name => name.trim().lower_ascii()) }
+  loop {
+    invariant every csv.Reader.next(moved) returned _ { moved.row.all(cell => cell.is_blank()) }
+
+    if not reader.next() {
+      fail InvalidLine { line: 1, problem: "the file has no header" }
+    }
+
+    if not is_blank(reader.row) { break }
+  }
+
+  names = reader.row.map(name => name.trim().lower_ascii())
+  headings = Headings { line: reader.line, names }
   Columns {
     count: headings.names.size,
     id: headings.required("id"),
@@ -202,8 +217,8 @@ pub fn read(text: Str, pipe: Pipe) -> Indications {
     }
 
     (row, line) = (reader.row, reader.line)
+    if is_blank(row) { continue }
     if row.size != columns.count { fail csv.ParseError { line, kind: :wrong_cell_count } }
-    if row.all(cell => cell.is_blank()) { continue }  // Spreadsheets leave rows of bare commas.
 
     id = row[columns.id].trim()
     if id.is_empty() { fail InvalidLine { line, problem: "the id is blank" } }
