@@ -205,6 +205,9 @@ pub fn read(text: Str, pipe: Pipe) -> Indications {
     }
   }
 
+  // It doesn't stop before the last row.
+  claim if succeeds { last csv.Reader.next(_) returned false }
+
   var reader = csv.reader(text, ',')
   columns = read_header(edit reader)
 
