@@ -9,6 +9,7 @@ import json
 import system
 import ./assessment { Assessment, Verdict }
 import ./indications { Indications }
+import ./outcome
 import ./pages
 import ./project { Project }
 import ./quick_file
@@ -105,6 +106,21 @@ fn run(options: Options) -> Verdict {
       any read_indications(_, _) returned all {
         all.unmeasured.is_empty() and every each in all.measured {
           given.acceptance.accepts(each.flaw.unpacked(), given.pipe)
+        }
+      }
+    }
+  }
+
+  // The verdict is that of the groups which those indications make, under the rules that were read.
+  claim if succeeds {
+    any read_rules(_) returned given {
+      any read_indications(_, _) returned all {
+        any assessment.assess(_, _) returned assessed {
+          outcome.is_outcome(assessed.groups.boxes, all.flaws(), given.spacing, given.pipe)
+            and (result != :reject) == assessed.groups.boxes.all(
+              box => given.acceptance.accepts(box.unpacked(), given.pipe)
+            )
+            and (result == :reject or (result == :pass) == all.unmeasured.is_empty())
         }
       }
     }
