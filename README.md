@@ -89,8 +89,7 @@ doesn't stop with a panic.
 - A group holds only what had to merge, and its box is the smallest. Take any other set of boxes that
   covers the flaws, and in which nothing more would join. Each group fits inside one of those
   (src/outcome.stet).
-- The SIMD search never rules out a pair that interacts, by the cells of a screen or by the sectors
-  between screens. Within a screen, its answer is exactly that of a plain check.
+- The SIMD search never rules out a pair that interacts.
 - The same indications in another order get the same groups, with the same numbers and members, and
   the same verdict and repairs. Measured from another start of the circumference, they get the same
   verdict, and the same groups turned to match (src/invariance.stet).
@@ -101,7 +100,8 @@ doesn't stop with a panic.
 - An indication that's outside the limits by itself always gets the weld rejected, and is cut out.
 - The repair stretches cover every rejected group, over its whole length and to its full depth.
 - A weld that isn't rejected passes exactly when no indication was read as missing a measurement.
-- A check exits with 0 only if every indication that was read is measured, and within the limits.
+- A check exits with 0 only if every indication that was read is measured, and every group that they
+  make under the project's spacings is within the limits.
 
 **Blank cells**
 - The quick reader, which takes most files, reads each line just once, if the file doesn't change
@@ -109,13 +109,15 @@ doesn't stop with a panic.
   blank. Every other line goes to the plain reader as it is, and all that's found there is kept
   (src/reading.stet). That a line's indication has the right id and sizes is only tested.
 - The plain reader marks a row as missing a measurement exactly when one of those cells is blank, and
-  a file with such a row always gives an unmeasured indication. That starts from the cells that the
-  csv library gives it, and leaves out rows that are wholly blank.
+  a file with such a row always gives an unmeasured indication, unless it's refused. That starts
+  from the cells that the csv library gives it, and from the columns that were found. It leaves out
+  rows that are wholly blank.
 
 **What those rest on.** The claims use the program's own rule for when two flaws interact, which is
 `Spacings.interact` in src/interaction.stet. The gaps that it measures are proved to be the true
 shortest ones, around the pipe and through the wall. So is which gaps a spacing bridges, apart from
-the exact limit for a `mean`, which is tested. The proofs trust the compiler and its libraries, and
+the exact limit for a `mean`. That limit is only tested, and so is the rule's last step, which holds
+each gap against the spacing for its direction. The proofs trust the compiler and its libraries, and
 that a parallel loop gives a plain loop's result.
 
 ## What's only tested
@@ -149,8 +151,9 @@ These are the best of several runs on four cores of a shared server with AVX-512
 | 300,000 that merge into one, with `--svg` | 42 ms | 24 MB |
 | The example | 1 ms | 3 MB |
 
-It's slower when the coarse comparison can't tell flaws apart. The worst weld that was tried had
-100,000 flaws at one position, which merged in twos, and took 1.7 seconds.
+It's slower when the coarse comparison can't tell flaws apart. 100,000 flaws at one position, which
+merged in twos, took 1.7 seconds. The worst weld that was tried took 9: it had 100,000 long flaws,
+each a micrometre high, in a wall a kilometre thick.
 
 bench/ has scripts that write those first three welds, time builds on them, and take the profile in
 src/main.counts again.
