@@ -13,6 +13,20 @@
 - **Does every pair have to be compared?** The spec says so, and so every pair of groups gets its own
   SIMD comparison, however far apart they are. Skipping far stretches would give the same answers.
   It would save about a sixth of the time on 100,000 indications, and more on larger welds.
+- **Should a weld pass when its file may have been cut short?** A CSV file doesn't say where it ends.
+  One with only its header passes, and so does one whose last height of `2.5` was cut to `2`. Asking
+  for a final line break, or for the number of indications, would catch more, but refuse sound files.
+- **Should the `height` column be required?** Heights under a name such as `h` or `hieght` are ignored
+  without a word. Each flaw is then judged as reaching the outer surface, which can reject a sound
+  weld, and a blank in that column doesn't stop a pass.
+- **May a cell run over several lines?** CSV allows it, and so does this. But in a file typed by hand,
+  two ditto marks (`"`) in a column of notes make one such cell. The rows after the first mark, up to
+  the second, are then never checked, and the weld can pass.
+- **Should a partly measured flaw be rejected if it's already too large?** One that's 900 long with no
+  height makes the weld incomplete, and gets no reason and no repair.
+- **Should a spacing have to be stated?** `"through": {}` or `{"of": "mean"}` is taken as 0, so a
+  forgotten `percent` merges less, and can pass a weld.
+- **Should a check that stops remove the earlier picture?** It's left alone, and may still say PASS.
 
 ## Rules that must always hold
 1. Every indication belongs to exactly one final group, whose box encloses it.
