@@ -185,6 +185,7 @@ inline fn add_starts(edit starts: List<u32>, separators: u64, at: Size, _text: [
   size = starts.size + separators.count_ones()
   var left = separators
   while left != 0 {
+    // Only the last dozen can have spare ones.
     invariant left == 0 or starts.size == size - left.count_ones()
 
     spec first = starts.size
@@ -243,9 +244,7 @@ pub inline fn find(lines: [u8], edit starts: List<u32>) -> Int? {
     proof bits_count_bytes(marks.line_feeds, lines[at..end], '\n')
     line_count += marks.line_feeds.count_ones()
     unusual |= marks.quotes | (((marks.returns <<% 1) | carried) & ~marks.line_feeds)
-    prove every place in at..end { marks.quotes != 0 or lines[place] != '"' } by {
-      prove has_bit(marks.quotes, place - at)
-    }
+    prove every place in at..end { marks.quotes != 0 or lines[place] != '"' }
 
     carried = marks.returns >> 63
     add_starts(edit starts, marks.separators, at, lines)

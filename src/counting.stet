@@ -107,6 +107,8 @@ pub proof fn a_run_has_one_key(keys: [Int], key: Int, at: Int) {
   prove 0 <= at < keys.size and all[at] == at
   prove every index in 0..keys.size { place(keys, index) != at or keys[index] == key } by {
     place_is_with_its_key(keys, index)
+
+    // Another key's run lies wholly before or after this one.
     if keys[index] != key {
       starts_rise(keys, min(key, keys[index]) + 1, max(key, keys[index]))
     }

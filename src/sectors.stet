@@ -90,7 +90,6 @@ pub fn Sectors.new(shown: Screen, flaws: [Packed], around: Reach, pipe: Pipe) ->
   // Spare lanes begin in the last sector, and reach none.
   var first = [[u8(255); lanes]; screen.max_blocks], past_last = [[u8(0); lanes]; screen.max_blocks]
   for number in 0..screen.max_blocks {
-    invariant 0 <= count <= screen.max_flaws
     invariant every at in 0..count {
       slots[at] < flaws.size
         and are_bounds(
@@ -102,6 +101,7 @@ pub fn Sectors.new(shown: Screen, flaws: [Packed], around: Reach, pipe: Pipe) ->
         )
     }
 
+    // Each flaw in the blocks so far has a lane, or is listed as across the datum.
     invariant every slot in 0..number * lanes {
       if shown.shows(slot) {
         is_listed(slot, slots[..count], found.across_datum, flaws, around, pipe)
