@@ -172,3 +172,45 @@ test "blank rows change nothing, wherever they are and however wide" (blanks: Li
       == CommandResult { exit_code: 1, stdout: example_report }
   })
 }
+
+fn broken_cell_on(line: Int) -> CommandResult {
+  refusal(
+    "rows.csv: line {line}: a quoted cell runs past the end of its line "
+      + "(remove any ditto mark or line break)"
+  )
+}
+
+test "ditto marks stop the check, and no picture is saved" with scenarios {
+  (rows, line) = each(
+    ("{header.trim()},note\nA,100,10,9,1,porosity\nB,400,10,9,1,\"\nC,800,300,9,5,\"\n", 3),
+    (
+      "id,remark,position,length,depth,height\r\n\r\nA,slag,100,10,9,1\r\n"
+        + "B,\",400,300,9,5\r\nC,\",800,10,9,1\r\n",
+      4,
+    ),
+  )
+
+  with_tool(() => {
+    write_file("rows.csv", rows)
+    expect run_command("rules.json rows.csv --svg weld.svg") == broken_cell_on(line)
+    expect read_file("weld.svg") is none
+  })
+}
+
+test "a quoted cell on one line may hold commas and quotes" with scenarios {
+  with_tool(() => {
+    write_file(
+      "notes.csv",
+      [
+        "id,position,length,depth,height,note",
+        `A,100,10,9,1,"porosity, light"`,
+        `B,400,10,9,1,""""`,
+        `C,800,300,9,5,"24"" pipe"`,
+      ].join("\n"),
+    )
+
+    checked = run_command("rules.json notes.csv")
+    expect checked.exit_code == 1 and checked.stdout.contains("\n3 indications in 3 groups.")
+    expect checked == check("A,100,10,9,1\nB,400,10,9,1\nC,800,300,9,5\n")
+  })
+}
