@@ -147,6 +147,18 @@ pub data Columns { count: Size, id: Size, position: Size, length: Size, depth: S
 // Spreadsheets leave rows of bare commas, and editors leave lines of spaces.
 fn is_blank(row: [Text]) -> Bool { row.all(cell => cell.is_blank()) }
 
+// Says whether no cell of some CSV has a line break.
+spec fn has_one_line_rows(text: [u8]) -> Bool {
+  csv.table_of(text, ',').all(row => row.all(cell => not cell.has('\n')))
+}
+
+spec fn is_filled(row: [List<u8>]) -> Bool {
+  row.any(cell => not utf8_chars(cell).all(char => is_blank_char(char)))
+}
+
+// How many rows of some CSV aren't blank.
+spec fn filled_rows(text: [u8]) -> Int { csv.table_of(text, ',').count(row => is_filled(row)) }
+
 // csv.named_reader won't do. It refuses a repeated name even among the columns that are ignored,
 // and a blank row of another width.
 fn read_header(edit reader: csv.Reader) -> Columns {
@@ -203,6 +215,13 @@ pub fn read(text: Str, pipe: Pipe) -> Indications {
         not (is_row and is_incomplete(moved.row, found))
       }
     }
+  }
+
+  // Each row is one line, and is exactly one indication unless it's the header or is blank.
+  spec body = csv.without_bom(text, true)
+  claim if succeeds { has_one_line_rows(body) }
+  claim if succeeds {
+    result.measured.size + result.unmeasured.size == filled_rows(body) - 1
   }
 
   // It doesn't stop before the last row.

@@ -121,3 +121,32 @@ test "a row inside a quoted cell isn't taken for one" {
   expect quick_rows_in(text, 100) == expected
   expect (quick_rows_in(text, each(2..30)) else expected) == expected
 }
+
+// A note is whole if it doesn't leave a quote open, or close one that it didn't open.
+table Note | text: Str    | is_whole: Bool {
+  empty    | ""           | true
+  word     | "slag"       | true
+  quoted   | `"a, ""b"""` | true
+  ditto    | `"`          | false
+  opening  | `"slag`      | false
+  closing  | `24"`        | false
+}
+
+test "each line is one indication, unless a note's quotes get the file refused" (
+  notes: List<Note>,
+) {
+  (ending, at) = (each("\n", "\r\n"), each(0, 2, 4))
+  ids = List.filled_by(notes.size, number => "I{number}")
+  var rows: List<List<Text>> = [["id", "position", "length", "depth"]]
+  for id in ids { rows.push([id, "1", "5", "7"]) }
+  for number, edit row in rows {
+    row.insert(at, if number == 0 { "note" } else { notes[number - 1].text })
+  }
+
+  text = rows.map(row => row.join(",")).join(ending)
+
+  expected: List<Text>? = if notes.all(note => note.is_whole) { ids.sorted() } else { none }
+  for found in [plain_rows_in(text), quick_rows_in(text, sim.one_of([16, 50, 32_768]))] {
+    expect found.map(all => all.map(row => row.id)) == expected
+  }
+}
