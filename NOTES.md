@@ -19,9 +19,6 @@
 - **Should the `height` column be required?** Heights under a name such as `h` or `hieght` are ignored
   without a word. Each flaw is then judged as reaching the outer surface, which can reject a sound
   weld, and a blank in that column doesn't stop a pass.
-- **May a cell run over several lines?** CSV allows it, and so does this. But in a file typed by hand,
-  two ditto marks (`"`) in a column of notes make one such cell. The rows after the first mark, up to
-  the second, are then never checked, and the weld can pass.
 - **Should a partly measured flaw be rejected if it's already too large?** One that's 900 long with no
   height makes the weld incomplete, and gets no reason and no repair.
 - **Should a spacing have to be stated?** `"through": {}` or `{"of": "mean"}` is taken as 0, so a
@@ -38,6 +35,8 @@
 5. A weld passes only if every group is within the project's limits, and a flaw never becomes
    acceptable by growing or by merging.
 6. The repair stretches cover every rejected group, along its whole length and to its full depth.
+7. Whenever there's a verdict, every line below the header that isn't a blank row is exactly one
+   indication in the report, however large the file.
 
 ## Other rules
 - A gap of exactly the spacing interacts, and flaws that touch always do. A flaw of exactly a limit's
@@ -56,6 +55,9 @@
 - Column names ignore case and order, and other columns are ignored, even if they share a name. A
   column that's used can't be given twice.
 - Wholly blank rows are skipped, whatever their width, and above the header too.
+- A line break inside a cell's quotes stops the check, in the header and in blank rows too. The
+  message gives the line where the first such cell begins. A quote that's never closed is reported
+  as that. A CR with no LF isn't a line break, and may stand inside quotes.
 - A file with no `height` column is refused if another column has that word in its name, as in
   `Height (mm)`.
 - An empty table of limits allows no flaw. A percentage can be up to 1,000,000.

@@ -63,6 +63,10 @@ with up to three decimals. Leave a cell blank if it wasn't measured.
 | `depth` | From the outer surface to its deepest point |
 | `height` | How far it rises from there. Without this column, every flaw reaches the outer surface |
 
+A row is one line. A cell may be in quotes, but a line break inside them stops the check, in any
+column. That keeps two ditto marks (`"`) from hiding the rows between them, and it also refuses a
+note of several lines.
+
 ## The rules
 A JSON file, like [examples/rules.json](examples/rules.json). That one's numbers are made up, and
 aren't any standard's.
@@ -103,11 +107,13 @@ doesn't stop with a panic.
 - A check exits with 0 only if every indication that was read is measured, and every group that they
   make under the project's spacings is within the limits.
 
-**Blank cells**
+**Rows and blank cells**
 - The quick reader, which takes most files, reads each line just once, if the file doesn't change
   meanwhile. A line gives one measured indication only if it has all its cells and no measurement is
   blank. Every other line goes to the plain reader as it is, and all that's found there is kept
   (src/reading.stet). That a line's indication has the right id and sizes is only tested.
+- The plain reader accepts no cell with a line break, and gives as many indications as there are
+  rows below the header that aren't blank.
 - The plain reader marks a row as missing a measurement exactly when one of those cells is blank, and
   a file with such a row always gives an unmeasured indication, unless it's refused. That starts
   from the cells that the csv library gives it, and from the columns that were found. It leaves out

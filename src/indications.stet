@@ -25,6 +25,7 @@ pub spec fn Indications.flaws(self) -> [Packed] { @measured.map(each => each.fla
 
 pub fn Indications.add(edit self, name: Str, measurement: Measurement) {
   claim @unmeasured.size == old @unmeasured.size + Int(measurement is :missing(_))
+  claim @measured.size == old @measured.size + Int(measurement is :complete(_))
 
   id = @ids.add(name)
   match measurement {
@@ -159,18 +160,68 @@ spec fn is_filled(row: [List<u8>]) -> Bool {
 // How many rows of some CSV aren't blank.
 spec fn filled_rows(text: [u8]) -> Int { csv.table_of(text, ',').count(row => is_filled(row)) }
 
+spec fn is_plain(reader: csv.Reader) -> Bool {
+  reader.separator_byte() == ',' and not reader.is_exact()
+}
+
+fn broken_cell_on(line: Size) -> InvalidLine {
+  InvalidLine {
+    line,
+    problem: "a quoted cell runs past the end of its line (remove any ditto mark or line break)",
+  }
+}
+
+// CSV lets a quoted cell run over several lines, but then two ditto marks would hide the rows
+// between them. A row's first such cell always begins on the row's first line.
+fn next_row(edit reader: csv.Reader) -> Bool {
+  proved require is_plain(reader)
+
+  spec before = (old reader).remaining()
+  claim is_plain(reader)
+  claim if succeeds {
+    has_one_line_rows(before) == has_one_line_rows(reader.remaining())
+  }
+
+  claim if succeeds {
+    filled_rows(before)
+      == Int(result and not is_blank(reader.row)) + filled_rows(reader.remaining())
+  }
+
+  is_row = reader.next() catch e {
+    // Only such a cell can have led to a later line, so it's the first thing that's wrong.
+    if e.line > reader.line { fail broken_cell_on(reader.line) }
+    fail e
+  }
+
+  if is_row and reader.row.any(cell => cell.has('\n')) { fail broken_cell_on(reader.line) }
+  is_row
+}
+
 // csv.named_reader won't do. It refuses a repeated name even among the columns that are ignored,
 // and a blank row of another width.
 fn read_header(edit reader: csv.Reader) -> Columns {
+  proved require is_plain(reader)
+
+  spec before = (old reader).remaining()
+  claim is_plain(reader)
+  claim if succeeds {
+    has_one_line_rows(before) == has_one_line_rows(reader.remaining())
+  }
+
+  claim if succeeds { filled_rows(before) == 1 + filled_rows(reader.remaining()) }
+
   // It passes over no row that lacks a measurement.
   claim if succeeds {
     every csv.Reader.next(moved) returned _ { not is_incomplete(moved.row, result) }
   }
 
   loop {
+    invariant is_plain(reader)
+      and has_one_line_rows(before) == has_one_line_rows(reader.remaining())
+      and filled_rows(before) == filled_rows(reader.remaining())
     invariant every csv.Reader.next(moved) returned _ { moved.row.all(cell => cell.is_blank()) }
 
-    if not reader.next() {
+    if not next_row(edit reader) {
       fail InvalidLine { line: 1, problem: "the file has no header" }
     }
 
@@ -231,7 +282,11 @@ pub fn read(text: Str, pipe: Pipe) -> Indications {
   columns = read_header(edit reader)
 
   var indications = Indications {}, line_of = Map<Text, Size>()
-  while reader.next() {
+  while next_row(edit reader) {
+    invariant is_plain(reader)
+      and has_one_line_rows(body) == has_one_line_rows(reader.remaining())
+      and filled_rows(body) - 1
+        == indications.measured.size + indications.unmeasured.size + filled_rows(reader.remaining())
     invariant if indications.unmeasured.is_empty() {
       every csv.Reader.next(moved) returned is_row {
         not (is_row and is_incomplete(moved.row, columns))

@@ -78,7 +78,7 @@ test "whatever is put around a column's name, its cells are read or the file is 
   expect found == rows(header + body, metre_pipe)
 }
 
-test "other columns change nothing, whatever they're called and whatever they hold" (
+test "other columns change nothing, whatever they're called and hold, apart from a line break" (
   extras: List<(u8, Text)>,
 ) {
   var table: List<List<Text>> = csv.rows("{header}A,10,5,7,2\nB,20,5,7,\n", ',')
@@ -90,6 +90,11 @@ test "other columns change nothing, whatever they're called and whatever they ho
 
   var text = ""
   for row in table { csv.add_exact_row(edit text, row, ',') }
+  if table.find_where(row => row.any(cell => cell.contains("\n"))) is some(first) {
+    expect rows(text, metre_pipe) fails InvalidLine { line, .. } and line == first + 1
+    return
+  }
+
   expect rows(text, metre_pipe) == rows("{header}A,10,5,7,2\nB,20,5,7,\n", metre_pipe)
 }
 
@@ -99,4 +104,37 @@ test "a column that's used can't be given twice, and a row can't be too long" {
     and problem == "the header has two columns called {name}"
 
   expect rows("{header}A,1,1,1,1,1\n", metre_pipe) fails csv.ParseError { line: 2, .. }
+}
+
+test "a line break in any cell is refused, on the line where the first such cell begins" {
+  (text, line) = each(
+    ("id,position,length,depth,height,\"long\nnote\"\n", 1),
+    ("\n,\"\n\"\n{header}", 2),                 // a blank row above the header
+    ("{header}A,1,1,1,1\n\n\" \n\",,,,\n", 4),  // and below it
+    ("{header}\"A\nB\",1,1,1,1\nC,1,1,1,\"1\n\"", 2),
+    ("{header}A,1,1,1,1\nB,1,1,1,\"1\n\"", 3),
+    ("{header}A,1,\"\n\"\n", 2),                // The row is also too short.
+    ("{header}A,1,1,1,\" \nB,1,1,1,\" \n", 2),  // A space follows the closing quote.
+    ("{header}A,1,1,\"1\n\",\"1\n", 2),         // A later quote isn't closed.
+  )
+
+  expect rows(text.replace("\n", each("\n", "\r\n")), metre_pipe) fails InvalidLine {
+    line: found,
+    problem,
+  }
+    and found == line
+    and problem.starts_with("a quoted cell runs past the end of its line")
+}
+
+test "a stray or unclosed quote is refused" {
+  (cell, kind) = each(
+    (`1"`, csv.ErrorKind.bare_quote),
+    (`"1"0`, csv.ErrorKind.text_after_quote),
+    (`"`, csv.ErrorKind.unclosed_quote),
+  )
+
+  expect rows("{header}\nA,1,1,1,{cell}\nB,9,1,1,1\n", metre_pipe) fails csv.ParseError {
+    line: 3,
+    kind: found,
+  } and found == kind
 }

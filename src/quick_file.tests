@@ -2,7 +2,7 @@ import io
 import random
 import sim
 import system { FakeDisk }
-import ./samples { Indication, flaw_at, metre_pipe, rows_of }
+import ./samples { Indication, metre_pipe, rows_of }
 
 with Fs, Disk, FileInfo, FileControl = FakeDisk.new()
 
@@ -115,11 +115,9 @@ test "a file that's wrong is left to the plain reader" {
   expect quick_rows_in("", 100) is none
 }
 
-test "a row inside a quoted cell isn't taken for one" {
+test "a cell of several lines is left to the plain reader, wherever the pieces end" {
   text = "id,position,length,depth,note\nA,1,5,7,\"x\nB,9,5,7,y\nC,19,5,7,z\"\n"
-  expected: List<Indication> = [Indication { id: "A", measurement: :complete(flaw_at(1, 5, 0, 7)) }]
-  expect quick_rows_in(text, 100) == expected
-  expect (quick_rows_in(text, each(2..30)) else expected) == expected
+  expect plain_rows_in(text) is none and quick_rows_in(text, each(2..=100)) is none
 }
 
 // A note is whole if it doesn't leave a quote open, or close one that it didn't open.

@@ -72,6 +72,17 @@ for row in [0, 63, 64, 19_999] + rng.sample(range(20_000), 4):
     code, groups = check({**sound, name: sizes})
     assert code == 3 and groups[frozenset([name])] == ("UNMEASURED", None), name
 
+# Ditto marks stop the check, however far apart they are in the file.
+for first, second in [(0, 1), (0, 19_999), (9_000, 19_000), (19_998, 19_999)]:
+    with open("weld.csv", "w") as file:
+        print("id", *COLUMNS, "note", sep=",", file=file)
+        for row, (name, sizes) in enumerate(sound.items()):
+            note = '"' if row in (first, second) else "slag"
+            print(name, *(size / 1000 for size in sizes), note, sep=",", file=file)
+
+    run = subprocess.run([os.environ["PROGRAM"], "rules.json", "weld.csv"], capture_output=True, text=True)
+    assert (run.returncode, run.stdout) == (2, "") and f"line {first + 2}: a quoted cell runs" in run.stderr, first
+
 # One flaw that's too long rejects it, in any order and from any datum.
 weld = {**sound, "long": [CIRCUMFERENCE - 20_000, 50_001, 20_000, 100]}
 code, groups = check(weld)
