@@ -214,3 +214,51 @@ test "a quoted cell on one line may hold commas and quotes" with scenarios {
     expect checked == check("A,100,10,9,1\nB,400,10,9,1\nC,800,300,9,5\n")
   })
 }
+
+// The example's rules, with these spacings.
+fn rules_with(around: Str, through: Str) -> Text {
+  example_rules
+    .replace(`{ "fixed": 5, "percent": 100, "of": "smaller" }`, around)
+    .replace(`{ "percent": 100, "of": "mean" }`, through)
+}
+
+test "a spacing that lacks its number stops the check, and no picture is saved" with scenarios {
+  (around, through, message) = each(
+    (
+      `{ "percent": 100 }`,
+      `{ "of": "mean" }`,
+      `"spacing.through": has "of" but no "percent". Add "percent", or remove "of" and give "fixed"`,
+    ),
+    (
+      `{ "fixed": 5, "of": "smaller" }`,
+      `{ "percent": 100 }`,
+      `"spacing.around": has "of" but no "percent". Add "percent", or remove "of" and give "fixed"`,
+    ),
+    (
+      `{ "percent": 100 }`,
+      `{}`,
+      `"spacing.through": has no number. Add "fixed", "percent" or both`,
+    ),
+  )
+
+  with_tool(() => {
+    write_file("rules.json", rules_with(around, through))
+    write_file("rows.csv", "{header}E,790,30,6,3\nF,828,24,9.5,2.5\n")
+    expect run_command("rules.json rows.csv --svg weld.svg") == refusal("rules.json: {message}")
+    expect read_file("weld.svg") is none
+  })
+}
+
+test "a stated spacing of 0 merges only flaws that touch" with scenarios {
+  with_tool(() => {
+    write_file("rules.json", rules_with(`{ "percent": 100 }`, `{ "fixed": 0 }`))
+    checked = check("E,790,30,6,3\nF,828,24,9.5,2.5\nG,1180,22,4,1.5\nH,1224,10,5,1\n")
+    expect checked.exit_code == 0
+    expect checked.stdout.ends_with("""
+      G1      790   820      30      6       3  accepted  E
+      G2      828   852      24    9.5     2.5  accepted  F
+      G3     1180  1234      54      5     2.5  accepted  G, H
+
+      """)
+  })
+}
