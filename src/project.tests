@@ -1,5 +1,6 @@
 import ./acceptance { Limit }
-import ./interaction { Spacing }
+import ./interaction { Basis, Percent, Spacing }
+import ./units { Distance }
 
 const example: Str = embed "../examples/rules.json"
 
@@ -26,4 +27,32 @@ test "a rule that's misspelled, repeated or out of range is refused" {
   )
 
   expect read(example.replace(right, wrong)) fails json.Error { path: found, .. } and found == path
+}
+
+test "a spacing is read as it's stated, and is refused if a number that it needs isn't" (
+  distance: Distance,
+  share: Percent,
+  basis: Basis,
+) {
+  (fixed, percent, of) =
+    (each(some(distance), none), each(some(share), none), each(some(basis), none))
+  var members = List<Text>()
+  if fixed is some(value) { members.push("\"fixed\": {value}") }
+  if percent is some(value) { members.push("\"percent\": {value}") }
+  if of is some(value) { members.push("\"of\": \"{value.name}\"") }
+
+  (name, usual) = each(
+    ("around", `"fixed": 5, "percent": 100, "of": "smaller"`),
+    ("through", `"percent": 100, "of": "mean"`),
+  )
+
+  text = example.replace(usual, members.join(", "))
+  match (fixed, percent, of) {
+    (_, some(_), _) | (some(_), none, none) => {
+      found = read(text).spacing
+      expect (if name == "around" { found.around } else { found.through })
+        == Spacing { fixed: fixed else 0, percent: percent else 0, of: of else :larger }
+    }
+    else => expect read(text) fails json.Error { path, .. } and path == "spacing.{name}"
+  }
 }
