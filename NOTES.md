@@ -21,8 +21,6 @@
   weld, and a blank in that column doesn't stop a pass.
 - **Should a partly measured flaw be rejected if it's already too large?** One that's 900 long with no
   height makes the weld incomplete, and gets no reason and no repair.
-- **Should a spacing have to be stated?** `"through": {}` or `{"of": "mean"}` is taken as 0, so a
-  forgotten `percent` merges less, and can pass a weld.
 - **Should a check that stops remove the earlier picture?** It's left alone, and may still say PASS.
 
 ## Rules that must always hold
@@ -37,6 +35,7 @@
 6. The repair stretches cover every rejected group, along its whole length and to its full depth.
 7. Whenever there's a verdict, every line below the header that isn't a blank row is exactly one
    indication in the report, however large the file.
+8. No weld is judged by a spacing for which the rules give no number.
 
 ## Other rules
 - A gap of exactly the spacing interacts, and flaws that touch always do. A flaw of exactly a limit's

@@ -74,8 +74,10 @@ aren't any standard's.
 - `pipe` has the `circumference` and the `wall`, each up to 1,000,000 mm.
 - `spacing` says when two flaws interact: their gap has to be within `around` along the weld, and
   within `through` in depth. Each is the greater of a `fixed` distance and a whole `percent` `of`
-  the `smaller`, `larger` or `mean` of the two lengths (for `through`, the two heights). The defaults
-  are 0, 0 and `larger`.
+  the `smaller`, `larger` or `mean` of the two lengths (for `through`, the two heights). Each has to
+  give `fixed`, `percent` or both, and may give `of` only beside `percent`, or the check stops. The
+  number that's left out is 0, and `of` defaults to `larger`. `{"fixed": 0}` merges only flaws that
+  touch.
 - `acceptance` allows a group if some row of `limits` is at least its `height` and its `length`.
   `surface` is optional. A group within its `ligament` of either surface has to meet its `limits`
   too, with the height measured out to that surface.

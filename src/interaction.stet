@@ -3,6 +3,7 @@
 // The two lemmas at the end are why merging has one outcome, in whatever order it's done. Take any
 // finished set of groups. By the first, flaws that interact lie in the same group, and by the
 // second, so does their merged box. outcome.stet goes on from there.
+import json { Json }
 import ./arc
 import ./flaw { Flaw, Packed, Pipe }
 import ./units { Distance, Extent, Mm }
@@ -15,6 +16,28 @@ pub type Basis = smaller | larger | mean
 // The widest gap that two flaws interact across, in one direction: the greater of a fixed distance
 // and a percentage of their size in that direction.
 pub data Spacing { fixed: Distance = 0, percent: Percent = 0, of: Basis = :larger }
+
+// A spacing as a rules file gives it. A forgotten number mustn't count as 0, which merges too
+// little.
+pub data StatedSpacing { fixed: Distance?, percent: Percent?, of: Basis? }
+  where of is none or percent is not none,
+    `has "of" but no "percent". Add "percent", or remove "of" and give "fixed"`,
+    fixed is not none or percent is not none,
+    `has no number. Add "fixed", "percent" or both`
+
+StatedSpacing is Json { null_is_none = false }
+
+pub Spacing is StandIn {
+  fn stand_in(self) -> StatedSpacing { StatedSpacing { fixed: @fixed, percent: @percent, of: @of } }
+
+  fn from_stand_in(take stated: StatedSpacing) -> Spacing? {
+    Spacing {
+      fixed: stated.fixed else 0,
+      percent: stated.percent else 0,
+      of: stated.of else :larger,
+    }
+  }
+}
 
 pub data Spacings { around: Spacing, through: Spacing }
 

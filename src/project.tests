@@ -20,6 +20,7 @@ test "a rule that's misspelled, repeated or out of range is refused" {
     (`"fixed": 5`, `"fixed": 5, "fixed": 1`, "spacing.around.fixed"),
     (`"fixed": 5`, `"fixed": -5`, "spacing.around.fixed"),
     (`"fixed": 5`, `"fixed": 5.0001`, "spacing.around.fixed"),
+    (`"fixed": 5`, `"fixed": null`, "spacing.around.fixed"),
     (`"mean"`, `"average"`, "spacing.through.of"),
     (`, "wall": 19.1`, "", "pipe.wall"),
     ("1916", "0", "pipe.circumference"),

@@ -5,7 +5,7 @@ set -eu
 cat > rules.json <<'END'
 {
   "pipe": { "circumference": 400000, "wall": 200 },
-  "spacing": { "around": { "fixed": 1 }, "through": {} },
+  "spacing": { "around": { "fixed": 1 }, "through": { "fixed": 0 } },
   "acceptance": { "limits": [] },
   "repair": {}
 }
