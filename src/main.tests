@@ -262,3 +262,25 @@ test "a stated spacing of 0 merges only flaws that touch" with scenarios {
       """)
   })
 }
+
+const no_heights = "There is no height column, so each flaw is taken to reach the outer surface."
+
+test "the report and the picture say so when there's no height column" with scenarios {
+  with_tool(() => {
+    write_file("rows.csv", "id,position,length,depth,h\nC,310,60,12,1.5\nK,1560,12,1.5,1.5\n")
+    checked = run_command("rules.json rows.csv --svg weld.svg")
+    expect checked.exit_code == 1
+    expect checked.stdout.lines()[..4] == [
+      "REJECT: 1 group is outside the limits",
+      "2 indications in 2 groups. Circumference 1916, wall 19.1. All sizes are in mm.",
+      no_heights,
+      "",
+    ]
+
+    // The summary is at y = 56, and the scale at 92.
+    picture = read_file("weld.svg") else panic("the picture was saved")
+    expect picture.contains(
+      "<text x='80.0' y='74.0' text-anchor='start' fill='#343a40'>{no_heights}<"
+    )
+  })
+}
