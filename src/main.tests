@@ -284,3 +284,36 @@ test "the report and the picture say so when there's no height column" with scen
     )
   })
 }
+
+type RowCount = Int where 0 <= it <= 10
+
+test "without heights, any weld is judged to the outer surface, and gains just the line that says so" (
+  count: RowCount,
+) with scenarios {
+  // A blank first line leaves the file to the plain reader.
+  start = "{each("", "\n")}id,position,length,depth"
+  heading = sim.one_of(["", ",h", ",hieght", ","])
+  var without = start + heading, to_surface = "{start},height"
+  for line in example_weld.lines()[1..][..count] {
+    (sizes, some(height)) = line.cut_last(',') else panic("a row has several cells")
+    (others, some(measured)) = sizes.cut_last(',') else panic("a row has several cells")
+    depth = sim.one_of([measured, measured, ""])
+    without.add("\n{others},{depth}{if heading == "" { "" } else { ",{height}" }}")
+    to_surface.add("\n{others},{depth},{if depth == "" { height } else { depth }}")
+  }
+
+  with_tool(() => {
+    write_file("without.csv", without)
+    write_file("to_surface.csv", to_surface)
+    told = run_command("rules.json without.csv --svg without.svg")
+    plain = run_command("rules.json to_surface.csv --svg to_surface.svg")
+    var lines = plain.stdout.lines()
+    lines.insert(2, no_heights)
+    expect told.exit_code == plain.exit_code and told.stdout.lines() == lines
+
+    picture = read_file("without.svg") else panic("the picture was saved")
+    others = picture.lines().filter(line => not line.contains(no_heights))
+    expect picture.count(no_heights) == 1
+      and read_file("to_surface.svg") == others.join("\n") + "\n"
+  })
+}
