@@ -16,9 +16,6 @@
 - **Should a weld pass when its file may have been cut short?** A CSV file doesn't say where it ends.
   One with only its header passes, and so does one whose last height of `2.5` was cut to `2`. Asking
   for a final line break, or for the number of indications, would catch more, but refuse sound files.
-- **Should the `height` column be required?** Heights under a name such as `h` or `hieght` are ignored
-  without a word. Each flaw is then judged as reaching the outer surface, which can reject a sound
-  weld, and a blank in that column doesn't stop a pass.
 - **Should a partly measured flaw be rejected if it's already too large?** One that's 900 long with no
   height makes the weld incomplete, and gets no reason and no repair.
 - **Should a check that stops remove the earlier picture?** It's left alone, and may still say PASS.
@@ -58,7 +55,8 @@
   message gives the line where the first such cell begins. A quote that's never closed is reported
   as that. A CR with no LF isn't a line break, and may stand inside quotes.
 - A file with no `height` column is refused if another column has that word in its name, as in
-  `Height (mm)`.
+  `Height (mm)`. Any other such file, even one with no rows, gets a line that says so, under the
+  summary in both the report and the picture.
 - An empty table of limits allows no flaw. A percentage can be up to 1,000,000.
 - Groups are numbered by their start and then their top, with unmeasured ones last, by id.
 - A stretch is as deep as its deepest rejected group, measured from the outer surface. It may cut

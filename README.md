@@ -63,6 +63,9 @@ with up to three decimals. Leave a cell blank if it wasn't measured.
 | `depth` | From the outer surface to its deepest point |
 | `height` | How far it rises from there. Without this column, every flaw reaches the outer surface |
 
+If there's no `height` column, the report and the picture say so under their summary. Look for that
+line if you did measure heights, since a column with another name, such as `h`, is ignored.
+
 A row is one line. A cell may be in quotes, but a line break inside them stops the check, in any
 column. That keeps two ditto marks (`"`) from hiding the rows between them, and it also refuses a
 note of several lines.

@@ -19,6 +19,7 @@ pub data Assessment {
   ids: Ids,
   measured: List<Measured>,
   unmeasured: List<Unmeasured>,
+  lacks_heights: Bool,      // The file has no height column.
   groups: Groups,           // Their members are indexes into `measured`.
   is_rejected: List<Bool>,  // for each group
   rejected: List<Size>,     // the numbers of those groups
@@ -158,7 +159,7 @@ pub fn assess(take all: Indications, rules: Project) -> Assessment {
   spec given = all.measured
   Project { pipe, spacing, acceptance, repair } = rules
   ordering.sort(edit all.measured, all.ids, pipe.circumference)
-  Indications { ids, measured, unmeasured } = take all
+  Indications { ids, measured, unmeasured, lacks_heights } = take all
   spec flaws = measured.map(each => each.flaw)
   made = grouping.group(measured.map(each => each.flaw), spacing, pipe)
   proof permutation_has_same_items(measured, given)
@@ -189,6 +190,7 @@ pub fn assess(take all: Indications, rules: Project) -> Assessment {
     ids,
     measured,
     unmeasured: by_id,
+    lacks_heights,
     groups: made,
     is_rejected,
     rejected,

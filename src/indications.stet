@@ -19,6 +19,7 @@ pub data Indications {
   ids: Ids = Ids(),
   measured: List<Measured> = [],
   unmeasured: List<Unmeasured> = [],
+  lacks_heights: Bool = false,  // The file has no height column.
 }
 
 pub spec fn Indications.flaws(self) -> [Packed] { @measured.map(each => each.flaw) }
@@ -281,7 +282,8 @@ pub fn read(text: Str, pipe: Pipe) -> Indications {
   var reader = csv.reader(text, ',')
   columns = read_header(edit reader)
 
-  var indications = Indications {}, line_of = Map<Text, Size>()
+  var indications = Indications { lacks_heights: columns.height is none }
+  var line_of = Map<Text, Size>()
   while next_row(edit reader) {
     invariant is_plain(reader)
       and has_one_line_rows(body) == has_one_line_rows(reader.remaining())

@@ -182,6 +182,7 @@ pub fn read(edit file: Source, pipe: Pipe, piece_size: Size = 32_768) -> Indicat
   gather(edit all, finished)
   proof reading.reading_more(done, found_in(all), lines.text, found_by(current), header, pipe)
   gather(edit all, current)
+  all.lacks_heights = header.columns.height is none
 
   if repeats.may_repeat(all) { none } else { all }
 }

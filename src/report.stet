@@ -31,6 +31,9 @@ pub fn summary(weld: Assessment) -> Text {
     + "All sizes are in mm."
 }
 
+pub const no_heights =
+  "There is no height column, so each flaw is taken to reach the outer surface."
+
 pub fn explanation(reason: Reason, length: Extent) -> Text {
   kind = if reason.is_surface { "surface flaw" } else { "flaw" }
   height = "{shown(reason.height)} high{if reason.is_surface { " to the surface" } else { "" }}"
@@ -94,7 +97,8 @@ fn repair_table(weld: Assessment) -> Text {
 }
 
 fn opening(weld: Assessment, groups: GroupTable) -> Text {
-  drawing = "{headline(weld)}\n{summary(weld)}\n\n{text_drawing.draw(weld)}"
+  notice = if weld.lacks_heights { "{no_heights}\n" } else { "" }
+  drawing = "{headline(weld)}\n{summary(weld)}\n{notice}\n{text_drawing.draw(weld)}"
   if weld.measured.size + weld.unmeasured.size == 0 {
     drawing
   } else {

@@ -33,6 +33,12 @@ fn plain_group_table(weld: Assessment) -> Text {
 
 fn plain_text(weld: Assessment) -> Text {
   var sections: List<Text> = ["{headline(weld)}\n{summary(weld)}\n", text_drawing.draw(weld)]
+  if weld.lacks_heights {
+    sections[0].add(
+      "There is no height column, so each flaw is taken to reach the outer surface.\n"
+    )
+  }
+
   if weld.groups.boxes.size + weld.unmeasured.size > 0 { sections.push(plain_group_table(weld)) }
   if not weld.unmeasured.is_empty() { sections.push(missing_measurements(weld)) }
   if weld.verdict() == :reject { sections.append([rejections(weld), repair_table(weld)]) }

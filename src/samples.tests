@@ -138,10 +138,8 @@ pub fn any_assessment(seed: u64, count: Int, size: PipeSize) -> Assessment {
   })
 
   acceptance = Acceptance { limits: [limit], surface: none }
-  assessment.assess(gathered(rows), Project {
-    pipe: weld.pipe,
-    spacing: weld.spacings,
-    acceptance,
-    repair: Repair {},
-  })
+  assessment.assess(
+    Indications { ..gathered(rows), lacks_heights: rng.below(2) == 0 },
+    Project { pipe: weld.pipe, spacing: weld.spacings, acceptance, repair: Repair {} },
+  )
 }

@@ -32,6 +32,7 @@ cat "$examples/weld.svg" "$examples/report.txt" | diff - out
 printf 'id,position,length,depth\nA,10,5,1\n' > sound.csv
 expect_exit 0 "$PROGRAM" "$examples/rules.json" sound.csv
 expect_text out PASS
+expect_text out 'There is no height column'
 
 printf 'id,position,length,depth\nA,10,,1\n' > blank.csv
 expect_exit 3 "$PROGRAM" "$examples/rules.json" blank.csv
