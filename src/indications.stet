@@ -194,7 +194,11 @@ fn next_row(edit reader: csv.Reader) -> Bool {
     fail e
   }
 
-  if is_row and reader.row.any(cell => cell.has('\n')) { fail broken_cell_on(reader.line) }
+  // Most cells are too short for `has` to be as quick as a plain loop.
+  if is_row and reader.row.any(cell => cell.bytes.any(byte => byte == '\n')) {
+    fail broken_cell_on(reader.line)
+  }
+
   is_row
 }
 
