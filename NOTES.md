@@ -1,24 +1,7 @@
 # Notes
 
 ## Open questions about the spec
-- **What is "depth"?** The spec gives a flaw one through-wall number, and a box needs two. Here
-  `depth` runs from the outer surface to the flaw's deepest point, and an optional `height` column
-  says how far the flaw rises from there. Without that column, every flaw is taken to reach the
-  outer surface.
-- **Which rules can a project have?** The spec names no standard, so none is built in. A project
-  gives spacings, and tables of heights and lengths. There is no rule on the total length of flaws
-  that don't interact, and none by type of flaw. A rules file that asks for one is refused.
-- **Which group does an indication with a missing measurement belong to?** It can't be compared with
-  the others, so it is a group by itself, neither accepted nor rejected.
-- **Does every pair have to be compared?** The spec says so, and so every pair of groups gets its own
-  SIMD comparison, however far apart they are. Skipping far stretches would give the same answers.
-  It would save about a sixth of the time on 100,000 indications, and more on larger welds.
-- **Should a weld pass when its file may have been cut short?** A CSV file doesn't say where it ends.
-  One with only its header passes, and so does one whose last height of `2.5` was cut to `2`. Asking
-  for a final line break, or for the number of indications, would catch more, but refuse sound files.
-- **Should a partly measured flaw be rejected if it's already too large?** One that's 900 long with no
-  height makes the weld incomplete, and gets no reason and no repair.
-- **Should a check that stops remove the earlier picture?** It's left alone, and may still say PASS.
+None.
 
 ## Rules that must always hold
 1. Every indication belongs to exactly one final group, whose box encloses it.
@@ -35,6 +18,13 @@
 8. No weld is judged by a spacing for which the rules give no number.
 
 ## Other rules
+- `depth` runs from the outer surface to the flaw's deepest point.
+- No standard is built in. A project gives spacings, and tables of heights and lengths. There is no
+  rule on the total length of flaws that don't interact, and none by type of flaw. A rules file that
+  asks for one is refused.
+- Every pair of groups gets its own SIMD comparison, however far apart they are.
+- An indication with a missing measurement is a group by itself, neither accepted nor rejected,
+  however large its known sizes. It gets no reason and no repair.
 - A gap of exactly the spacing interacts, and flaws that touch always do. A flaw of exactly a limit's
   size is accepted, and one at exactly the ligament is a surface flaw.
 - A merged box interacts by its own size. With percentage spacings, a crowded weld can therefore
@@ -44,10 +34,11 @@
 - Measuring a surface flaw out to the surface only affects how it's judged, and not what it merges
   with or how deep it's cut.
 - While any measurement is missing, groups within the limits are listed as provisional. Rejections
-  and repairs are still given. Unmeasured indications aren't drawn, and get no repair.
+  and repairs are still given. Unmeasured indications aren't drawn.
 - Only a blank cell is a missing measurement. A cell such as `n/a`, a size of 0, a fourth decimal, a
   flaw outside the wall, a short row, and a blank or repeated id all stop the check, with no verdict.
 - A file with only its header is a weld with no flaws, and passes. An empty file is refused.
+  The last line needs no line break.
 - Column names ignore case and order, and other columns are ignored, even if they share a name. A
   column that's used can't be given twice.
 - Wholly blank rows are skipped, whatever their width, and above the header too.

@@ -51,6 +51,9 @@ Repair 413 of 1916 in all.
 code is 0 if the weld passes, 1 if it's rejected, 3 if nothing is rejected but measurements are
 missing, and 2 if it couldn't be checked.
 
+A check that stops leaves any earlier picture alone. **That picture is then out of date,** and may
+still say PASS.
+
 ## The indications
 A CSV file with a header, like [examples/weld.csv](examples/weld.csv). Sizes are in millimetres,
 with up to three decimals. Leave a cell blank if it wasn't measured.
@@ -69,6 +72,9 @@ line if you did measure heights, since a column with another name, such as `h`, 
 A row is one line. A cell may be in quotes, but a line break inside them stops the check, in any
 column. That keeps two ditto marks (`"`) from hiding the rows between them, and it also refuses a
 note of several lines.
+
+**A file that was cut short can't always be told from a whole one.** One with only its header passes,
+and the last line needs no line break. So check the report's count of indications against your own.
 
 ## The rules
 A JSON file, like [examples/rules.json](examples/rules.json). That one's numbers are made up, and

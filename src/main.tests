@@ -53,6 +53,14 @@ test "a weld with any cell left blank doesn't pass" with scenarios {
   })
 }
 
+test "an indication with a missing measurement isn't rejected, however long it is" with scenarios {
+  with_tool(() => {
+    checked = check("A,10,900,9,")
+    expect checked.exit_code == 3 and checked.stdout.contains("UNMEASURED  A\n")
+    expect not checked.stdout.contains("Repair")
+  })
+}
+
 test "a rejection also tells of missing measurements" with scenarios {
   with_tool(() => {
     checked = check("A,10,151,9,2\n\u{1b}[2J,,,9,1\n")
@@ -114,6 +122,15 @@ test "the picture is saved beside the report, but never over an input" with scen
     expect run_command("rules.json weld.csv --svg {input}")
       == refusal("{input}: the picture would overwrite an input")
     expect read_file("weld.csv") == example_weld and read_file("rules.json") == example_rules
+  })
+}
+
+test "a check that stops leaves an earlier picture alone" with scenarios {
+  with_tool(() => {
+    write_file("weld.svg", "old")
+    write_file("rows.csv", "{header}A,10,5,9,\"\nB,20,5,9,\"\n")
+    expect run_command("rules.json rows.csv --svg weld.svg") == broken_cell_on(2)
+    expect read_file("weld.svg") == "old"
   })
 }
 
