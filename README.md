@@ -124,7 +124,8 @@ doesn't stop with a panic.
   blank. Every other line goes to the plain reader as it is, and all that's found there is kept
   (src/reading.stet). That a line's indication has the right id and sizes is only tested.
 - The plain reader accepts no cell with a line break, and gives as many indications as there are
-  rows below the header that aren't blank.
+  rows below the header that aren't blank. The rows are those of the csv library's own definition.
+  That a sound file is accepted, and the line that a refusal names, are only tested.
 - The plain reader marks a row as missing a measurement exactly when one of those cells is blank, and
   a file with such a row always gives an unmeasured indication, unless it's refused. That starts
   from the cells that the csv library gives it, and from the columns that were found. It leaves out
@@ -139,7 +140,8 @@ that a parallel loop gives a plain loop's result.
 
 ## What's only tested
 - That runs finish without a panic, on generated welds, on damaged files and at full size.
-- Splitting a file into cells in the plain reader, finding the columns, and reading the rules.
+- Splitting a file into cells in the plain reader, finding the columns, and reading the rules. That
+  includes the refusal of a spacing with no number, and the line about a missing `height` column.
 - The ids and sizes that the readers give, the refusal of a repeated id, and the choice between the
   two readers. The quick one is compared with the plain one.
 - Repairs have their margins and least lengths, and cut no more than the rules ask.

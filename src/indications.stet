@@ -161,6 +161,7 @@ spec fn is_filled(row: [List<u8>]) -> Bool {
 // How many rows of some CSV aren't blank.
 spec fn filled_rows(text: [u8]) -> Int { csv.table_of(text, ',').count(row => is_filled(row)) }
 
+// Says whether it reads rows as `csv.table_of(_, ',')` gives them.
 spec fn is_plain(reader: csv.Reader) -> Bool {
   reader.separator_byte() == ',' and not reader.is_exact()
 }
@@ -187,6 +188,8 @@ fn next_row(edit reader: csv.Reader) -> Bool {
     filled_rows(before)
       == Int(result and not is_blank(reader.row)) + filled_rows(reader.remaining())
   }
+
+  claim if succeeds and not result { has_one_line_rows(before) and filled_rows(before) == 0 }
 
   is_row = reader.next() catch e {
     // Only such a cell can have led to a later line, so it's the first thing that's wrong.
@@ -273,7 +276,8 @@ pub fn read(text: Str, pipe: Pipe) -> Indications {
     }
   }
 
-  // Each row is one line, and is exactly one indication unless it's the header or is blank.
+  // Each row is one line, and there are as many indications as rows, less the header and blank
+  // ones.
   spec body = csv.without_bom(text, true)
   claim if succeeds { has_one_line_rows(body) }
   claim if succeeds {
