@@ -5,8 +5,8 @@ None.
 
 ## Rules that must always hold
 1. Every indication belongs to exactly one final group, whose box encloses it.
-2. The groups and the verdict don't depend on the order of the rows, or on where the circumference
-   starts.
+2. The groups, which of them are rejected and the verdict don't depend on the order of the rows, or
+   on where the circumference starts.
 3. All pairs are compared by SIMD, which never rules out a pair that a plain check finds. The exact
    rule decides the rest, and merging goes on until nothing more joins.
 4. A weld with a missing measurement never passes.
@@ -16,12 +16,17 @@ None.
 7. Whenever there's a verdict, every line below the header that isn't a blank row is exactly one
    indication in the report, however large the file.
 8. No weld is judged by a spacing for which the rules give no number.
+9. A weld never passes while any stretch of it is over a total's limit.
+10. One round of repairs is enough: with the rejected groups' rows taken out, nothing is rejected.
 
 ## Other rules
 - `depth` runs from the outer surface to the flaw's deepest point.
-- No standard is built in. A project gives spacings, and tables of heights and lengths. There is no
-  rule on the total length of flaws that don't interact, and none by type of flaw. A rules file that
-  asks for one is refused.
+- No standard is built in. A project gives spacings, tables of heights and lengths, and any totals.
+  There is no rule by type of flaw, and a rules file that asks for one is refused.
+- A total's `length` and `within` may be of any size, and a `null` in a total stops the check.
+- A group that fails by its own size gets no reason from a total, even in a stretch that's over one.
+- Rule 5 is about the flaw that grows or merges. A shorter neighbour that a total had rejected may
+  then be accepted, since the longer one is cut out first. The weld is still rejected.
 - Every pair of groups gets its own SIMD comparison, however far apart they are.
 - An indication with a missing measurement is a group by itself, neither accepted nor rejected,
   however large its known sizes. It gets no reason and no repair.
@@ -34,7 +39,7 @@ None.
 - Measuring a surface flaw out to the surface only affects how it's judged, and not what it merges
   with or how deep it's cut.
 - While any measurement is missing, groups within the limits are listed as provisional. Rejections
-  and repairs are still given. Unmeasured indications aren't drawn.
+  and repairs are still given, those for totals too. Unmeasured indications aren't drawn.
 - Only a blank cell is a missing measurement. A cell such as `n/a`, a size of 0, a fourth decimal, a
   flaw outside the wall, a short row, and a blank or repeated id all stop the check, with no verdict.
 - A file with only its header is a weld with no flaws, and passes. An empty file is refused.
