@@ -1,15 +1,23 @@
 // Whether a flaw may stay in the weld, and if not, why.
 import ./flaw { Flaw, Pipe }
+import ./totals { Cap, Total }
 import ./units { Distance, Extent }
 
 // Allows a flaw that's no taller and no longer than this.
 pub data Limit { height: Extent, length: Extent }
 
 // Further limits for a flaw that leaves no more than `ligament` of sound metal to a surface.
-pub data Surface { ligament: Distance, limits: List<Limit> }
+pub data Surface { ligament: Distance, limits: List<Limit>, totals: List<Total> = [] }
 
 // `limits` apply to every flaw, so that reaching a surface can't excuse one.
-pub data Acceptance { limits: List<Limit>, surface: Surface? }
+pub data Acceptance { limits: List<Limit>, surface: Surface?, totals: List<Total> = [] }
+
+// All the totals, in the order that they're named.
+pub fn Acceptance.caps(self, pipe: Pipe) -> List<Cap> {
+  everywhere = @totals.map(total => total.on(pipe, none))
+  surface = @surface else return everywhere
+  everywhere + surface.totals.map(total => total.on(pipe, surface.ligament))
+}
 
 pub type Excess = too_tall(tallest: Extent) | too_long(longest: Extent) | nothing_allowed
 

@@ -10,6 +10,7 @@ import ./ordering
 import ./outcome
 import ./project { Project }
 import ./repair { Repair, Stretch }
+import ./totals { Tally }
 
 // The groups, each one's members and the unmeasured indications are in an order that doesn't depend
 // on the input's: around the pipe, or else by id.
@@ -21,6 +22,7 @@ pub data Assessment {
   unmeasured: List<Unmeasured>,
   lacks_heights: Bool,      // The file has no height column.
   groups: Groups,           // Their members are indexes into `measured`.
+  tallies: List<Tally>,     // for each total
   is_rejected: List<Bool>,  // for each group
   rejected: List<Size>,     // the numbers of those groups
   stretches: List<Stretch>,
@@ -36,6 +38,9 @@ pub fn group_name(index: Size) -> Text { "G{index + 1}" }
 
 pub fn stretch_name(index: Size) -> Text { "R{index + 1}" }
 
+pub fn total_name(index: Size) -> Text { "T{index + 1}" }
+
+// Why a group fails by its own size.
 pub fn Assessment.reasons(self, number: Size) -> List<Reason> {
   @acceptance.reasons_to_reject(@groups.flaw(number), @pipe)
 }
@@ -53,7 +58,7 @@ pub spec fn Assessment.lists(self, number: Int, each: Measured) -> Bool {
   any index in 0..@measured.size { @measured[index] == each and @groups.lists(number, index) }
 }
 
-// Says whether each box is rejected.
+// Says whether each box fails by its own size.
 fn judged(boxes: [Packed], rules: Acceptance, pipe: Pipe) -> List<Bool> {
   claim result.size == boxes.size
   claim every at in 0..boxes.size { result[at] == not rules.accepts(boxes[at].unpacked(), pipe) }
@@ -64,6 +69,16 @@ fn judged(boxes: [Packed], rules: Acceptance, pipe: Pipe) -> List<Bool> {
   }
 
   parallel.map(boxes, box => not rules.reasons_to_reject(box.unpacked(), pipe).is_empty())
+}
+
+fn with_totals(take is_rejected: List<Bool>, tallies: [Tally]) -> List<Bool> {
+  for tally in tallies {
+    for number in 0..is_rejected.size {
+      if tally.rejects(number) { is_rejected[number] = true }
+    }
+  }
+
+  is_rejected
 }
 
 fn numbers_of(is_chosen: [Bool]) -> List<Size> {
@@ -171,7 +186,9 @@ pub fn assess(take all: Indications, rules: Project) -> Assessment {
     pipe,
   )
 
-  is_rejected = judged(made.boxes, acceptance, pipe)
+  is_too_large = judged(made.boxes, acceptance, pipe)
+  tallies = parallel.map(acceptance.caps(pipe), cap => cap.tally(made.boxes, is_too_large, pipe))
+  is_rejected = with_totals(is_too_large, tallies)
   rejected = numbers_of(is_rejected)
   stretches = repairs_for(made.boxes, rejected, repair, pipe)
   prove every each in given {
@@ -192,6 +209,7 @@ pub fn assess(take all: Indications, rules: Project) -> Assessment {
     unmeasured: by_id,
     lacks_heights,
     groups: made,
+    tallies,
     is_rejected,
     rejected,
     stretches,

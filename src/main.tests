@@ -334,3 +334,50 @@ test "without heights, any weld is judged to the outer surface, and gains just t
       and read_file("to_surface.svg") == others.join("\n") + "\n"
   })
 }
+
+// The example's rules, with these lists of totals.
+fn rules_with_totals(all: Str, surface: Str = "") -> Text {
+  example_rules
+    .replace(`"surface"`, "\"totals\": [{all}], \"surface\"")
+    .replace(`"ligament"`, "\"totals\": [{surface}], \"ligament\"")
+}
+
+const in_300 = `{"length": 100, "within": 300}`
+
+test "empty lists of totals change nothing" with scenarios {
+  with_tool(() => {
+    write_file("rules.json", rules_with_totals(""))
+    expect run_command("rules.json weld.csv --svg weld.svg")
+      == CommandResult { exit_code: 1, stdout: example_report }
+    expect read_file("weld.svg") == example_picture
+  })
+}
+
+test "a total without exactly one limit, or with no stretch, stops the check" with scenarios {
+  (total, message) = each(
+    (`{"within": 300}`, `"acceptance.totals[1]": has no limit. Add "length" or "percent"`),
+    (
+      `{"length": 1, "percent": 1}`,
+      `"acceptance.totals[1]": has both "length" and "percent". Remove one`,
+    ),
+    (`{"length": 1, "within": 0}`, `"acceptance.totals[1].within": must be more than 0`),
+  )
+
+  with_tool(() => {
+    write_file("rules.json", rules_with_totals("{in_300}, {total}"))
+    expect check("A,100,10,9,1\n") == refusal("rules.json: {message}")
+  })
+}
+
+test "the picture gives a group's reason from each total that rejected it" with scenarios {
+  with_tool(() => {
+    write_file("rules.json", rules_with_totals(`{"percent": 5}, ` + in_300))
+    write_file("rows.csv", "{header}A,1780,30,9,1.5\nB,1870,45,9,1.5\nC,60,40,9,1.5\n")
+    expect run_command("rules.json rows.csv --svg weld.svg").exit_code == 1
+
+    picture = read_file("weld.svg") else panic("the picture was saved")
+    reasons = "G3: 115 flawed in 1916, but T1 allows 95.8; 115 flawed in 300, but T2 allows 100<"
+    expect picture.contains(">{reasons}") and picture.contains(">B, in {reasons}")
+    expect picture.contains(">G1: within the limits<")
+  })
+}

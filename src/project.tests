@@ -1,5 +1,6 @@
 import ./acceptance { Limit }
 import ./interaction { Basis, Percent, Spacing }
+import ./totals { Total }
 import ./units { Distance }
 
 const example: Str = embed "../examples/rules.json"
@@ -56,4 +57,44 @@ test "a spacing is read as it's stated, and is refused if a number that it needs
     }
     else => expect read(text) fails json.Error { path, .. } and path == "spacing.{name}"
   }
+}
+
+// The example's rules, with a list of totals whose second is this one.
+fn with_total(members: Str, is_surface: Bool) -> Text {
+  before = if is_surface { `"ligament"` } else { `"surface"` }
+  example.replace(before, "\"totals\": [\{\"percent\": 12}, \{{members}}], {before}")
+}
+
+test "a total is read as it's stated, however long" {
+  (members, expected) = each(
+    (`"length": 0`, Total { length: 0 }),
+    (`"length": 2000000.5, "within": 3000000`, Total { length: 2_000_000.5, within: 3_000_000 }),
+    (`"percent": 0, "within": 0.001`, Total { percent: 0, within: 0.001 }),
+    (`"percent": 100`, Total { percent: 100 }),
+  )
+
+  stated = [Total { percent: 12 }, expected]
+  expect read(with_total(members, false)).acceptance.totals == stated
+  expect read(with_total(members, true)).acceptance.surface?.totals == stated
+}
+
+test "a total that's unclear or out of range is refused by its place" {
+  (members, member) = each(
+    (`"length": 100, "percent": 12`, ""),
+    (`"within": 300`, ""),
+    ("", ""),
+    (`"length": 100, "within": 0`, ".within"),
+    (`"length": 100, "within": null`, ".within"),
+    (`"length": 100, "witin": 300`, ".witin"),
+    (`"length": null, "percent": 12`, ".length"),
+    (`"length": -0.001`, ".length"),
+    (`"length": 0.0001`, ".length"),
+    (`"percent": 101`, ".percent"),
+    (`"percent": -1`, ".percent"),
+    (`"percent": 12.5`, ".percent"),
+  )
+
+  (is_surface, list) = each((false, "acceptance.totals"), (true, "acceptance.surface.totals"))
+  expect read(with_total(members, is_surface)) fails json.Error { path, .. }
+    and path == "{list}[1]{member}"
 }

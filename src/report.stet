@@ -3,11 +3,11 @@ import printf
 import unicode
 import ./acceptance { Reason }
 import ./arc { Arc }
-import ./assessment { Assessment, group_name, stretch_name }
+import ./assessment { Assessment, group_name, stretch_name, total_name }
 import ./group_table { GroupTable }
 import ./pages { Paged }
 import ./text_drawing
-import ./units { Extent, shown }
+import ./units { Extent, Mm, shown }
 
 pub fn headline(weld: Assessment) -> Text {
   rejected = weld.rejected.size
@@ -45,6 +45,19 @@ pub fn explanation(reason: Reason, length: Extent) -> Text {
   }
 }
 
+// Passes on each reason for rejecting a group.
+pub inline fn explain(weld: Assessment, number: Size, add: fn(Text)) {
+  length = weld.groups.flaw(number).arc.length
+  for reason in weld.reasons(number) { add(explanation(reason, length)) }
+  for index, tally in weld.tallies {
+    if not tally.rejects(number) { continue }
+    (flawed, within) = (Mm.units(tally.worst[number]), Mm.units(tally.cap.window.within))
+    add(
+      "{shown(flawed)} flawed in {shown(within)}, but {total_name(index)} allows {shown(tally.cap.limit)}"
+    )
+  }
+}
+
 fn arc_cells(along: Arc, circumference: Extent) -> List<Text> {
   [shown(along.start), shown(along.end(circumference)), shown(along.length)]
 }
@@ -52,9 +65,7 @@ fn arc_cells(along: Arc, circumference: Extent) -> List<Text> {
 fn rejections(weld: Assessment) -> Text {
   var lines = "Reasons for rejection\n"
   for index in weld.rejected {
-    for reason in weld.reasons(index) {
-      lines.add("{group_name(index)}: {explanation(reason, weld.groups.flaw(index).arc.length)}\n")
-    }
+    explain(weld, index, reason => lines.add("{group_name(index)}: {reason}\n"))
   }
 
   lines

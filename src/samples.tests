@@ -8,6 +8,7 @@ import ./indications { Indications, Measurement }
 import ./interaction { Basis, Spacing, Spacings }
 import ./project { Project }
 import ./repair { Repair }
+import ./totals { Total }
 import ./units { Distance, Extent, Mm }
 
 pub const metre_pipe = Pipe { circumference: 1000, wall: 20 }
@@ -119,6 +120,25 @@ fn any_id(edit rng: random.Rng, number: Int) -> Text {
   "{number}{if rng.below(4) == 0 { odd[rng.below(odd.size)] } else { "" }}."
 }
 
+// Up to `most` totals. Most limits are a small part of their stretch, as real ones are.
+pub fn any_totals(edit rng: random.Rng, most: Int, circumference: Int) -> List<Total> {
+  var all = List<Total>()
+  for _ in 0..rng.below(most + 1) {
+    within = 1 + rng.below(circumference * 5 / 4 / (1 + rng.below(4)))
+    percent = rng.below(101) / (1 + rng.below(3))
+    stated = if rng.below(4) == 0 { none } else { some(Mm.units(within)) }
+    all.push(
+      if rng.below(2) == 0 {
+        Total { percent, within: stated }
+      } else {
+        Total { length: Mm.units(within * percent / 100), within: stated }
+      }
+    )
+  }
+
+  all
+}
+
 pub fn any_assessment(seed: u64, count: Int, size: PipeSize) -> Assessment {
   weld = any_weld(seed, count, size.circumference, size.wall)
   var rng = random.new(seed)
@@ -137,7 +157,12 @@ pub fn any_assessment(seed: u64, count: Int, size: PipeSize) -> Assessment {
     },
   })
 
-  acceptance = Acceptance { limits: [limit], surface: none }
+  acceptance = Acceptance {
+    limits: [limit],
+    surface: none,
+    totals: any_totals(edit rng, 2, size.circumference),
+  }
+
   assessment.assess(
     Indications { ..gathered(rows), lacks_heights: rng.below(2) == 0 },
     Project { pipe: weld.pipe, spacing: weld.spacings, acceptance, repair: Repair {} },

@@ -100,8 +100,9 @@ pub fn add_repairs(edit out: List<u8>, weld: Assessment) {
 }
 
 fn outcome_of(weld: Assessment, number: Size) -> Text {
-  length = weld.groups.flaw(number).arc.length
-  escaped(weld.reasons(number).map(reason => report.explanation(reason, length)).join("; "))
+  var reasons = List<Text>()
+  report.explain(weld, number, reason => reasons.push(reason))
+  escaped(reasons.join("; "))
 }
 
 inline fn add_id(edit out: List<u8>, ids: Ids, id: Id) {

@@ -47,7 +47,15 @@ fn group(index: Size, weld: Assessment, edit labels: Labels) -> List<Html> {
   (box, pipe, is_rejected) = (weld.groups.flaw(index), weld.pipe, weld.is_rejected[index])
   outer: Paint = if is_rejected { :rejected_group } else { :group }
   inner: Paint = if is_rejected { :rejected_member } else { :indication }
-  reasons = weld.reasons(index).map(reason => report.explanation(reason, box.arc.length))
+  var reasons = weld.reasons(index).map(reason => report.explanation(reason, box.arc.length))
+  for at, tally in weld.tallies {
+    (flawed, within) = (Mm.units(tally.worst[index]), Mm.units(tally.cap.window.within))
+    if flawed <= tally.cap.limit { continue }
+    reasons.push(
+      "{shown(flawed)} flawed in {shown(within)}, but T{at + 1} allows {shown(tally.cap.limit)}"
+    )
+  }
+
   outcome = if is_rejected { reasons.join("; ") } else { "within the limits" }
 
   var drawn = boxes(box, pipe, outer, "{group_name(index)}: {outcome}")
