@@ -381,3 +381,336 @@ test "the picture gives a group's reason from each total that rejected it" with 
     expect picture.contains(">G1: within the limits<")
   })
 }
+
+test "a stretch across the datum loses only its longest group" with scenarios {
+  with_tool(() => {
+    write_file("rules.json", rules_with_totals(in_300))
+    checked = check("A,1780,30,9,1.5\nB,1870,45,9,1.5\nC,60,40,9,1.5\nD,900,80,9,1.5\n")
+    expect checked.exit_code == 1
+    expect checked.stdout == """
+      REJECT: 1 group is outside the limits
+      4 indications in 4 groups. Circumference 1916, wall 19.1. All sizes are in mm.
+
+             0                 479               958               1437           1916
+      outer +------------------------------------------------------------------------+
+            |                                                                        |
+            |                                                                        |
+            |                                                                        |
+            |  oo                             oooo                             ooo ##|
+            |                                                                        |
+            |                                                                        |
+            |                                                                        |
+            |                                                                        |
+      inner +------------------------------------------------------------------------+
+                                                                                   G4
+      repair =                                                                    ===
+             # rejected   o within the limits   = to repair
+
+      Group  From    To  Length  Depth  Height  Result    Indications
+      G1       60   100      40      9     1.5  accepted  C
+      G2      900   980      80      9     1.5  accepted  D
+      G3     1780  1810      30      9     1.5  accepted  A
+      G4     1870  1915      45      9     1.5  REJECTED  B
+
+      Total  Flaws  Within  Limit  Found  From  Remaining
+      T1     all       300    100    115  1780         80
+
+      Reasons for rejection
+      G4: 115 flawed in 300, but T1 allows 100
+
+      Repair    From    To  Length  Depth  Groups
+      R1      1842.5  26.5     100      9  G4
+      Repair 100 of 1916 in all.
+
+      """
+  })
+}
+
+test "the whole weld loses its longest groups, and those of equal length together" with scenarios {
+  with_tool(() => {
+    write_file("rules.json", rules_with_totals(`{"percent": 12}`))
+    checked =
+      check("A,100,90,9,1.5\nB,450,70,9,1.5\nC,800,70,9,1.5\nD,1150,60,9,1.5\nE,1500,40,9,1.5\n")
+    expect checked.exit_code == 1
+    expect checked.stdout == """
+      REJECT: 3 groups are outside the limits
+      5 indications in 5 groups. Circumference 1916, wall 19.1. All sizes are in mm.
+
+             0                 479               958               1437           1916
+      outer +------------------------------------------------------------------------+
+            |                                                                        |
+            |                                                                        |
+            |                                                                        |
+            |   #####        ####          ###          ooo          oo              |
+            |                                                                        |
+            |                                                                        |
+            |                                                                        |
+            |                                                                        |
+      inner +------------------------------------------------------------------------+
+                G1           G2            G3
+      repair   =======      ======        =====
+             # rejected   o within the limits   = to repair
+
+      Group  From    To  Length  Depth  Height  Result    Indications
+      G1      100   190      90      9     1.5  REJECTED  A
+      G2      450   520      70      9     1.5  REJECTED  B
+      G3      800   870      70      9     1.5  REJECTED  C
+      G4     1150  1210      60      9     1.5  accepted  D
+      G5     1500  1540      40      9     1.5  accepted  E
+
+      Total  Flaws  Within   Limit  Found  From  Remaining
+      T1     all      1916  229.92    330     0        100
+
+      Reasons for rejection
+      G1: 330 flawed in 1916, but T1 allows 229.92
+      G2: 240 flawed in 1916, but T1 allows 229.92
+      G3: 240 flawed in 1916, but T1 allows 229.92
+
+      Repair  From   To  Length  Depth  Groups
+      R1        75  215     140      9  G1
+      R2       425  545     120      9  G2
+      R3       775  895     120      9  G3
+      Repair 380 of 1916 in all.
+
+      """
+  })
+}
+
+test "groups count once where they overlap, with their gaps, and exactly the limit passes"
+    with scenarios {
+  with_tool(() => {
+    write_file("rules.json", rules_with_totals(`{"length": 100, "within": 300}, {"percent": 12}`))
+    checked = check(
+      "A,200,60,5,1\nB,230,40,14,1\nC,440,10,9,1\nD,458,12,9,1\nE,1000,50,9,1\nF,1400,79.92,9,1\n"
+    )
+    expect checked.exit_code == 0
+    expect checked.stdout == """
+      PASS: no group is outside the limits
+      6 indications in 5 groups. Circumference 1916, wall 19.1. All sizes are in mm.
+
+             0                 479               958               1437           1916
+      outer +------------------------------------------------------------------------+
+            |                                                                        |
+            |       ooo                                                              |
+            |       ooo                                                              |
+            |                oo                   ooo            oooo                |
+            |                                                                        |
+            |        ooo                                                             |
+            |                                                                        |
+            |                                                                        |
+      inner +------------------------------------------------------------------------+
+             # rejected   o within the limits   = to repair
+
+      Group  From       To  Length  Depth  Height  Result    Indications
+      G1      200      260      60      5       1  accepted  A
+      G2      230      270      40     14       1  accepted  B
+      G3      440      470      30      9       1  accepted  C, D
+      G4     1000     1050      50      9       1  accepted  E
+      G5     1400  1479.92   79.92      9       1  accepted  F
+
+      Total  Flaws  Within   Limit   Found  From  Remaining
+      T1     all       300     100     100   200        100
+      T2     all      1916  229.92  229.92     0     229.92
+
+      """
+  })
+}
+
+test "a group that fails by its own size is found, but costs its neighbours nothing"
+    with scenarios {
+  with_tool(() => {
+    write_file("rules.json", rules_with_totals(in_300))
+    checked = check("A,500,30,12,5\nB,600,50,9,1\nC,720,45,9,1\n")
+    expect checked.exit_code == 1
+    expect checked.stdout == """
+      REJECT: 1 group is outside the limits
+      3 indications in 3 groups. Circumference 1916, wall 19.1. All sizes are in mm.
+
+             0                 479               958               1437           1916
+      outer +------------------------------------------------------------------------+
+            |                                                                        |
+            |                                                                        |
+            |                  ##                                                    |
+            |                  ##  ooo  oo                                           |
+            |                  ##                                                    |
+            |                  ##                                                    |
+            |                                                                        |
+            |                                                                        |
+      inner +------------------------------------------------------------------------+
+                               G1
+      repair                  =====
+             # rejected   o within the limits   = to repair
+
+      Group  From   To  Length  Depth  Height  Result    Indications
+      G1      500  530      30     12       5  REJECTED  A
+      G2      600  650      50      9       1  accepted  B
+      G3      720  765      45      9       1  accepted  C
+
+      Total  Flaws  Within  Limit  Found  From  Remaining
+      T1     all       300    100    125   500         95
+
+      Reasons for rejection
+      G1: 30 long, but a flaw 5 high may be at most 25 long
+
+      Repair  From   To  Length  Depth  Groups
+      R1       465  565     100     12  G1
+      Repair 100 of 1916 in all.
+
+      """
+  })
+}
+
+test "a surface total counts and rejects only surface groups" with scenarios {
+  with_tool(() => {
+    write_file(
+      "rules.json",
+      rules_with_totals(
+        `{"length": 100, "within": 300}, {"percent": 8}`,
+        `{"length": 25, "within": 300}`,
+      ),
+    )
+    checked = check("A,300,30,19.1,1\nB,400,20,2.5,1\nC,520,60,9,1\nD,1200,48,9,1\n")
+    expect checked.exit_code == 1
+    expect checked.stdout == """
+      REJECT: 2 groups are outside the limits
+      4 indications in 4 groups. Circumference 1916, wall 19.1. All sizes are in mm.
+
+             0                 479               958               1437           1916
+      outer +------------------------------------------------------------------------+
+            |               o                                                        |
+            |               o                                                        |
+            |                                                                        |
+            |                   ###                       oo                         |
+            |                                                                        |
+            |                                                                        |
+            |                                                                        |
+            |           ##                                                           |
+      inner +------------------------------------------------------------------------+
+                        G1      G3
+      repair          =====    =====
+             # rejected   o within the limits   = to repair
+
+      Group  From    To  Length  Depth  Height  Result    Indications
+      G1      300   330      30   19.1       1  REJECTED  A
+      G2      400   420      20    2.5       1  accepted  B
+      G3      520   580      60      9       1  REJECTED  C
+      G4     1200  1248      48      9       1  accepted  D
+
+      Total  Flaws    Within   Limit  Found  From  Remaining
+      T1     all         300     100    110   300         48
+      T2     all        1916  153.28    158     0         68
+      T3     surface     300      25     50   300         20
+
+      Reasons for rejection
+      G1: 50 flawed in 300, but T3 allows 25
+      G3: 110 flawed in 300, but T1 allows 100
+      G3: 158 flawed in 1916, but T2 allows 153.28
+
+      Repair  From   To  Length  Depth  Groups
+      R1       265  365     100   19.1  G1
+      R2       495  605     110      9  G3
+      Repair 210 of 1916 in all.
+
+      """
+  })
+}
+
+test "an unmeasured indication counts for no total, and still stops a pass" with scenarios {
+  with_tool(() => {
+    write_file("rules.json", rules_with_totals(in_300))
+    checked = check("A,100,40,9,1\nB,220,45,9,1\nC,330,90,,1\n")
+    expect checked.exit_code == 3
+    expect checked.stdout == """
+      INCOMPLETE: measurements are missing for 1 indication
+      3 indications in 3 groups. Circumference 1916, wall 19.1. All sizes are in mm.
+
+             0                 479               958               1437           1916
+      outer +------------------------------------------------------------------------+
+            |                                                                        |
+            |                                                                        |
+            |                                                                        |
+            |   ooo  oo                                                              |
+            |                                                                        |
+            |                                                                        |
+            |                                                                        |
+            |                                                                        |
+      inner +------------------------------------------------------------------------+
+             # rejected   o within the limits   = to repair
+
+      Group  From   To  Length  Depth  Height  Result       Indications
+      G1      100  140      40      9       1  provisional  A
+      G2      220  265      45      9       1  provisional  B
+      G3        ?    ?       ?      ?       ?  UNMEASURED   C
+
+      Total  Flaws  Within  Limit  Found  From  Remaining
+      T1     all       300    100     85   100         85
+
+      Missing measurements, which may change the groups and the repairs
+      C: depth
+
+      """
+  })
+}
+
+test "a stretch is no longer than a small pipe" with scenarios {
+  with_tool(() => {
+    write_file(
+      "rules.json",
+      rules_with_totals(`{"percent": 25, "within": 300}, {"length": 70, "within": 100}`)
+        .replace("1916", "189.5"),
+    )
+    checked = check("A,20,30,9,1\nB,120,25,9,1\n")
+    expect checked.exit_code == 1
+    expect checked.stdout == """
+      REJECT: 1 group is outside the limits
+      2 indications in 2 groups. Circumference 189.5, wall 19.1. All sizes are in mm.
+
+             0                 47.375            94.75             142.125       189.5
+      outer +------------------------------------------------------------------------+
+            |                                                                        |
+            |                                                                        |
+            |                                                                        |
+            |       ############                          ooooooooooo                |
+            |                                                                        |
+            |                                                                        |
+            |                                                                        |
+            |                                                                        |
+      inner +------------------------------------------------------------------------+
+                    G1
+      repair ========================================================================
+             # rejected   o within the limits   = to repair
+
+      Group  From   To  Length  Depth  Height  Result    Indications
+      G1       20   50      30      9       1  REJECTED  A
+      G2      120  145      25      9       1  accepted  B
+
+      Total  Flaws  Within   Limit  Found  From  Remaining
+      T1     all     189.5  47.375     55     0         25
+      T2     all       100      70   35.5   120         25
+
+      Reasons for rejection
+      G1: 55 flawed in 189.5, but T1 allows 47.375
+
+      Repair  From     To  Length  Depth  Groups
+      R1         0  189.5   189.5      9  G1
+      Repair 189.5 of 189.5 in all.
+
+      """
+  })
+}
+
+test "the table of totals follows the drawing if there are no indications" with scenarios {
+  with_tool(() => {
+    write_file("rules.json", rules_with_totals(in_300, `{"percent": 0}`))
+    checked = check("")
+    expect checked.exit_code == 0
+    expect checked.stdout.ends_with("""
+      = to repair
+
+      Total  Flaws    Within  Limit  Found  From  Remaining
+      T1     all         300    100      0     0          0
+      T2     surface    1916      0      0     0          0
+
+      """)
+  })
+}

@@ -4,6 +4,7 @@ import unicode
 import ./acceptance { Reason }
 import ./arc { Arc }
 import ./assessment { Assessment, group_name, stretch_name, total_name }
+import ./flaw { Packed }
 import ./group_table { GroupTable }
 import ./pages { Paged }
 import ./text_drawing
@@ -71,6 +72,33 @@ fn rejections(weld: Assessment) -> Text {
   lines
 }
 
+fn total_table(weld: Assessment) -> Text {
+  var left = List<Packed>()
+  for number, box in weld.groups.boxes {
+    if not weld.is_rejected[number] { left.push(box) }
+  }
+
+  var rows: List<List<Text>> = [["Total", "Flaws", "Within", "Limit", "Found", "From", "Remaining"]]
+  for index, tally in weld.tallies {
+    cap = tally.cap
+    (found, remaining) = (cap.worst(weld.groups.boxes, weld.pipe), cap.worst(left, weld.pipe))
+    var row: List<Text> = [total_name(index), if cap.ligament is none { "all" } else { "surface" }]
+    for size in [
+      Mm.units(cap.window.within),
+      cap.limit,
+      found.flawed,
+      found.from,
+      remaining.flawed,
+    ] {
+      row.push(shown(size))
+    }
+
+    rows.push(row)
+  }
+
+  unicode.format_table(rows, [:left, :left, :right, :right, :right, :right, :right])
+}
+
 fn missing_measurements(weld: Assessment) -> Text {
   var lines = "Missing measurements, which may change the groups and the repairs\n"
   for each in weld.unmeasured {
@@ -119,6 +147,7 @@ fn opening(weld: Assessment, groups: GroupTable) -> Text {
 
 fn add_ending(edit out: List<u8>, weld: Assessment, groups: GroupTable) {
   groups.add_unmeasured(edit out, weld)
+  if not weld.tallies.is_empty() { out.extend("\n{total_table(weld)}") }
   if not weld.unmeasured.is_empty() { out.extend("\n{missing_measurements(weld)}") }
   if weld.verdict() == :reject { out.extend("\n{rejections(weld)}\n{repair_table(weld)}") }
 }

@@ -40,6 +40,7 @@ fn plain_text(weld: Assessment) -> Text {
   }
 
   if weld.groups.boxes.size + weld.unmeasured.size > 0 { sections.push(plain_group_table(weld)) }
+  if not weld.tallies.is_empty() { sections.push(total_table(weld)) }
   if not weld.unmeasured.is_empty() { sections.push(missing_measurements(weld)) }
   if weld.verdict() == :reject { sections.append([rejections(weld), repair_table(weld)]) }
   sections.join("\n")

@@ -73,3 +73,22 @@ pub fn Cap.tally(self, boxes: [Packed], is_too_large: [Bool], pipe: Pipe) -> Tal
 }
 
 pub fn Tally.rejects(self, number: Size) -> Bool { @worst[number] > @cap.limit.units }
+
+// The first of the worst stretches that begin where a group does. There always is one, since a
+// stretch loses nothing by sliding forward over sound weld, or back to the start of a flaw.
+pub data Worst { flawed: Mm, from: Mm }
+
+// The boxes have to be in order around the pipe.
+pub fn Cap.worst(self, boxes: [Packed], pipe: Pipe) -> Worst {
+  counted = boxes.filter(box => @counts(box, pipe))
+  var all = Coverage(@window)
+  for box in counted { all.add(box) }
+  flawed = all.worst_from(0, @window.lap - 1)
+  if counted.is_empty() or @window.within == @window.lap {
+    return Worst { flawed: Mm.units(flawed), from: 0 }
+  }
+
+  first = counted.first_where(box => all.worst_from(box.start, box.start) == flawed)
+    else panic("a worst stretch begins where a group does")
+  Worst { flawed: Mm.units(flawed), from: Mm.units(first.start) }
+}
