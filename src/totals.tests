@@ -1,4 +1,11 @@
-import ./samples { flaw_at, metre_pipe }
+import random
+import ./acceptance { Acceptance, Limit, Surface }
+import ./assessment { Assessment }
+import ./flaw { Flaw }
+import ./interaction { Spacing, Spacings }
+import ./project { Project }
+import ./repair { Repair }
+import ./samples { Indication, any_totals, flaw_at, gathered, metre_pipe }
 
 fn cap_of(total: Total, ligament: Distance? = none) -> Cap { total.on(metre_pipe, ligament) }
 
@@ -50,4 +57,174 @@ test "a group that fails by its own size doesn't count, and gets no turn" {
 
 test "a limit of 0 rejects every group" {
   expect rejected(Total { length: 0, within: 0.001 }, [(0, 0.001), (500, 1000)]) == [0, 1]
+}
+
+// The rest use whole welds, on a pipe so small that ties and exact limits are common.
+const cells = 80
+const wall = 16
+
+data Case { rules: Project, flaws: List<Flaw> }
+
+fn any_flaw(edit rng: random.Rng) -> Flaw {
+  (length, top) = (1 + rng.below(1 + rng.below(12)), rng.below(wall))
+  flaw_at(Mm.units(rng.below(cells)), Mm.units(length), Mm.units(top), Mm.units(top + 1))
+}
+
+fn any_case(edit rng: random.Rng) -> Case {
+  limits = [Limit { height: Mm.units(2 + rng.below(4)), length: Mm.units(6 + rng.below(20)) }]
+  surface = Surface {
+    ligament: Mm.units(rng.below(5)),
+    limits,
+    totals: any_totals(edit rng, 2, cells),
+  }
+
+  rules = Project {
+    pipe: Pipe { circumference: Mm.units(cells), wall: Mm.units(wall) },
+    spacing: Spacings { around: Spacing { fixed: Mm.units(rng.below(4)) }, through: Spacing {} },
+    acceptance: Acceptance { limits, surface, totals: any_totals(edit rng, 3, cells) },
+    repair: Repair {},
+  }
+
+  Case { rules, flaws: List.filled_by(rng.below(20), _ => any_flaw(edit rng)) }
+}
+
+// Each flaw's id is its index.
+fn assessed(flaws: [Flaw], rules: Project) -> Assessment {
+  rows = List.filled_by(flaws.size, i => Indication { id: "{i}", measurement: :complete(flaws[i]) })
+  assessment.assess(gathered(rows), rules)
+}
+
+// Says whether each flaw is in a rejected group.
+fn fates(flaws: [Flaw], rules: Project) -> List<Bool> {
+  weld = assessed(flaws, rules)
+  var is_rejected = List.filled(flaws.size, false)
+  for number in weld.rejected {
+    for member in weld.groups.members_of(number) {
+      index = weld.ids.text(weld.measured[member].id).to_int() else panic("an id is an index")
+      is_rejected[index] = true
+    }
+  }
+
+  is_rejected
+}
+
+// The model follows the rule's own words. It paints cells, and takes the groups in their turns.
+data PlainTotal { within: Int, limit: Int, counts: List<Bool> }
+
+fn plain_totals(rules: Acceptance, boxes: [Packed]) -> List<PlainTotal> {
+  surface = rules.surface else panic("every case has surface rules")
+  var all = List<PlainTotal>()
+  for index, total in rules.totals + surface.totals {
+    within = min(total.within?.units else cells, cells)
+    all.push(PlainTotal {
+      within,
+      limit: total.length?.units else (within * (total.percent else 0) / 100),
+      counts: boxes.map(
+        box => index < rules.totals.size or min(box.top, 16 - box.bottom) <= surface.ligament.units
+      ),
+    })
+  }
+
+  all
+}
+
+// The flawed length of the stretch that starts at each cell.
+fn PlainTotal.stretches(self, boxes: [Packed], is_gone: [Bool]) -> List<Int> {
+  var painted = List.filled(2 * cells, 0)
+  for number, box in boxes {
+    if is_gone[number] or not @counts[number] { continue }
+    for at in box.start..box.start + box.length {
+      (painted[Int(at) % cells], painted[Int(at) % cells + cells]) = (1, 1)
+    }
+  }
+
+  List.filled_by(cells, from => painted[from..from + @within].sum())
+}
+
+test "the rejections, their figures and the table are a plain model's" (seed: u64) {
+  var rng = random.new(seed)
+  Case { rules, flaws } = any_case(edit rng)
+  weld = assessed(flaws, rules)
+  boxes = weld.groups.boxes
+  plain = plain_totals(rules.acceptance, boxes)
+  expect weld.tallies.size == plain.size
+
+  var is_gone = List.filled_by(boxes.size, number => not weld.reasons(number).is_empty())
+  for length in reverse 1..=cells {
+    before = copy is_gone
+    for number, box in boxes {
+      if box.length != length { continue }
+      for index, total in plain {
+        flawed = total.stretches(boxes, before)
+        end = Int(box.start) + length
+        worst = List
+            .filled_by(length + total.within + 1, i => flawed[(end - i).floor_mod(cells)])
+            .max()
+          else panic("some stretch touches it")
+        is_over = not before[number] and total.counts[number] and worst > total.limit
+        expect weld.tallies[index].rejects(number) == is_over
+        expect not is_over or weld.tallies[index].worst[number] == worst
+        if is_over { is_gone[number] = true }
+      }
+    }
+  }
+
+  expect weld.is_rejected == is_gone
+  for index, total in plain {
+    found = total.stretches(boxes, List.filled(boxes.size, false))
+    starts = List
+      .filled_by(boxes.size, i => Int(i))
+      .filter(i => total.counts[i] and found[boxes[i].start] == found.max())
+      .map(i => Int(boxes[i].start))
+    worst = weld.tallies[index].cap.worst(boxes, rules.pipe)
+    expect worst.flawed.units == found.max()
+    expect worst.from.units == if total.within == cells { 0 } else { starts.min() else 0 }
+    expect total.stretches(boxes, is_gone).all(flawed => flawed <= total.limit)
+  }
+}
+
+test "with the rejected groups' rows taken out, the weld passes" (seed: u64) {
+  var rng = random.new(seed)
+  Case { rules, flaws } = any_case(edit rng)
+  var left = List<Flaw>()
+  for index, is_rejected in fates(flaws, rules) {
+    if not is_rejected { left.push(flaws[index]) }
+  }
+
+  expect assessed(left, rules).verdict() == :pass
+}
+
+test "the same flaws are rejected in another order, from another datum" (seed: u64) {
+  var rng = random.new(seed)
+  Case { rules, flaws } = any_case(edit rng)
+  shift = rng.below(cells)
+  turned = flaws.map(each => {
+    flaw_at(
+      Mm.units((each.arc.start.units + shift) % cells),
+      each.arc.length,
+      each.top,
+      each.bottom,
+    )
+  })
+
+  expect fates(turned.reversed(), rules).reversed() == fates(flaws, rules)
+}
+
+test "a rejected flaw stays rejected when it grows, and so does the weld when any does" (
+  seed: u64,
+) {
+  var rng = random.new(seed)
+  Case { rules, flaws } = any_case(edit rng)
+  before = fates(flaws, rules)
+  for index, each in flaws {
+    var grown = copy flaws
+    grown[index] = Flaw {
+      arc: each.arc.widened(Mm.units(rng.below(4)), rules.pipe.circumference),
+      top: Mm.units(max(each.top.units - rng.below(3), 0)),
+      bottom: Mm.units(min(each.bottom.units + rng.below(3), wall)),
+    }
+
+    after = fates(grown, rules)
+    expect (after[index] or not before[index]) and (after.has(true) or not before.has(true))
+  }
 }
