@@ -17,8 +17,45 @@ pub type Slide {
   peak: Microns,
   halves: Box<Halves>?,
 }
+  claim @from < @to and @gains <= @to - @from and @losses <= @to - @from
+  claim match @halves {
+    none => (@gains == 0 or @gains == @to - @from)
+      and (@losses == 0 or @losses == @to - @from)
+      and @peak == max(@gains - @losses, 0)
+    some(halves) => halves.first.from == @from
+      and halves.first.to == halves.second.from
+      and halves.second.to == @to
+      and @gains == halves.first.gains + halves.second.gains
+      and @losses == halves.first.losses + halves.second.losses
+      and @peak
+        == max(halves.first.peak, halves.first.gains - halves.first.losses + halves.second.peak)
+  }
 
 type Halves { first: Slide, second: Slide }
+
+// Says whether the move that starts at a position has this change.
+pub spec fn Slide.has(self, change: Change, position: Int) -> Bool {
+  halves = @halves else return @count(change) > 0
+  if position < halves.first.to {
+    halves.first.has(change, position)
+  } else {
+    halves.second.has(change, position)
+  }
+}
+
+// How many of the moves before a position have it.
+pub spec fn Slide.before(self, change: Change, position: Int) -> Int {
+  halves = @halves else return if @count(change) > 0 { position - @from } else { 0 }
+  if position <= halves.first.to {
+    halves.first.before(change, position)
+  } else {
+    halves.first.count(change) + halves.second.before(change, position)
+  }
+}
+
+pub spec fn Slide.rise(self, position: Int) -> Int {
+  @before(:gain, position) - @before(:loss, position)
+}
 
 fn even(from: Microns, to: Microns, is_gaining: Bool, is_losing: Bool) -> Slide {
   require from < to
@@ -37,6 +74,9 @@ fn even(from: Microns, to: Microns, is_gaining: Bool, is_losing: Bool) -> Slide 
 pub fn Slide.new(size: Microns) -> Slide {
   require size > 0
 
+  claim result.from == 0 and result.to == size
+  claim every change: Change, at: Int { not result.has(change, at) }
+
   even(0, size, false, false)
 }
 
@@ -51,6 +91,13 @@ fn Slide.count(self, change: Change) -> Microns {
 pub fn Slide.mark(edit self, change: Change, low: Int, high: Int, cuts_in_middle: Bool = true) {
   require low < high
 
+  claim @from == old @from and @to == old @to
+  claim every at in @from..@to {
+    @has(:gain, at) == ((old self).has(:gain, at) or (change is :gain and low <= at < high))
+      and @has(:loss, at) == ((old self).has(:loss, at) or (change is :loss and low <= at < high))
+  }
+
+  proof a_full_slide_has_every_move(self, change)
   (from, to) = (@from, @to)
   if high <= from or to <= low or @count(change) == to - from { return }
   if @halves is none {
@@ -84,6 +131,8 @@ pub fn Slide.mark(edit self, change: Change, low: Int, high: Int, cuts_in_middle
 pub fn Slide.losses_before(self, position: Int) -> Int {
   require @from <= position <= @to
 
+  claim result == @before(:loss, position)
+
   halves = @halves else return if @losses > 0 { position - @from } else { 0 }
   if position <= halves.first.to { return halves.first.losses_before(position) }
   halves.first.losses + halves.second.losses_before(position)
@@ -94,8 +143,14 @@ pub fn Slide.losses_before(self, position: Int) -> Int {
 pub fn Slide.highest(self, low: Int, high: Int) -> Int {
   require @from <= low <= high <= @to
 
+  claim every at in low..=high { @rise(at) <= result }
+  claim any at in low..=high { @rise(at) == result }
+
+  proof the_peak_is_the_highest(self)
+  proof the_halves_rise_in_turn(self)
   if low == @from and high == @to { return @peak }
   halves = @halves else {
+    prove @rise(low) == 0 or @rise(low) == @from - low or @rise(high) == high - @from
     if @gains == @losses { return 0 }
     return if @gains > 0 { high - @from } else { @from - low }
   }
@@ -104,4 +159,70 @@ pub fn Slide.highest(self, low: Int, high: Int) -> Int {
   if high <= cut { return halves.first.highest(low, high) }
   if low >= cut { return at_cut + halves.second.highest(low, high) }
   max(halves.first.highest(low, cut), at_cut + halves.second.highest(cut, high))
+}
+
+pub proof fn counts_run_from_end_to_end(slide: Slide, change: Change) {
+  claim slide.before(change, slide.from) == 0
+  claim slide.before(change, slide.to) == slide.count(change)
+
+  if slide.halves is some(halves) {
+    counts_run_from_end_to_end(halves.first, change)
+    counts_run_from_end_to_end(halves.second, change)
+  }
+}
+
+pub proof fn each_move_counts_once(slide: Slide, change: Change, at: Int) {
+  require slide.from <= at < slide.to
+
+  claim slide.before(change, at + 1) == slide.before(change, at) + Int(slide.has(change, at))
+
+  if slide.halves is some(halves) {
+    counts_run_from_end_to_end(halves.first, change)
+    counts_run_from_end_to_end(halves.second, change)
+    if at < halves.first.to {
+      each_move_counts_once(halves.first, change, at)
+    } else {
+      each_move_counts_once(halves.second, change, at)
+    }
+  }
+}
+
+proof fn a_full_slide_has_every_move(slide: Slide, change: Change) {
+  claim if slide.count(change) == slide.to - slide.from {
+    every at in slide.from..slide.to { slide.has(change, at) }
+  }
+
+  if slide.halves is some(halves) {
+    a_full_slide_has_every_move(halves.first, change)
+    a_full_slide_has_every_move(halves.second, change)
+  }
+}
+
+proof fn the_halves_rise_in_turn(slide: Slide) {
+  claim if slide.halves is some(halves) {
+    (every at in slide.from..=halves.first.to { slide.rise(at) == halves.first.rise(at) })
+      and every at in halves.first.to..=slide.to {
+        slide.rise(at) == halves.first.gains - halves.first.losses + halves.second.rise(at)
+      }
+  }
+
+  if slide.halves is some(halves) {
+    counts_run_from_end_to_end(halves.first, :gain)
+    counts_run_from_end_to_end(halves.first, :loss)
+    counts_run_from_end_to_end(halves.second, :gain)
+    counts_run_from_end_to_end(halves.second, :loss)
+  }
+}
+
+proof fn the_peak_is_the_highest(slide: Slide) {
+  claim every at in slide.from..=slide.to { slide.rise(at) <= slide.peak }
+  claim any at in slide.from..=slide.to { slide.rise(at) == slide.peak }
+
+  if slide.halves is some(halves) {
+    the_halves_rise_in_turn(slide)
+    the_peak_is_the_highest(halves.first)
+    the_peak_is_the_highest(halves.second)
+  } else {
+    prove slide.rise(slide.from) == slide.peak or slide.rise(slide.to) == slide.peak
+  }
 }
