@@ -31,6 +31,8 @@ pub spec fn Window.touches(self, box: Packed, from: Int) -> Bool {
 
 // Says whether `most` is the flawed length of the worst stretch that overlaps or touches `box`.
 pub spec fn Window.is_worst_near(self, box: Packed, boxes: [Packed], most: Int) -> Bool {
+  opaque
+
   (every from in 0..@lap { not @touches(box, from) or @flawed(boxes, from) <= most })
     and any from in 0..@lap { @touches(box, from) and @flawed(boxes, from) == most }
 }
@@ -179,4 +181,15 @@ pub proof fn more_flaws_are_never_better(
   }
 
   claim window.flawed(boxes, from) <= window.flawed(others, other_from)
+}
+
+pub proof fn the_same_boxes_are_as_flawed(window: Window, boxes: [Packed], others: [Packed]) {
+  require every box in boxes { others.has(box) }, every box in others { boxes.has(box) }
+
+  claim every from in 0..window.lap {
+    window.flawed(boxes, from) == window.flawed(others, from)
+  } by {
+    more_flaws_are_never_better(window, boxes, from, others, from)
+    more_flaws_are_never_better(window, others, from, boxes, from)
+  }
 }
