@@ -1,5 +1,5 @@
 // Whether a flaw may stay in the weld, and if not, why.
-import ./flaw { Flaw, Pipe }
+import ./flaw { Flaw, Packed, Pipe }
 import ./totals { Cap, Total }
 import ./units { Distance, Extent }
 
@@ -13,7 +13,20 @@ pub data Surface { ligament: Distance, limits: List<Limit>, totals: List<Total> 
 pub data Acceptance { limits: List<Limit>, surface: Surface?, totals: List<Total> = [] }
 
 // All the totals, in the order that they're named.
+pub spec fn Acceptance.stated_caps(self, pipe: Pipe) -> [Cap] {
+  opaque
+
+  claim every cap in result { cap.window.lap == pipe.circumference.units }
+
+  @totals.map(total => total.on(pipe, none)) + match @surface {
+    some(surface) => surface.totals.map(total => total.on(pipe, surface.ligament))
+    none => []
+  }
+}
+
 pub fn Acceptance.caps(self, pipe: Pipe) -> List<Cap> {
+  claim result == @stated_caps(pipe)
+
   everywhere = @totals.map(total => total.on(pipe, none))
   surface = @surface else return everywhere
   everywhere + surface.totals.map(total => total.on(pipe, surface.ligament))
@@ -59,6 +72,23 @@ pub spec fn Acceptance.accepts(self, judged: Flaw, pipe: Pipe) -> Bool {
   top: Distance = if judged.top <= surface.ligament { 0 } else { judged.top }
   bottom = if judged.bottom + surface.ligament >= pipe.wall { pipe.wall } else { judged.bottom }
   (top > 0 and bottom < pipe.wall) or allows(surface.limits, bottom - top, judged.arc.length)
+}
+
+// The groups that don't fail by their own size.
+pub spec fn Acceptance.small_enough(self, boxes: [Packed], pipe: Pipe) -> [Packed] {
+  boxes.filter(box => @accepts(box.unpacked(), pipe))
+}
+
+// Says whether one of a weld's groups is rejected, by its own size or by a total.
+pub spec fn Acceptance.rejects(self, box: Packed, boxes: [Packed], pipe: Pipe) -> Bool {
+  not @accepts(box.unpacked(), pipe)
+    or any cap in @stated_caps(pipe) { cap.rejects(box, @small_enough(boxes, pipe), pipe) }
+}
+
+// Says whether every box is within the limits, and every stretch is within every total's.
+pub spec fn Acceptance.is_met(self, boxes: [Packed], pipe: Pipe) -> Bool {
+  (every box in boxes { @accepts(box.unpacked(), pipe) })
+    and every cap in @stated_caps(pipe) { cap.is_met(boxes, pipe) }
 }
 
 pub fn Acceptance.reasons_to_reject(self, judged: Flaw, pipe: Pipe) -> List<Reason> {

@@ -9,6 +9,7 @@ import ./indications { Indications, Measured, Unmeasured }
 import ./ordering
 import ./outcome
 import ./project { Project }
+import ./rejection
 import ./repair { Repair, Stretch }
 import ./totals { Tally }
 
@@ -72,6 +73,11 @@ fn judged(boxes: [Packed], rules: Acceptance, pipe: Pipe) -> List<Bool> {
 }
 
 fn with_totals(take is_rejected: List<Bool>, tallies: [Tally]) -> List<Bool> {
+  claim result.size == is_rejected.size
+  claim every number in 0..result.size {
+    result[number] == (is_rejected[number] or any tally in tallies { tally.rejects(number) })
+  }
+
   for tally in tallies {
     for number in 0..is_rejected.size {
       if tally.rejects(number) { is_rejected[number] = true }
@@ -79,6 +85,36 @@ fn with_totals(take is_rejected: List<Bool>, tallies: [Tally]) -> List<Bool> {
   }
 
   is_rejected
+}
+
+proof fn unmarked_boxes_are_small_enough(
+  boxes: [Packed],
+  is_too_large: [Bool],
+  rules: Acceptance,
+  pipe: Pipe,
+) {
+  require is_too_large.size == boxes.size
+  require every at in 0..boxes.size {
+    is_too_large[at] == not rules.accepts(boxes[at].unpacked(), pipe)
+  }
+
+  claim totals.unmarked(boxes, is_too_large) == rules.small_enough(boxes, pipe)
+
+  if boxes.size > 0 {
+    unmarked_boxes_are_small_enough(boxes[1..], is_too_large[1..], rules, pipe)
+  }
+}
+
+// Returns each total's tally, and whether each box is rejected for any reason.
+fn judged_together(boxes: [Packed], rules: Acceptance, pipe: Pipe) -> (List<Tally>, List<Bool>) {
+  claim result.0.map(tally => tally.cap) == rules.stated_caps(pipe)
+  claim result.1 == boxes.map(box => rules.rejects(box, boxes, pipe))
+
+  is_too_large = judged(boxes, rules, pipe)
+  proof unmarked_boxes_are_small_enough(boxes, is_too_large, rules, pipe)
+  tallies = parallel.map(rules.caps(pipe), cap => cap.tally(boxes, is_too_large, pipe))
+  is_rejected = with_totals(is_too_large, tallies)
+  (tallies, is_rejected)
 }
 
 fn numbers_of(is_chosen: [Bool]) -> List<Size> {
@@ -146,16 +182,17 @@ pub fn assess(take all: Indications, rules: Project) -> Assessment {
   claim if all.unmeasured.is_empty() { result.verdict() != :incomplete }
 
   // The report marks just the groups that are outside the limits.
-  claim result.is_rejected
-    == result.groups.boxes.map(box => not rules.acceptance.accepts(box.unpacked(), rules.pipe))
+  claim result.is_rejected == result.groups.boxes.map(
+    box => rules.acceptance.rejects(box, result.groups.boxes, rules.pipe)
+  )
   claim result.rejected
     == range_list(0, result.is_rejected.size).filter(number => result.is_rejected[number])
 
-  claim (result.verdict() == :reject)
-    == result.groups.boxes.any(box => not rules.acceptance.accepts(box.unpacked(), rules.pipe))
+  // The weld is rejected exactly when a group is too large, or a stretch is over a total's limit.
+  claim (result.verdict() != :reject) == rules.acceptance.is_met(result.groups.boxes, rules.pipe)
 
   claim every box in result.groups.boxes {
-    if not rules.acceptance.accepts(box.unpacked(), rules.pipe) {
+    if rules.acceptance.rejects(box, result.groups.boxes, rules.pipe) {
       is_cut_out(box, result.stretches, rules.pipe)
     }
   }
@@ -186,9 +223,8 @@ pub fn assess(take all: Indications, rules: Project) -> Assessment {
     pipe,
   )
 
-  is_too_large = judged(made.boxes, acceptance, pipe)
-  tallies = parallel.map(acceptance.caps(pipe), cap => cap.tally(made.boxes, is_too_large, pipe))
-  is_rejected = with_totals(is_too_large, tallies)
+  (tallies, is_rejected) = judged_together(made.boxes, acceptance, pipe)
+  proof rejection.only_a_weld_outside_the_limits_loses_a_group(made.boxes, acceptance, pipe)
   rejected = numbers_of(is_rejected)
   stretches = repairs_for(made.boxes, rejected, repair, pipe)
   prove every each in given {

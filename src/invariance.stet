@@ -3,12 +3,15 @@
 // Turning a settled set of boxes leaves it settled. So of the outcomes for a weld and for the same
 // weld turned, each fits inside the other, and they're the same.
 import ./assessment { assess }
+import ./coverage { Window }
 import ./flaw { Packed, Pipe }
 import ./groups { Groups }
 import ./indications { Indications }
 import ./interaction { Spacings }
 import ./outcome { are_settled, cover, is_closed, is_inside, is_outcome }
 import ./project { Project }
+import ./rejection
+import ./totals { Cap }
 import ./units { Distance }
 
 // The same indications in another order get the same groups, with the same numbers and members, and
@@ -81,7 +84,7 @@ pub proof fn the_start_of_the_circumference_does_not_matter(
       rules.spacing,
       rules.pipe,
     )
-    turning_keeps_what_is_accepted(shift, rules)
+    turning_keeps_what_is_rejected(first.groups.boxes, second.groups.boxes, shift, rules)
     prove (first.verdict() == :reject) == (second.verdict() == :reject)
   }
 }
@@ -164,6 +167,116 @@ proof fn turning_keeps_what_is_accepted(shift: Distance, rules: Project) {
         == rules.acceptance.accepts(turned_box.unpacked(), rules.pipe)
     }
   }
+}
+
+proof fn turning_keeps_a_place_in_a_stretch(
+  window: Window,
+  box: Packed,
+  turned_box: Packed,
+  from: Int,
+  turned_from: Int,
+  shift: Distance,
+  pipe: Pipe,
+) {
+  require is_turned(box, turned_box, shift, pipe), window.lap == pipe.circumference.units
+  require 0 <= from < window.lap, 0 <= turned_from < window.lap
+  require turned_from == from + shift.units or turned_from + window.lap == from + shift.units
+
+  claim window.touches(box, from) == window.touches(turned_box, turned_from)
+  claim every offset in 0..window.within {
+    window.has(box, from, offset) == window.has(turned_box, turned_from, offset)
+  }
+}
+
+proof fn a_total_rejects_the_turned_group(
+  cap: Cap,
+  box: Packed,
+  turned_box: Packed,
+  boxes: [Packed],
+  after: [Packed],
+  shift: Distance,
+  pipe: Pipe,
+) {
+  require is_turned(box, turned_box, shift, pipe), are_turned(boxes, after, shift, pipe)
+  require cap.window.lap == pipe.circumference.units
+
+  claim if cap.rejects(box, boxes, pipe) { cap.rejects(turned_box, after, pipe) }
+
+  window = cap.window
+  (peers, turned_peers) =
+    (cap.peers(box.length, boxes, pipe), cap.peers(turned_box.length, after, pipe))
+  prove every from in 0..window.lap {
+    if window.touches(box, from) {
+      any other in 0..window.lap {
+        window.touches(turned_box, other)
+          and window.flawed(peers, from) <= window.flawed(turned_peers, other)
+      }
+    }
+  } by {
+    turned_from = from
+      + shift.units
+      - if from + shift.units < window.lap { 0 } else { Int(window.lap) }
+    turning_keeps_a_place_in_a_stretch(window, box, turned_box, from, turned_from, shift, pipe)
+    prove every peer in peers {
+      every offset in 0..window.within {
+        if window.has(peer, from, offset) { window.is_flawed(turned_peers, turned_from, offset) }
+      }
+    } by {
+      at = after.find_where(each => is_turned(peer, each, shift, pipe)) else 0
+      turning_keeps_a_place_in_a_stretch(window, peer, after[at], from, turned_from, shift, pipe)
+      prove turned_peers.has(after[at])
+    }
+
+    coverage.more_flaws_are_never_better(window, peers, from, turned_peers, turned_from)
+  }
+}
+
+proof fn turning_keeps_what_is_rejected(
+  boxes: [Packed],
+  after: [Packed],
+  shift: Distance,
+  rules: Project,
+) {
+  require shift < rules.pipe.circumference, are_turned(boxes, after, shift, rules.pipe)
+
+  claim rules.acceptance.is_met(boxes, rules.pipe) == rules.acceptance.is_met(after, rules.pipe)
+  claim every box: Packed, turned_box: Packed {
+    if is_turned(box, turned_box, shift, rules.pipe) {
+      rules.acceptance.rejects(box, boxes, rules.pipe)
+        == rules.acceptance.rejects(turned_box, after, rules.pipe)
+    }
+  }
+
+  (acceptance, pipe) = (rules.acceptance, rules.pipe)
+  (small, turned_small) =
+    (acceptance.small_enough(boxes, pipe), acceptance.small_enough(after, pipe))
+  back: Distance = if shift == 0 { 0 } else { pipe.circumference - shift }
+  turning_keeps_what_is_accepted(shift, rules)
+  prove every box: Packed, turned_box: Packed {
+    is_turned(box, turned_box, shift, pipe) == is_turned(turned_box, box, back, pipe)
+  }
+
+  prove are_turned(small, turned_small, shift, pipe)
+  prove are_turned(turned_small, small, back, pipe)
+  prove every cap in acceptance.stated_caps(pipe) {
+    every box: Packed, turned_box: Packed {
+      if is_turned(box, turned_box, shift, pipe) {
+        cap.rejects(box, small, pipe) == cap.rejects(turned_box, turned_small, pipe)
+      }
+    }
+  } by {
+    a_total_rejects_the_turned_group(cap, box, turned_box, small, turned_small, shift, pipe)
+    a_total_rejects_the_turned_group(cap, turned_box, box, turned_small, small, back, pipe)
+  }
+
+  prove every box: Packed, turned_box: Packed {
+    if is_turned(box, turned_box, shift, pipe) {
+      acceptance.rejects(box, boxes, pipe) == acceptance.rejects(turned_box, after, pipe)
+    }
+  }
+
+  rejection.only_a_weld_outside_the_limits_loses_a_group(boxes, acceptance, pipe)
+  rejection.only_a_weld_outside_the_limits_loses_a_group(after, acceptance, pipe)
 }
 
 // The box is one of `boxes`, which are settled, if it lies between two of them.

@@ -117,9 +117,7 @@ fn run(options: Options) -> Verdict {
       any read_indications(_, _) returned all {
         any assessment.assess(_, _) returned assessed {
           outcome.is_outcome(assessed.groups.boxes, all.flaws(), given.spacing, given.pipe)
-            and (result != :reject) == assessed.groups.boxes.all(
-              box => given.acceptance.accepts(box.unpacked(), given.pipe)
-            )
+            and (result != :reject) == given.acceptance.is_met(assessed.groups.boxes, given.pipe)
             and (result == :reject or (result == :pass) == all.unmeasured.is_empty())
         }
       }

@@ -68,9 +68,9 @@ pub spec fn Cap.is_met(self, boxes: [Packed], pipe: Pipe) -> Bool {
   every from in 0..@window.lap { @flawed(boxes, from, pipe) <= @limit.units }
 }
 
-// The boxes that count, and are no longer than `box`.
-pub spec fn Cap.peers(self, box: Packed, boxes: [Packed], pipe: Pipe) -> [Packed] {
-  boxes.filter(other => @counts(other, pipe) and other.length <= box.length)
+// The boxes that count, and are no longer than `length`.
+pub spec fn Cap.peers(self, length: Int, boxes: [Packed], pipe: Pipe) -> [Packed] {
+  boxes.filter(box => @counts(box, pipe) and box.length <= length)
 }
 
 // `boxes` are the groups that don't fail by their own size.
@@ -78,7 +78,8 @@ pub spec fn Cap.rejects(self, box: Packed, boxes: [Packed], pipe: Pipe) -> Bool 
   opaque
 
   @counts(box, pipe) and any from in 0..@window.lap {
-    @window.touches(box, from) and @window.flawed(@peers(box, boxes, pipe), from) > @limit.units
+    @window.touches(box, from)
+      and @window.flawed(@peers(box.length, boxes, pipe), from) > @limit.units
   }
 }
 
@@ -130,8 +131,12 @@ pub fn Cap.tally(self, boxes: [Packed], is_too_large: [Bool], pipe: Pipe) -> Tal
     if is_too_large[number] or not @counts(box, pipe) {
       result.worst[number] == 0
     } else {
-      @window.is_worst_near(box, @peers(box, others, pipe), result.worst[number])
+      @window.is_worst_near(box, @peers(box.length, others, pipe), result.worst[number])
     }
+  }
+
+  claim every number, box in boxes {
+    result.rejects(number) == (not is_too_large[number] and @rejects(box, others, pipe))
   }
 
   order = @by_length(boxes, is_too_large, pipe)
@@ -143,7 +148,7 @@ pub fn Cap.tally(self, boxes: [Packed], is_too_large: [Bool], pipe: Pipe) -> Tal
       or (turn > 0 and boxes[order[added - 1]].length <= boxes[order[turn - 1]].length)
     invariant every at in 0..boxes.size { order.has(at) or worst[at] == 0 }
     invariant every at in order[..turn] {
-      @window.is_worst_near(boxes[at], @peers(boxes[at], others, pipe), worst[at])
+      @window.is_worst_near(boxes[at], @peers(boxes[at].length, others, pipe), worst[at])
     }
 
     box = boxes[number]
@@ -156,7 +161,7 @@ pub fn Cap.tally(self, boxes: [Packed], is_too_large: [Bool], pipe: Pipe) -> Tal
       added += 1
     }
 
-    spec peers = @peers(box, others, pipe)
+    spec peers = @peers(box.length, others, pipe)
     prove every at in 0..order.size {
       if boxes[order[at]].length <= box.length {
         at < added and shorter.boxes[at] == boxes[order[at]]
