@@ -197,6 +197,9 @@ pub fn assess(take all: Indications, rules: Project) -> Assessment {
     }
   }
 
+  // Unless it's rejected, the indications themselves are within the totals too.
+  claim result.verdict() == :reject or rules.acceptance.is_met(all.flaws(), rules.pipe)
+
   // The repairs depend on nothing else.
   claim result.stretches
     == repairs_for(result.groups.boxes, result.rejected, rules.repair, rules.pipe)
@@ -225,6 +228,17 @@ pub fn assess(take all: Indications, rules: Project) -> Assessment {
 
   (tallies, is_rejected) = judged_together(made.boxes, acceptance, pipe)
   proof rejection.only_a_weld_outside_the_limits_loses_a_group(made.boxes, acceptance, pipe)
+  prove if acceptance.is_met(made.boxes, pipe) {
+    acceptance.is_met(given.map(each => each.flaw), pipe)
+  } by {
+    rejection.smaller_flaws_are_within_the_limits(
+      made.boxes,
+      given.map(each => each.flaw),
+      acceptance,
+      pipe,
+    )
+  }
+
   rejected = numbers_of(is_rejected)
   stretches = repairs_for(made.boxes, rejected, repair, pipe)
   prove every each in given {

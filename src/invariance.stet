@@ -280,7 +280,7 @@ proof fn turning_keeps_what_is_rejected(
 }
 
 // The box is one of `boxes`, which are settled, if it lies between two of them.
-proof fn a_box_between_settled_ones(
+pub proof fn a_box_between_settled_ones(
   box: Packed,
   boxes: [Packed],
   at: Int,

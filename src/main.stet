@@ -104,9 +104,11 @@ fn run(options: Options) -> Verdict {
   claim if succeeds and result == :pass {
     any read_rules(_) returned given {
       any read_indications(_, _) returned all {
-        all.unmeasured.is_empty() and every each in all.measured {
-          given.acceptance.accepts(each.flaw.unpacked(), given.pipe)
-        }
+        all.unmeasured.is_empty()
+          and given.acceptance.is_met(all.flaws(), given.pipe)
+          and every each in all.measured {
+            given.acceptance.accepts(each.flaw.unpacked(), given.pipe)
+          }
       }
     }
   }

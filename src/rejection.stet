@@ -218,3 +218,52 @@ pub proof fn smaller_flaws_are_within_the_limits(
     larger_boxes_are_as_flawed(large, small, cap, from, pipe)
   }
 }
+
+// The stretch that was over is still over, since each group in it is still there or is in this one.
+pub proof fn a_grown_group_is_still_rejected(
+  box: Packed,
+  grown: Packed,
+  before: [Packed],
+  after: [Packed],
+  rules: Acceptance,
+  pipe: Pipe,
+) {
+  require grown.encloses(box, pipe), after.has(grown), all_fit(before, pipe)
+  require every other in before { after.has(other) or grown.encloses(other, pipe) }
+
+  claim if rules.rejects(box, before, pipe) { rules.rejects(grown, after, pipe) }
+
+  acceptance.growing_never_excuses_a_flaw(rules, box.unpacked(), grown.unpacked(), pipe)
+  (small, grown_small) = (rules.small_enough(before, pipe), rules.small_enough(after, pipe))
+  prove every cap in rules.stated_caps(pipe) {
+    every from in 0..cap.window.lap {
+      if rules.accepts(grown.unpacked(), pipe)
+          and cap.counts(box, pipe)
+          and cap.window.touches(box, from) {
+        cap.counts(grown, pipe)
+          and cap.window.touches(grown, from)
+          and cap.window.flawed(cap.peers(box.length, small, pipe), from)
+            <= cap.window.flawed(cap.peers(grown.length, grown_small, pipe), from)
+      }
+    }
+  } by {
+    a_box_has_all_that_it_encloses(grown, box, cap, from, pipe)
+    (peers, grown_peers) =
+      (cap.peers(box.length, small, pipe), cap.peers(grown.length, grown_small, pipe))
+    prove grown_small.has(grown)
+    prove grown_peers.has(grown)
+    prove every peer in peers { outcome.is_inside(peer, grown_peers, pipe) } by {
+      flaw.a_box_encloses_itself(peer, pipe)
+      prove before.has(peer)
+        and small.has(peer)
+        and cap.counts(peer, pipe)
+        and peer.length <= box.length
+      if not grown.encloses(peer, pipe) {
+        prove grown_small.has(peer)
+        prove grown_peers.has(peer)
+      }
+    }
+
+    larger_boxes_are_as_flawed(grown_peers, peers, cap, from, pipe)
+  }
+}

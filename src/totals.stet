@@ -85,6 +85,7 @@ pub spec fn Cap.rejects(self, box: Packed, boxes: [Packed], pipe: Pipe) -> Bool 
 
 // The boxes that aren't marked.
 pub spec fn unmarked(boxes: [Packed], marks: [Bool]) -> [Packed] {
+  claim result.size <= boxes.size
   claim every box in result {
     any at in 0..min(boxes.size, marks.size) { boxes[at] == box and not marks[at] }
   }
