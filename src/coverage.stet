@@ -123,10 +123,7 @@ proof fn a_move_changes_only_the_ends(window: Window, boxes: [Packed], from: Int
   claim window.flawed_up_to(boxes, from + 1, count) + Int(window.is_flawed(boxes, from, 0))
     == window.flawed_up_to(boxes, from, count) + Int(window.is_flawed(boxes, from, count))
 
-  if count > 0 {
-    a_move_changes_only_the_ends(window, boxes, from, count - 1)
-    prove window.is_flawed(boxes, from + 1, count - 1) == window.is_flawed(boxes, from, count)
-  }
+  if count > 0 { a_move_changes_only_the_ends(window, boxes, from, count - 1) }
 }
 
 proof fn the_first_stretch_is_all_lost(all: Coverage, count: Int) {
@@ -138,8 +135,6 @@ proof fn the_first_stretch_is_all_lost(all: Coverage, count: Int) {
   if count > 0 {
     the_first_stretch_is_all_lost(all, count - 1)
     slide.each_move_counts_once(all.slide, :loss, count - 1)
-    prove all.window.is_flawed(all.boxes, 0, count - 1)
-      == all.window.is_flawed(all.boxes, count - 1, 0)
   }
 }
 
@@ -149,18 +144,17 @@ proof fn the_slide_follows_the_flaws(all: Coverage, from: Int) {
   claim all.window.flawed(all.boxes, from)
     == all.slide.before(:loss, all.window.within) + all.slide.rise(from)
 
-  prove all.window.flawed(all.boxes, from)
-    == all.window.flawed_up_to(all.boxes, from, all.window.within)
-
   if from == 0 {
     the_first_stretch_is_all_lost(all, all.window.within)
+
+    // Nothing has been gained or lost yet.
     slide.counts_run_from_end_to_end(all.slide, :gain)
     slide.counts_run_from_end_to_end(all.slide, :loss)
   } else {
     the_slide_follows_the_flaws(all, from - 1)
-    prove all.window.flawed(all.boxes, from - 1)
-      == all.window.flawed_up_to(all.boxes, from - 1, all.window.within)
     a_move_changes_only_the_ends(all.window, all.boxes, from - 1, all.window.within)
+
+    // Those two ends are the move's gain and its loss.
     slide.each_move_counts_once(all.slide, :gain, from - 1)
     slide.each_move_counts_once(all.slide, :loss, from - 1)
   }
@@ -189,6 +183,7 @@ pub proof fn the_same_boxes_are_as_flawed(window: Window, boxes: [Packed], other
   claim every from in 0..window.lap {
     window.flawed(boxes, from) == window.flawed(others, from)
   } by {
+    // Each is at least as flawed as the other.
     more_flaws_are_never_better(window, boxes, from, others, from)
     more_flaws_are_never_better(window, others, from, boxes, from)
   }

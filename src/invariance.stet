@@ -33,7 +33,6 @@ pub proof fn the_order_of_the_rows_does_not_matter(a: Indications, b: Indication
       }
   } by {
     (first, second) = (assess(a, rules), assess(b, rules))
-    permutation_has_same_items(a.flaws(), b.flaws())
     outcome.same_flaws_have_the_same_outcome(
       first.groups.boxes,
       a.flaws(),
@@ -252,12 +251,8 @@ proof fn turning_keeps_what_is_rejected(
     (acceptance.small_enough(boxes, pipe), acceptance.small_enough(after, pipe))
   back: Distance = if shift == 0 { 0 } else { pipe.circumference - shift }
   turning_keeps_what_is_accepted(shift, rules)
-  prove every box: Packed, turned_box: Packed {
-    is_turned(box, turned_box, shift, pipe) == is_turned(turned_box, box, back, pipe)
-  }
 
   prove are_turned(small, turned_small, shift, pipe)
-  prove are_turned(turned_small, small, back, pipe)
   prove every cap in acceptance.stated_caps(pipe) {
     every box: Packed, turned_box: Packed {
       if is_turned(box, turned_box, shift, pipe) {

@@ -40,7 +40,6 @@ pub proof fn one_round_of_repairs_is_enough(a: Indications, b: Indications, rule
         number = first.groups.boxes.find_where(box => box.encloses(given.flaw, rules.pipe)) else 0
         prove first.lists(number, given)
         prove not first.is_rejected[number]
-        prove left.has(first.groups.boxes[number])
       }
 
       prove cover(left, b.flaws(), rules.pipe)
@@ -145,6 +144,8 @@ proof fn flaws_in_accepted_groups_pass(
 
   left = unmarked(before, is_rejected)
   some_of_a_settled_set_is_settled(before, is_rejected, rules.spacing, rules.pipe)
+
+  // What's left is settled, so the new groups are no larger.
   an_outcome_fits_inside(after, left, flaws, rules.spacing, rules.pipe)
   rejection.what_is_left_is_within_the_limits(left, before, rules.acceptance, rules.pipe)
   rejection.smaller_flaws_are_within_the_limits(left, after, rules.acceptance, rules.pipe)
@@ -162,9 +163,6 @@ proof fn some_of_a_settled_set_is_settled(
 
   if boxes.size > 0 and marks.size > 0 {
     some_of_a_settled_set_is_settled(boxes[1..], marks[1..], spacings, pipe)
-    prove every other in unmarked(boxes[1..], marks[1..]) {
-      not spacings.join(boxes[0], other, pipe)
-    }
   }
 }
 
@@ -196,14 +194,11 @@ proof fn the_other_groups_stay(
   }
 
   rival = [grown] + others
-  prove are_settled(rival, spacings, pipe)
   prove every box in before { is_inside(box, rival, pipe) }
-  prove cover(rival, grown_flaws, pipe)
   an_outcome_fits_inside(after, rival, grown_flaws, spacings, pipe)
   prove every m, box in before { after.has(box) or grown.encloses(box, pipe) } by {
     if not grown.encloses(box, pipe) {
       at = after.find_where(each => each.encloses(box, pipe)) else 0
-      prove is_inside(after[at], before, pipe)
       invariance.a_box_between_settled_ones(after[at], before, m, spacings, pipe)
     }
   }

@@ -78,8 +78,6 @@ proof fn longer_groups_have_left_a_stretch_that_is_over(
   counted = left.filter(box => cap.counts(box, pipe))
   near = counted.filter(box => cap.window.touches(box, from))
   longest = max(length, near.map(box => Int(box.length)).max() else length)
-  prove every box in near { box.length <= longest }
-  prove longest == length or any box in near { box.length == longest }
   coverage.more_flaws_are_never_better(
     cap.window,
     counted,
@@ -105,8 +103,6 @@ pub proof fn what_is_left_is_within_the_limits(
     every from in 0..cap.window.lap { cap.flawed(left, from, pipe) <= cap.limit.units }
   } by {
     longer_groups_have_left_a_stretch_that_is_over(cap, 0, left, small, from, pipe)
-    prove cap.peers(0, small, pipe).is_empty()
-    prove cap.window.flawed(cap.peers(0, small, pipe), from) == 0
   }
 }
 
@@ -177,12 +173,7 @@ proof fn larger_boxes_are_as_flawed(
     every offset in 0..cap.window.within {
       if cap.window.has(box, from, offset) { cap.window.is_flawed(outer, from, offset) }
     }
-  } by {
-    at = outer.find_where(each => each.encloses(box, pipe)) else 0
-    a_box_has_all_that_it_encloses(outer[at], box, cap, from, pipe)
   }
-
-  coverage.more_flaws_are_never_better(cap.window, inner, from, outer, from)
 }
 
 // So what's true of the groups is true of their indications, and no growth or merging lets a weld
@@ -197,6 +188,7 @@ pub proof fn smaller_flaws_are_within_the_limits(
 
   claim rules.is_met(inner, pipe)
 
+  // Each is inside a box that's small enough.
   prove every box in inner { rules.accepts(box.unpacked(), pipe) } by {
     at = outer.find_where(each => each.encloses(box, pipe)) else 0
     acceptance.growing_never_excuses_a_flaw(rules, box.unpacked(), outer[at].unpacked(), pipe)
@@ -209,11 +201,6 @@ pub proof fn smaller_flaws_are_within_the_limits(
   } by {
     (large, small) =
       (outer.filter(box => cap.counts(box, pipe)), inner.filter(box => cap.counts(box, pipe)))
-    prove every box in small { outcome.is_inside(box, large, pipe) } by {
-      at = outer.find_where(each => each.encloses(box, pipe)) else 0
-      a_box_has_all_that_it_encloses(outer[at], box, cap, from, pipe)
-      prove large.has(outer[at])
-    }
 
     larger_boxes_are_as_flawed(large, small, cap, from, pipe)
   }
@@ -258,10 +245,6 @@ pub proof fn a_grown_group_is_still_rejected(
         and small.has(peer)
         and cap.counts(peer, pipe)
         and peer.length <= box.length
-      if not grown.encloses(peer, pipe) {
-        prove grown_small.has(peer)
-        prove grown_peers.has(peer)
-      }
     }
 
     larger_boxes_are_as_flawed(grown_peers, peers, cap, from, pipe)

@@ -150,7 +150,6 @@ pub fn Slide.highest(self, low: Int, high: Int) -> Int {
   proof the_halves_rise_in_turn(self)
   if low == @from and high == @to { return @peak }
   halves = @halves else {
-    prove @rise(low) == 0 or @rise(low) == @from - low or @rise(high) == high - @from
     if @gains == @losses { return 0 }
     return if @gains > 0 { high - @from } else { @from - low }
   }
@@ -222,7 +221,5 @@ proof fn the_peak_is_the_highest(slide: Slide) {
     the_halves_rise_in_turn(slide)
     the_peak_is_the_highest(halves.first)
     the_peak_is_the_highest(halves.second)
-  } else {
-    prove slide.rise(slide.from) == slide.peak or slide.rise(slide.to) == slide.peak
   }
 }
