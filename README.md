@@ -89,9 +89,63 @@ aren't any standard's.
   touch.
 - `acceptance` allows a group if some row of `limits` is at least its `height` and its `length`.
   `surface` is optional. A group within its `ligament` of either surface has to meet its `limits`
-  too, with the height measured out to that surface.
+  too, with the height measured out to that surface. Both may have `totals`, as below.
 - `repair` adds a `margin` at each end of a rejected group, lengthens the cut evenly to
   `min_length`, and joins cuts that are within `join_within` of each other. Each defaults to 0.
+
+## Totals
+Flaws that are each acceptable can still be too many. A total caps the flawed length in every
+stretch that's `within` long, wherever it starts, and across position 0 too. Add a list of them to
+`acceptance`:
+
+    "totals": [{"length": 100, "within": 300}, {"percent": 12}]
+
+- The limit is either a `length`, which may be 0, or a whole `percent` of the stretch, from 0 to 100
+  and rounded down to 0.001 mm. Exactly the limit is acceptable. A total with both, with neither, or
+  with a `within` of 0 stops the check.
+- With no `within`, or one over the circumference, the stretch is the whole weld.
+- Totals in `acceptance.surface` count and reject only groups within the ligament of either surface.
+- They're named T1, T2 and so on, in the order given, with the surface's last.
+
+A stretch's flawed length is how much of it has a group's box at any depth. So a merged group counts
+with its gaps, groups above one another count once, and unmeasured indications don't count.
+
+Groups that fail by their own size are rejected first, and stop counting. The others are taken from
+longest to shortest. One is rejected if it overlaps or touches a stretch that's still over a limit,
+and then it stops counting for every total. Groups of equal length are decided together.
+
+With that list in the example's rules, take these flaws:
+
+```text
+id,position,length,depth,height
+A,1780,30,9,1.5
+B,1870,45,9,1.5
+C,60,40,9,1.5
+D,900,80,9,1.5
+```
+
+A, B and C put 115 in the 300 from 1780. D is nowhere near them, so B, the longest of the three, is
+rejected, and that's enough:
+
+```text
+Group  From    To  Length  Depth  Height  Result    Indications
+G1       60   100      40      9     1.5  accepted  C
+G2      900   980      80      9     1.5  accepted  D
+G3     1780  1810      30      9     1.5  accepted  A
+G4     1870  1915      45      9     1.5  REJECTED  B
+
+Total  Flaws  Within   Limit  Found  From  Remaining
+T1     all       300     100    115  1780         80
+T2     all      1916  229.92    195     0        150
+
+Reasons for rejection
+G4: 115 flawed in 300, but T1 allows 100
+```
+
+Found is the flawed length of the worst stretch, with rejected groups counted too. From is the
+lowest start of a counted group at which such a stretch begins, or 0 for the whole weld or if no
+group counts. Remaining is like Found, without the rejected groups. A reason gives the worst stretch
+that the group overlapped or touched at its turn, so its figure can be less than Found.
 
 ## What's proved
 These hold for every input, in any run that finishes. It isn't proved that a run ends, or that it
@@ -107,16 +161,23 @@ doesn't stop with a panic.
 - The SIMD search never rules out a pair that interacts.
 - The same indications in another order get the same groups, with the same numbers and members, and
   the same verdict and repairs. Measured from another start of the circumference, they get the same
-  verdict, and the same groups turned to match (src/invariance.stet).
+  verdict, and the same groups turned to match, of which the same are rejected. That holds with
+  totals too (src/invariance.stet).
 
 **The verdict and the repairs**
-- A weld is rejected exactly when a group is outside the limits, and just those groups are marked.
-  Growing never makes a flaw acceptable.
+- A weld is rejected exactly when a group fails by its own size, or a stretch is over a total's limit.
+- The groups that are marked are just those that fail by their own size, and those that a total
+  rejects when they're taken from longest to shortest (src/rejection.stet).
+- One round of repairs is enough: with the rejected groups' indications taken out, nothing is
+  rejected (src/rechecking.stet).
+- A rejected weld stays rejected, however its flaws grow and whatever others are found. A rejected
+  group stays rejected when its own flaws grow, or when new ones merge with it. If another group
+  grows and is cut out first, one that only a total had rejected may then be accepted.
 - An indication that's outside the limits by itself always gets the weld rejected, and is cut out.
 - The repair stretches cover every rejected group, over its whole length and to its full depth.
 - A weld that isn't rejected passes exactly when no indication was read as missing a measurement.
 - A check exits with 0 only if every indication that was read is measured, and every group that they
-  make under the project's spacings is within the limits.
+  make under the project's spacings is within the limits, and no stretch is over a total's limit.
 
 **Rows and blank cells**
 - The quick reader, which takes most files, reads each line just once, if the file doesn't change
@@ -135,8 +196,10 @@ doesn't stop with a panic.
 `Spacings.interact` in src/interaction.stet. The gaps that it measures are proved to be the true
 shortest ones, around the pipe and through the wall. So is which gaps a spacing bridges, apart from
 the exact limit for a `mean`. That limit is only tested, and so is the rule's last step, which holds
-each gap against the spacing for its direction. The proofs trust the compiler and its libraries, and
-that a parallel loop gives a plain loop's result.
+each gap against the spacing for its direction. A stretch's flawed length is proved to be a plain
+count of its micrometres, and a total's stretch and limit to be as stated. Which groups are near
+enough to a surface for its totals is only tested. The proofs trust the compiler and its libraries,
+and that a parallel loop gives a plain loop's result.
 
 ## What's only tested
 - That runs finish without a panic, on generated welds, on damaged files and at full size.
@@ -146,12 +209,12 @@ that a parallel loop gives a plain loop's result.
   two readers. The quick one is compared with the plain one.
 - Repairs have their margins and least lengths, and cut no more than the rules ask.
 - All that's printed or drawn: the reasons' figures, the ids in each group and their order, the
-  groups beside each repair, both drawings, and the exit codes other than 0. The table of groups and
-  both drawings are compared with plain versions.
+  table of totals, the groups beside each repair, both drawings, and the exit codes other than 0.
+  The table of groups, the totals' figures and both drawings are compared with plain versions.
 - That the picture is saved whole, and never over an input.
 - The built program, with its real vector instructions and threads. test/plain_check.py compares it
   with a separate plain check. test/whole_run.py follows 20,000 indications from file to report,
-  shuffled, turned, and with one cell left blank.
+  shuffled, turned, and with one cell left blank. test/totals.py checks the totals of 100,000.
 
 Nothing checks that every pair gets a comparison of its own, since skipping far ones would give the
 same answers.
@@ -168,11 +231,15 @@ These are the best of several runs on four cores of a shared server with AVX-512
 | 100,000 indications in 88,000 groups | 13 ms | 14 MB |
 | The same with `--svg`, which saves 30 MB | 22 ms | 15 MB |
 | 300,000 that merge into one, with `--svg` | 42 ms | 24 MB |
+| The first with the two totals above | 0.35 s | 43 MB |
 | The example | 1 ms | 3 MB |
 
 It's slower when the coarse comparison can't tell flaws apart. 100,000 flaws at one position, which
 merged in twos, took 1.7 seconds. The worst weld that was tried took 9: it had 100,000 long flaws,
 each a micrometre high, in a wall a kilometre thick.
+
+Each total adds time in proportion to the number of groups, or a little more. With two, a million
+groups took 9 seconds and 830 MB.
 
 bench/ has scripts that write those first three welds, time builds on them, and take the profile in
 src/main.counts again.

@@ -1,5 +1,5 @@
 // Stretches of a pipe's circumference. All the code that knows about wrapping past the datum, where
-// positions start again from 0, is here or in the vector comparison.
+// positions start again from 0, is here, in the vector comparison or in coverage.stet.
 import ./units { Distance, Extent, Mm }
 
 pub data Arc { start: Distance, length: Extent }
