@@ -1,7 +1,11 @@
 # Notes
 
 ## Open questions about the spec
-None.
+- **What should happen when a rejected group itself reaches into `min_wall`?** The ticket says that a
+  cut stops at `min_wall`, but that would leave part of the flaw in the weld, against rule 6. So the
+  cut goes to the group's deepest point and no further, and leaves less wall than `min_wall`. With a
+  wall of 19.1 and a `min_wall` of 3, a group 18.5 deep is cut to 18.5, and not to 16.1. Only the
+  Depth shows this. Should the report flag such a repair, since its first pass may burn through?
 
 ## Rules that must always hold
 1. Every indication belongs to exactly one final group, whose box encloses it.
@@ -18,6 +22,9 @@ None.
 8. No weld is judged by a spacing for which the rules give no number.
 9. A weld never passes while any stretch of it is over a total's limit.
 10. One round of repairs is enough: with the rejected groups' rows taken out, nothing is rejected.
+11. `depth_margin` and `min_wall` never change the groups, the verdict, the reasons, or where a
+    repair starts and ends.
+12. No cut is deeper than the wall.
 
 ## Other rules
 - `depth` runs from the outer surface to the flaw's deepest point.
@@ -55,6 +62,9 @@ None.
   summary in both the report and the picture.
 - An empty table of limits allows no flaw. A percentage can be up to 1,000,000.
 - Groups are numbered by their start and then their top, with unmeasured ones last, by id.
-- A stretch is as deep as its deepest rejected group, measured from the outer surface. It may cut
-  through accepted groups, which it doesn't list.
+- A stretch goes `depth_margin` below its deepest rejected group, measured from the outer surface.
+  `min_wall` cuts that margin short, but never the group itself. The stretch may cut through
+  accepted groups, which it doesn't list.
+- A `min_wall` that isn't less than the wall stops the check, even for a weld with no flaws. A
+  `depth_margin` may be more than the wall.
 - `--svg` refuses to overwrite an input, and leaves an earlier picture alone if the check stops.
