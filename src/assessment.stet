@@ -141,7 +141,7 @@ fn repairs_for(boxes: [Packed], rejected: [Size], rules: Repair, pipe: Pipe) -> 
     number < boxes.size and is_cut_out(boxes[number], result, pipe)
   }
 
-  rules.plan(rejected.map(number => boxes[number].unpacked()), pipe.circumference)
+  rules.plan(rejected.map(number => boxes[number].unpacked()), pipe)
 }
 
 proof fn a_flaw_shares_its_groups_fate(

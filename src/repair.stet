@@ -4,10 +4,16 @@ import ./flaw { Flaw, Pipe }
 import ./units { Distance, Extent, Mm }
 
 // A cut runs `margin` past each end of a flaw, and further if it would be under `min_length`. Cuts
-// that would leave no more than `join_within` between them are made as one.
-pub data Repair { margin: Distance = 0, min_length: Distance = 0, join_within: Distance = 0 }
+// that would leave no more than `join_within` between them are made as one. Each then goes
+// `depth_margin` below its deepest flaw.
+pub data Repair {
+  margin: Distance = 0,
+  min_length: Distance = 0,
+  join_within: Distance = 0,
+  depth_margin: Distance = 0,
+}
 
-// `depth` is how far down from the outer surface the deepest flaw in the stretch goes.
+// `depth` is how far down from the outer surface the cut goes.
 pub data Stretch { arc: Arc, depth: Extent }
 
 pub fn Stretch.removes(self, rejected: Flaw, circumference: Extent) -> Bool {
@@ -93,8 +99,8 @@ fn Repair.joined_at_datum(self, stretches: [Stretch], circumference: Extent) -> 
   rest + [last]
 }
 
-// Returns the stretches in order around the pipe.
-pub fn Repair.plan(self, rejected: [Flaw], circumference: Extent) -> List<Stretch> {
+// Returns the stretches in order around the pipe, each just as deep as its deepest flaw.
+fn Repair.laid_out(self, rejected: [Flaw], circumference: Extent) -> List<Stretch> {
   require rejected.all(each => each.arc.fits(circumference))
 
   claim every each in rejected {
@@ -112,4 +118,22 @@ pub fn Repair.plan(self, rejected: [Flaw], circumference: Extent) -> List<Stretc
   plan = @joined_at_datum(stretches, circumference).sorted_by(stretch => stretch.arc.start)
   prove every cut in cuts { is_planned(cut, plan, circumference) }
   plan
+}
+
+// How deep to cut for a flaw that goes down to `deepest`.
+fn Repair.depth_for(self, deepest: Extent, wall: Extent) -> Extent {
+  min(deepest + @depth_margin, wall)
+}
+
+// Returns the stretches in order around the pipe.
+pub fn Repair.plan(self, rejected: [Flaw], pipe: Pipe) -> List<Stretch> {
+  require rejected.all(each => each.fits(pipe))
+
+  claim every each in rejected {
+    any stretch in result { stretch.removes(each, pipe.circumference) }
+  }
+
+  var stretches = @laid_out(rejected, pipe.circumference)
+  for edit stretch in stretches { stretch.depth = @depth_for(stretch.depth, pipe.wall) }
+  stretches
 }

@@ -1,33 +1,46 @@
-import ./samples { any_weld, flaw_at }
+import ./samples { any_weld, flaw_at, metre_pipe }
 
 fn stretch(start: Distance, length: Extent, depth: Extent = 7) -> Stretch {
   Stretch { arc: Arc { start, length }, depth }
 }
 
 test "nothing rejected means nothing to cut" {
-  expect Repair { margin: 10 }.plan([], 1000).is_empty()
+  expect Repair { margin: 10 }.plan([], metre_pipe).is_empty()
 }
 
 test "a cut has its margin, or its least length" {
   rules = Repair { margin: 10, min_length: 50 }
-  expect rules.plan([flaw_at(500, 40), flaw_at(5, 10)], 1000)
+  expect rules.plan([flaw_at(500, 40), flaw_at(5, 10)], metre_pipe)
     == [stretch(490, 60), stretch(985, 50)]
-  expect rules.plan([flaw_at(100, 9.999)], 1000) == [stretch(79.999, 50.001)]
+  expect rules.plan([flaw_at(100, 9.999)], metre_pipe) == [stretch(79.999, 50.001)]
 }
 
 test "close cuts are made as one, to the greater depth" {
   rules = Repair { join_within: 20 }
-  expect rules.plan([flaw_at(100, 10), flaw_at(130, 10, 9, 12)], 1000) == [stretch(100, 40, 12)]
-  expect rules.plan([flaw_at(100, 10), flaw_at(130.001, 10)], 1000).size == 2
+  expect rules.plan([flaw_at(100, 10), flaw_at(130, 10, 9, 12)], metre_pipe)
+    == [stretch(100, 40, 12)]
+  expect rules.plan([flaw_at(100, 10), flaw_at(130.001, 10)], metre_pipe).size == 2
 }
 
 test "a cut across the datum takes in those that it passes" {
   flaws = [flaw_at(10, 5, 9, 12), flaw_at(40, 20), flaw_at(300, 5), flaw_at(900, 150)]
-  expect Repair {}.plan(flaws, 1000) == [stretch(300, 5), stretch(900, 160, 12)]
+  expect Repair {}.plan(flaws, metre_pipe) == [stretch(300, 5), stretch(900, 160, 12)]
 }
 
 test "cuts that meet around the pipe take the whole weld" {
-  expect Repair { margin: 250 }.plan([flaw_at(100, 1), flaw_at(600, 1)], 1000) == [stretch(0, 1000)]
+  expect Repair { margin: 250 }.plan([flaw_at(100, 1), flaw_at(600, 1)], metre_pipe)
+    == [stretch(0, 1000)]
+}
+
+test "the depth margin is added once, however many cuts were joined" {
+  flaws = [flaw_at(990, 5), flaw_at(10, 5, 9, 12), flaw_at(30, 5), flaw_at(500, 5)]
+  expect Repair { join_within: 20, depth_margin: 2 }.plan(flaws, metre_pipe)
+    == [stretch(500, 5, 9), stretch(990, 45, 14)]
+}
+
+test "a cut stops at the inner surface" {
+  (depth_margin, depth) = each((Mm(12.999), Mm(19.999)), (13, 20), (13.001, 20), (1_000_000, 20))
+  expect Repair { depth_margin }.plan([flaw_at(0, 5)], metre_pipe) == [stretch(0, 5, depth)]
 }
 
 type FewFlaws = Int where 1 <= it <= 12
@@ -65,7 +78,7 @@ test "the plan cuts just the cells that a model paints" (
     join_within: Mm.units(join_within),
   }
 
-  plan = rules.plan(weld.flaws, weld.pipe.circumference)
+  plan = rules.plan(weld.flaws, weld.pipe)
   var times_cut = List.filled(cells, 0)
   for cut in plan {
     for i in 0..cut.arc.length.units { times_cut[(cut.arc.start.units + i) % cells] += 1 }
