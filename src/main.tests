@@ -774,3 +774,240 @@ test "a negative depth margin stops the check" with scenarios {
       == refusal(`rules.json: "repair.depth_margin": must be 0 to 1000000`)
   })
 }
+
+test "a cut stops where it would leave less than min_wall" with scenarios {
+  with_tool(() => {
+    write_file("rules.json", rules_with_depths(`"depth_margin": 2, "min_wall": 3`))
+    checked = check("A,200,90,9,3\nB,700,90,15,3\nC,1200,30,12,1.5\n")
+    expect checked.exit_code == 1
+    expect checked.stdout == """
+      REJECT: 2 groups are outside the limits
+      3 indications in 3 groups. Circumference 1916, wall 19.1. All sizes are in mm.
+
+             0                 479               958               1437           1916
+      outer +------------------------------------------------------------------------+
+            |                                                                        |
+            |                                                                        |
+            |       ####                                                             |
+            |       ####                                                             |
+            |                                             oo                         |
+            |                          ####               oo                         |
+            |                          ####                                          |
+            |                                                                        |
+      inner +------------------------------------------------------------------------+
+                    G1                 G2
+      repair       ======             ======
+             # rejected   o within the limits   = to repair
+
+      Group  From    To  Length  Depth  Height  Result    Indications
+      G1      200   290      90      9       3  REJECTED  A
+      G2      700   790      90     15       3  REJECTED  B
+      G3     1200  1230      30     12     1.5  accepted  C
+
+      Reasons for rejection
+      G1: 90 long, but a flaw 3 high may be at most 75 long
+      G2: 90 long, but a flaw 3 high may be at most 75 long
+
+      Repair  From   To  Length  Depth  Groups
+      R1       175  315     140     11  G1
+      R2       675  815     140   16.1  G2
+      Repair 280 of 1916 in all.
+
+      """
+  })
+}
+
+test "min_wall stops a cut to the micrometre" with scenarios {
+  with_tool(() => {
+    write_file("rules.json", rules_with_depths(`"depth_margin": 2, "min_wall": 3`))
+    checked = check("A,100,90,14.099,3\nB,500,90,14.1,3\nC,900,90,14.101,3\nD,1300,90,16.1,3\n")
+    expect checked.exit_code == 1
+    expect checked.stdout == """
+      REJECT: 4 groups are outside the limits
+      4 indications in 4 groups. Circumference 1916, wall 19.1. All sizes are in mm.
+
+             0                 479               958               1437           1916
+      outer +------------------------------------------------------------------------+
+            |                                                                        |
+            |                                                                        |
+            |                                                                        |
+            |                                                                        |
+            |   #####          #####          #####                                  |
+            |   #####          #####          #####          #####                   |
+            |                                                #####                   |
+            |                                                                        |
+      inner +------------------------------------------------------------------------+
+                G1             G2             G3             G4
+      repair   =======        =======        =======        =======
+             # rejected   o within the limits   = to repair
+
+      Group  From    To  Length   Depth  Height  Result    Indications
+      G1      100   190      90  14.099       3  REJECTED  A
+      G2      500   590      90    14.1       3  REJECTED  B
+      G3      900   990      90  14.101       3  REJECTED  C
+      G4     1300  1390      90    16.1       3  REJECTED  D
+
+      Reasons for rejection
+      G1: 90 long, but a flaw 3 high may be at most 75 long
+      G2: 90 long, but a flaw 3 high may be at most 75 long
+      G3: 90 long, but a flaw 3 high may be at most 75 long
+      G4: 90 long, but a flaw 3 high may be at most 75 long
+
+      Repair  From    To  Length   Depth  Groups
+      R1        75   215     140  16.099  G1
+      R2       475   615     140    16.1  G2
+      R3       875  1015     140    16.1  G3
+      R4      1275  1415     140    16.1  G4
+      Repair 560 of 1916 in all.
+
+      """
+  })
+}
+
+test "joined cuts, and those for a total, get the depth margin once" with scenarios {
+  with_tool(() => {
+    write_file(
+      "rules.json",
+      rules_with_depths(`"depth_margin": 1.25, "min_wall": 3`, rules_with_totals(in_300)),
+    )
+    checked = check(
+      "A,1800,80,6,3\nB,60,80,11.5,3\nC,900,30,9,1.5\nD,980,45,8,1.5\nE,1080,40,9,1.5\nF,500,20,,1\n"
+    )
+    expect checked.exit_code == 1
+    expect checked.stdout == """
+      REJECT: 3 groups are outside the limits, and measurements are missing for 1 indication
+      6 indications in 6 groups. Circumference 1916, wall 19.1. All sizes are in mm.
+
+             0                 479               958               1437           1916
+      outer +------------------------------------------------------------------------+
+            |                                                                        |
+            |                                                                   #### |
+            |                                    ###                            #### |
+            |  ####                           oo ### ooo                             |
+            |  ####                                                                  |
+            |                                                                        |
+            |                                                                        |
+            |                                                                        |
+      inner +------------------------------------------------------------------------+
+               G1                                G3                             G5
+      repair =======                            =====                          ======
+             # rejected   o within the limits   = to repair
+
+      Group  From    To  Length  Depth  Height  Result       Indications
+      G1       60   140      80   11.5       3  REJECTED     B
+      G2      900   930      30      9     1.5  provisional  C
+      G3      980  1025      45      8     1.5  REJECTED     D
+      G4     1080  1120      40      9     1.5  provisional  E
+      G5     1800  1880      80      6       3  REJECTED     A
+      G6        ?     ?       ?      ?       ?  UNMEASURED   F
+
+      Total  Flaws  Within  Limit  Found  From  Remaining
+      T1     all       300    100    160  1800         70
+
+      Missing measurements, which may change the groups and the repairs
+      F: depth
+
+      Reasons for rejection
+      G1: 80 long, but a flaw 3 high may be at most 75 long
+      G3: 115 flawed in 300, but T1 allows 100
+      G5: 80 long, but a flaw 3 high may be at most 75 long
+
+      Repair   From      To  Length  Depth  Groups
+      R1      952.5  1052.5     100   9.25  G3
+      R2       1775     165     306  12.75  G1, G5
+      Repair 406 of 1916 in all.
+
+      """
+  })
+}
+
+test "min_wall by itself deepens no cut" with scenarios {
+  with_tool(() => {
+    write_file("rules.json", rules_with_depths(`"min_wall": 3`))
+    checked = check("A,200,90,9,3\nB,700,90,15,3\n")
+    expect checked.exit_code == 1
+    expect checked.stdout == """
+      REJECT: 2 groups are outside the limits
+      2 indications in 2 groups. Circumference 1916, wall 19.1. All sizes are in mm.
+
+             0                 479               958               1437           1916
+      outer +------------------------------------------------------------------------+
+            |                                                                        |
+            |                                                                        |
+            |       ####                                                             |
+            |       ####                                                             |
+            |                                                                        |
+            |                          ####                                          |
+            |                          ####                                          |
+            |                                                                        |
+      inner +------------------------------------------------------------------------+
+                    G1                 G2
+      repair       ======             ======
+             # rejected   o within the limits   = to repair
+
+      Group  From   To  Length  Depth  Height  Result    Indications
+      G1      200  290      90      9       3  REJECTED  A
+      G2      700  790      90     15       3  REJECTED  B
+
+      Reasons for rejection
+      G1: 90 long, but a flaw 3 high may be at most 75 long
+      G2: 90 long, but a flaw 3 high may be at most 75 long
+
+      Repair  From   To  Length  Depth  Groups
+      R1       175  315     140      9  G1
+      R2       675  815     140     15  G2
+      Repair 280 of 1916 in all.
+
+      """
+  })
+}
+
+test "a weld passes with a min_wall just under its wall" with scenarios {
+  with_tool(() => {
+    write_file("rules.json", rules_with_depths(`"depth_margin": 2, "min_wall": 19.099`))
+    checked = check("A,200,30,9,1.5\nB,700,40,12,2\n")
+    expect checked.exit_code == 0
+    expect checked.stdout == """
+      PASS: no group is outside the limits
+      2 indications in 2 groups. Circumference 1916, wall 19.1. All sizes are in mm.
+
+             0                 479               958               1437           1916
+      outer +------------------------------------------------------------------------+
+            |                                                                        |
+            |                                                                        |
+            |                                                                        |
+            |       oo                                                               |
+            |                          oo                                            |
+            |                          oo                                            |
+            |                                                                        |
+            |                                                                        |
+      inner +------------------------------------------------------------------------+
+             # rejected   o within the limits   = to repair
+
+      Group  From   To  Length  Depth  Height  Result    Indications
+      G1      200  230      30      9     1.5  accepted  A
+      G2      700  740      40     12       2  accepted  B
+
+      """
+  })
+}
+
+test "a min_wall that isn't less than the wall stops the check, even with no flaws" with scenarios {
+  with_tool(() => {
+    write_file("rules.json", rules_with_depths("\"min_wall\": {each("19.1", "19.101")}"))
+    expect check(each("", "A,200,90,9,3\n"))
+      == refusal(`rules.json: "repair.min_wall" must be less than "pipe.wall"`)
+  })
+}
+
+test "a group that reaches into min_wall is still cut out whole" with scenarios {
+  with_tool(() => {
+    write_file("rules.json", rules_with_depths(`"depth_margin": 2, "min_wall": 3`))
+    expect run_command("rules.json weld.csv") == CommandResult {
+      exit_code: 1,
+      stdout: example_report.replace("136   10.5  G7", "136   12.5  G7"),
+    }
+
+    expect example_report.contains("277   18.5  G2, G3")
+  })
+}

@@ -6,6 +6,7 @@ import ./interaction { Spacings }
 import ./repair { Repair }
 
 pub data Project { pipe: Pipe, spacing: Spacings, acceptance: Acceptance, repair: Repair }
+  where repair.min_wall < pipe.wall, `"repair.min_wall" must be less than "pipe.wall"`
 
 Project is Json
 

@@ -98,3 +98,22 @@ test "a total that's unclear or out of range is refused by its place" {
   expect read(with_total(members, is_surface)) fails json.Error { path, .. }
     and path == "{list}[1]{member}"
 }
+
+test "the depth margin and the least wall are refused like the margin" {
+  name = each("depth_margin", "min_wall")
+  wrong = each("-0.001", "0.0001", "1000000.001", "null", `"two"`, "true")
+  expect read(example.replace(`"margin": 25`, "\"margin\": {wrong}")) fails json.Error { .. }
+  expect read(example.replace(`"margin": 25`, "\"{name}\": {wrong}")) fails json.Error { path, .. }
+    and path == "repair.{name}"
+}
+
+test "the depth margin may be more than the wall, and the least wall just under it" {
+  text = example.replace(`"margin": 25`, `"depth_margin": 1000000, "min_wall": 19.099`)
+  expect read(text).repair
+    == Repair { min_length: 100, join_within: 100, depth_margin: 1_000_000, min_wall: 19.099 }
+}
+
+test "the depth margin and the least wall may be in quotes, like the margin" {
+  text = example.replace(`"margin": 25`, `"margin": "25", "depth_margin": "2", "min_wall": "3"`)
+  expect read(text).repair == Repair { ..read(example).repair, depth_margin: 2, min_wall: 3 }
+}

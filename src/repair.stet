@@ -5,12 +5,13 @@ import ./units { Distance, Extent, Mm }
 
 // A cut runs `margin` past each end of a flaw, and further if it would be under `min_length`. Cuts
 // that would leave no more than `join_within` between them are made as one. Each then goes
-// `depth_margin` below its deepest flaw.
+// `depth_margin` below its deepest flaw, as far as that leaves `min_wall` under it.
 pub data Repair {
   margin: Distance = 0,
   min_length: Distance = 0,
   join_within: Distance = 0,
   depth_margin: Distance = 0,
+  min_wall: Distance = 0,
 }
 
 // `depth` is how far down from the outer surface the cut goes.
@@ -120,9 +121,10 @@ fn Repair.laid_out(self, rejected: [Flaw], circumference: Extent) -> List<Stretc
   plan
 }
 
-// How deep to cut for a flaw that goes down to `deepest`.
+// How deep to cut for a flaw that goes down to `deepest`. `min_wall` only takes from the margin,
+// since a cut that stopped any higher would leave some of the flaw in the weld.
 fn Repair.depth_for(self, deepest: Extent, wall: Extent) -> Extent {
-  min(deepest + @depth_margin, wall)
+  max(deepest, min(deepest + @depth_margin, wall - @min_wall))
 }
 
 // Returns the stretches in order around the pipe.

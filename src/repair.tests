@@ -43,6 +43,13 @@ test "a cut stops at the inner surface" {
   expect Repair { depth_margin }.plan([flaw_at(0, 5)], metre_pipe) == [stretch(0, 5, depth)]
 }
 
+test "min_wall takes from the depth margin, but never from the flaw" {
+  (bottom, depth) =
+    each((Mm(14.999), Mm(16.999)), (15, 17), (15.001, 17), (17, 17), (17.001, 17.001), (20, 20))
+  expect Repair { depth_margin: 2, min_wall: 3 }.plan([flaw_at(0, 5, 5, bottom)], metre_pipe)
+    == [stretch(0, 5, depth)]
+}
+
 type FewFlaws = Int where 1 <= it <= 12
 type Microns = Int where 0 <= it <= 25
 
