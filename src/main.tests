@@ -1011,3 +1011,27 @@ test "a group that reaches into min_wall is still cut out whole" with scenarios 
     expect example_report.contains("277   18.5  G2, G3")
   })
 }
+
+test "a depth margin and a min_wall of 0 change nothing" with scenarios {
+  with_tool(() => {
+    write_file("rules.json", rules_with_depths(`"depth_margin": 0, "min_wall": 0`))
+    expect run_command("rules.json weld.csv --svg weld.svg")
+      == CommandResult { exit_code: 1, stdout: example_report }
+    expect read_file("weld.svg") == example_picture
+  })
+}
+
+test "the picture shades each stretch to its cut's depth, and gives that in its tip"
+    with scenarios {
+  with_tool(() => {
+    write_file("rules.json", rules_with_depths(`"depth_margin": 7, "min_wall": 3`))
+    expect run_command("rules.json weld.csv --svg weld.svg").exit_code == 1
+
+    // R1's flaw is already past min_wall. R2 goes from 10.5 to 16.1, of a wall 240 pixels high.
+    expect read_file("weld.svg")
+      == example_picture
+        .replace(`height="131.9"`, `height="202.3"`)
+        .replace("R2: 1845 to 65, 10.5 deep", "R2: 1845 to 65, 16.1 deep")
+    expect example_picture.count(`height="131.9"`) == 2 and example_picture.count("10.5 deep") == 2
+  })
+}

@@ -52,14 +52,18 @@ test "min_wall takes from the depth margin, but never from the flaw" {
 
 type FewFlaws = Int where 1 <= it <= 12
 type Microns = Int where 0 <= it <= 25
+type UnderWall = Int where 0 <= it < 12
 
 // The model paints each micrometre that's cut, and then each short run that's left between cuts.
+// It grinds through the deepest flaw, and then on by a micrometre at a time.
 test "the plan cuts just the cells that a model paints" (
   seed: u64,
   count: FewFlaws,
   margin: Microns,
   min_length: Microns,
   join_within: Microns,
+  depth_margin: Microns,
+  min_wall: UnderWall,
 ) {
   cells = 200
   weld = any_weld(seed, count, cells, 12)
@@ -83,6 +87,8 @@ test "the plan cuts just the cells that a model paints" (
     margin: Mm.units(margin),
     min_length: Mm.units(min_length),
     join_within: Mm.units(join_within),
+    depth_margin: Mm.units(depth_margin),
+    min_wall: Mm.units(min_wall),
   }
 
   plan = rules.plan(weld.flaws, weld.pipe)
@@ -90,7 +96,12 @@ test "the plan cuts just the cells that a model paints" (
   for cut in plan {
     for i in 0..cut.arc.length.units { times_cut[(cut.arc.start.units + i) % cells] += 1 }
     inside = weld.flaws.filter(each => cut.arc.covers(each.arc, weld.pipe.circumference))
-    expect inside.map(each => each.bottom).max() == cut.depth
+    var depth = inside.map(each => each.bottom.units).max() else panic("a cut has a flaw")
+    for _ in 0..depth_margin {
+      if weld.pipe.wall.units - depth > min_wall { depth += 1 }
+    }
+
+    expect cut.depth.units == depth
   }
 
   expect times_cut == is_cut.map(cell => Int(cell))

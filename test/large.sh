@@ -25,3 +25,12 @@ check 'i * 4, 2, 5, 1' 100000 100000                   # Nothing joins, so every
 check 'i * 4, 3, 5, 1' 1 1                             # One chain closes into a ring.
 check '0, 2, (i + 1) * 2 "e-3", 0.001' 100000 1        # Only their depths keep these apart.
 check 'i * 4, (i < 99999 ? 2 : 399000), 5, 1' 250 250  # The last takes in nearly all the others.
+
+# The two sizes change only the repairs' depths. The flaws go from 1 to 200 deep, so that some get
+# the whole margin, some stop at min_wall and some reach into it.
+check 'i * 4, 2, i % 200 + 1, 1' 100000 100000
+awk '/^R[0-9]/ && $5 < 190 { $5 = ($5 > 187 ? 190 : $5 + 3) } { $1 = $1; print }' out > expected
+sed 's/"repair": {}/"repair": { "depth_margin": 3, "min_wall": 10 }/' rules.json > deeper.json
+mv deeper.json rules.json
+check 'i * 4, 2, i % 200 + 1, 1' 100000 100000
+awk '{ $1 = $1; print }' out | cmp - expected
