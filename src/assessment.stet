@@ -204,6 +204,22 @@ pub fn assess(take all: Indications, rules: Project) -> Assessment {
   claim result.stretches
     == repairs_for(result.groups.boxes, result.rejected, rules.repair, rules.pipe)
 
+  // Each cut is as deep as its rejected groups need, and no deeper.
+  claim every number in result.rejected {
+    any stretch in result.stretches {
+      rules.repair.is_deep_enough(stretch, result.groups.boxes[number].unpacked(), rules.pipe)
+    }
+  }
+
+  claim every stretch in result.stretches {
+    any number in result.rejected {
+      rules.repair.calls_for(stretch, result.groups.boxes[number].unpacked(), rules.pipe)
+    }
+  }
+
+  // No cut is deeper than the wall.
+  claim every stretch in result.stretches { stretch.depth <= rules.pipe.wall }
+
   // An indication that would be rejected by itself can't get lost in a group.
   claim every each in old all.measured {
     if not rules.acceptance.accepts(each.flaw.unpacked(), rules.pipe) {

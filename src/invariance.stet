@@ -1,8 +1,9 @@
-// Why a whole run doesn't depend on the order of the rows, or on where the circumference starts.
+// Why a whole run doesn't depend on the order of the rows, or on where the circumference starts,
+// and why how deep the repairs go changes nothing else.
 //
 // Turning a settled set of boxes leaves it settled. So of the outcomes for a weld and for the same
 // weld turned, each fits inside the other, and they're the same.
-import ./assessment { assess }
+import ./assessment { Assessment, assess }
 import ./coverage { Window }
 import ./flaw { Packed, Pipe }
 import ./groups { Groups }
@@ -41,6 +42,17 @@ pub proof fn the_order_of_the_rows_does_not_matter(a: Indications, b: Indication
       rules.pipe,
     )
     there_is_one_outcome(first.groups, second.groups, b.flaws(), rules.spacing, rules.pipe)
+  }
+}
+
+// `depth_margin` and `min_wall` change only the repairs' depths. A reason comes from a group's box,
+// the pipe, the acceptance rules and the tallies.
+pub proof fn the_depths_of_cuts_change_nothing_else(all: Indications, a: Project, b: Project) {
+  require b == Project { ..a, repair: b.repair }, a.repair.differs_only_in_depth(b.repair)
+
+  claim if assess(all, a) returns first and assess(all, b) returns second {
+    first == Assessment { ..second, stretches: first.stretches }
+      and first.stretches.map(each => each.arc) == second.stretches.map(each => each.arc)
   }
 }
 

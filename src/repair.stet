@@ -39,7 +39,7 @@ fn Repair.closed(self, cut: Arc, circumference: Extent) -> Arc {
 fn Repair.cut_for(self, rejected: Flaw, circumference: Extent) -> Stretch {
   require rejected.arc.fits(circumference)
 
-  claim result.removes(rejected, circumference)
+  claim result.removes(rejected, circumference) and result.depth == rejected.bottom
 
   shortfall = Mm.units((@min_length - rejected.arc.length).units.ceil_div(2))
   cut = rejected.arc.widened(max(@margin, shortfall), circumference)
@@ -51,7 +51,9 @@ fn Repair.joined(self, a: Stretch, b: Stretch, circumference: Extent) -> Stretch
   require a.arc.fits(circumference), b.arc.fits(circumference)
 
   claim if result is some(both) {
-    both.includes(a, circumference) and both.includes(b, circumference)
+    both.includes(a, circumference)
+      and both.includes(b, circumference)
+      and both.depth == max(a.depth, b.depth)
   }
 
   if arc.gap(a.arc, b.arc, circumference) > @join_within { return none }
@@ -64,6 +66,11 @@ spec fn is_planned(cut: Stretch, stretches: [Stretch], circumference: Extent) ->
   any stretch in stretches { stretch.includes(cut, circumference) }
 }
 
+// Says whether the stretch ends just at the deepest point of a flaw that it removes.
+spec fn Stretch.rests_on(self, rejected: [Flaw], circumference: Extent) -> Bool {
+  any each in rejected { @removes(each, circumference) and @depth == each.bottom }
+}
+
 // Adds a cut that starts no earlier than those before it.
 fn Repair.add(self, edit stretches: List<Stretch>, cut: Stretch, circumference: Extent) {
   require cut.arc.fits(circumference)
@@ -72,6 +79,13 @@ fn Repair.add(self, edit stretches: List<Stretch>, cut: Stretch, circumference: 
   claim every other: Stretch {
     if is_planned(other, old stretches, circumference) {
       is_planned(other, stretches, circumference)
+    }
+  }
+
+  claim every rejected: [Flaw] {
+    if cut.rests_on(rejected, circumference)
+        and every each in old stretches { each.rests_on(rejected, circumference) } {
+      every each in stretches { each.rests_on(rejected, circumference) }
     }
   }
 
@@ -88,6 +102,12 @@ fn Repair.add(self, edit stretches: List<Stretch>, cut: Stretch, circumference: 
 fn Repair.joined_at_datum(self, stretches: [Stretch], circumference: Extent) -> List<Stretch> {
   claim every cut: Stretch {
     if is_planned(cut, stretches, circumference) { is_planned(cut, result, circumference) }
+  }
+
+  claim every rejected: [Flaw] {
+    if every each in stretches { each.rests_on(rejected, circumference) } {
+      every each in result { each.rests_on(rejected, circumference) }
+    }
   }
 
   var last = stretches.last() else return []
@@ -108,6 +128,8 @@ fn Repair.laid_out(self, rejected: [Flaw], circumference: Extent) -> List<Stretc
     any stretch in result { stretch.removes(each, circumference) }
   }
 
+  claim every stretch in result { stretch.rests_on(rejected, circumference) }
+
   cuts = rejected.map(each => @cut_for(each, circumference)).sorted_by(cut => cut.arc.start)
   prove every each in rejected {
     any cut in cuts { cut.removes(each, circumference) }
@@ -127,15 +149,50 @@ fn Repair.depth_for(self, deepest: Extent, wall: Extent) -> Extent {
   max(deepest, min(deepest + @depth_margin, wall - @min_wall))
 }
 
+// Says whether a flaw is cut out whole, with its depth margin or else as far as `min_wall`.
+pub spec fn Repair.is_deep_enough(self, stretch: Stretch, rejected: Flaw, pipe: Pipe) -> Bool {
+  stretch.removes(rejected, pipe.circumference)
+    and (stretch.depth >= rejected.bottom + @depth_margin or pipe.wall - stretch.depth <= @min_wall)
+}
+
+// Says whether a flaw in the stretch accounts for all of its depth. The margin counts only once,
+// and less than `min_wall` is left only to just reach the flaw's deepest point.
+pub spec fn Repair.calls_for(self, stretch: Stretch, rejected: Flaw, pipe: Pipe) -> Bool {
+  stretch.removes(rejected, pipe.circumference)
+    and stretch.depth <= rejected.bottom + @depth_margin
+    and (pipe.wall - stretch.depth >= @min_wall or stretch.depth == rejected.bottom)
+}
+
 // Returns the stretches in order around the pipe.
 pub fn Repair.plan(self, rejected: [Flaw], pipe: Pipe) -> List<Stretch> {
   require rejected.all(each => each.fits(pipe))
 
   claim every each in rejected {
-    any stretch in result { stretch.removes(each, pipe.circumference) }
+    any stretch in result { @is_deep_enough(stretch, each, pipe) }
   }
+
+  claim every stretch in result {
+    any each in rejected { @calls_for(stretch, each, pipe) }
+  }
+
+  claim every stretch in result { stretch.depth <= pipe.wall }
+  claim result.map(stretch => stretch.arc)
+    == @laid_out(rejected, pipe.circumference).map(stretch => stretch.arc)
 
   var stretches = @laid_out(rejected, pipe.circumference)
   for edit stretch in stretches { stretch.depth = @depth_for(stretch.depth, pipe.wall) }
   stretches
+}
+
+// Says whether the rules are the same, apart from how deep they cut.
+pub spec fn Repair.differs_only_in_depth(self, other: Repair) -> Bool {
+  other == Repair { ..self, depth_margin: other.depth_margin, min_wall: other.min_wall }
+}
+
+pub proof fn depths_move_no_stretch(a: Repair, b: Repair, rejected: [Flaw], pipe: Pipe) {
+  require a.differs_only_in_depth(b), rejected.all(each => each.fits(pipe))
+
+  claim if a.plan(rejected, pipe) returns first and b.plan(rejected, pipe) returns second {
+    first.map(stretch => stretch.arc) == second.map(stretch => stretch.arc)
+  }
 }
