@@ -91,7 +91,23 @@ aren't any standard's.
   `surface` is optional. A group within its `ligament` of either surface has to meet its `limits`
   too, with the height measured out to that surface. Both may have `totals`, as below.
 - `repair` adds a `margin` at each end of a rejected group, lengthens the cut evenly to
-  `min_length`, and joins cuts that are within `join_within` of each other. Each defaults to 0.
+  `min_length`, and joins cuts that are within `join_within` of each other. `depth_margin` and
+  `min_wall` set how deep it goes, as below. Each defaults to 0.
+
+## How deep a repair goes
+    "repair": {"margin": 25, "depth_margin": 2, "min_wall": 3}
+
+- `depth_margin` is how far a cut goes below the deepest rejected group in its stretch. It's added
+  once, however many cuts were joined.
+- `min_wall` is how much wall a cut leaves above the inner surface. The margin stops there, or with
+  0 at the inner surface. A `min_wall` that isn't less than the wall stops the check.
+
+With those rules and a wall of 19.1, a group 9 deep is cut to 11, and one 15 deep to 16.1. The table
+of repairs and the picture give the cut's depth, and the table of groups keeps each group's own.
+
+**A rejected group is always cut out whole, even if that leaves less than `min_wall`.** One that's
+18.5 deep is cut to 18.5, with no margin, and leaves only 0.6. The report gives no warning of this,
+so look for a repair whose Depth is more than the wall less `min_wall`, which is 16.1 here.
 
 ## Totals
 Flaws that are each acceptable can still be too many. A total caps the flawed length in every
@@ -175,6 +191,12 @@ doesn't stop with a panic.
   grows and is cut out first, one that only a total had rejected may then be accepted.
 - An indication that's outside the limits by itself always gets the weld rejected, and is cut out.
 - The repair stretches cover every rejected group, over its whole length and to its full depth.
+- Each rejected group is in a cut that goes at least `depth_margin` below it, or else as far as
+  `min_wall` allows. No cut goes more than `depth_margin` below its deepest rejected group, and one
+  leaves less than `min_wall` only if it ends just at such a group's deepest point.
+- No cut is deeper than the wall.
+- `depth_margin` and `min_wall` don't change the groups, which of them are rejected, the verdict, the
+  figures that the reasons are made from, or where a repair starts and ends (src/invariance.stet).
 - A weld that isn't rejected passes exactly when no indication was read as missing a measurement.
 - A check exits with 0 only if every indication that was read is measured, and every group that they
   make under the project's spacings is within the limits, and no stretch is over a total's limit.
@@ -204,12 +226,14 @@ and that a parallel loop gives a plain loop's result.
 ## What's only tested
 - That runs finish without a panic, on generated welds, on damaged files and at full size.
 - Splitting a file into cells in the plain reader, finding the columns, and reading the rules. That
-  includes the refusal of a spacing with no number, and the line about a missing `height` column.
+  includes the refusal of a spacing with no number or of a `min_wall` that's too large, and the line
+  about a missing `height` column.
 - The ids and sizes that the readers give, the refusal of a repeated id, and the choice between the
   two readers. The quick one is compared with the plain one.
-- Repairs have their margins and least lengths, and cut no more than the rules ask.
+- Repairs have their margins at each end and their least lengths, and are no longer than the rules
+  ask.
 - All that's printed or drawn: the reasons' figures, the ids in each group and their order, the
-  table of totals, the groups beside each repair, both drawings, and the exit codes other than 0.
+  tables of totals and repairs, both drawings, and the exit codes other than 0.
   The table of groups, the totals' figures and both drawings are compared with plain versions.
 - That the picture is saved whole, and never over an input.
 - The built program, with its real vector instructions and threads. test/plain_check.py compares it
