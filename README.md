@@ -165,63 +165,68 @@ that the group overlapped or touched at its turn, so its figure can be less than
 
 ## What's proved
 These hold for every input, in any run that finishes. It isn't proved that a run ends, or that it
-doesn't stop with a panic.
+doesn't stop with a panic. Two limits apply to the groups, the verdict and the repairs:
+- The proofs start from the sizes and rules as they were read, and end before anything is printed or
+  drawn. Reading the right numbers, and showing the right ones, is only tested.
+- An indication with a missing measurement stops a pass, and takes no other part. It isn't merged,
+  rejected or cut out, however large its known sizes.
 
 **The groups** (`assess` in src/assessment.stet, and `group` in src/grouping.stet)
-- Each indication that was read comes back exactly once, measured or not, and with its own id.
+- Each indication comes back exactly once, measured or not, and with its own id.
 - Every measured one is in exactly one group. That group's box encloses it, and no other's does.
-- No two final groups interact.
-- A group holds only what had to merge, and its box is the smallest. Take any other set of boxes that
-  covers the flaws, and in which nothing more would join. Each group fits inside one of those
-  (src/outcome.stet).
-- The SIMD search never rules out a pair that interacts.
-- The same indications in another order get the same groups, with the same numbers and members, and
-  the same verdict and repairs. Measured from another start of the circumference, they get the same
-  verdict, and the same groups turned to match, of which the same are rejected. That holds with
-  totals too (src/invariance.stet).
+- No two final groups interact, and the SIMD search never rules out a pair that does.
+- Nothing merges unless it has to, and each box is as small as the spacings allow
+  (src/outcome.stet). But a box whose own ends interact, around the back of the pipe, becomes a full
+  ring, even if it holds just one indication.
+- The order of the rows doesn't change the groups, their numbers and members, the verdict or the
+  repairs (src/invariance.stet).
+- Starting the circumference somewhere else turns the groups to match. It doesn't change their
+  members, which of them are rejected, or the verdict.
 
-**The verdict and the repairs**
+**The verdict**
 - A weld is rejected exactly when a group fails by its own size, or a stretch is over a total's limit.
-- The groups that are marked are just those that fail by their own size, and those that a total
-  rejects when they're taken from longest to shortest (src/rejection.stet).
+- The rejected groups are just those that fail by their own size, and those that a total rejects
+  when they're taken from longest to shortest (src/rejection.stet).
+- A measured indication that's outside the limits by itself always gets the weld rejected, and is
+  cut out.
+- A rejected weld stays rejected, however its flaws grow and whatever others are found.
+- A rejected group stays rejected when its flaws grow or new ones merge with it, if nothing else
+  changes. One that only a total rejected may be accepted if another group grows and is cut out first.
+- A weld that isn't rejected passes exactly when no indication was read as missing a measurement.
+- A check exits with 0 only if the weld passes.
+
+**The repairs**
+- The cuts cover every rejected group, over its whole length and to its full depth.
 - One round of repairs is enough: with the rejected groups' indications taken out, nothing is
   rejected (src/rechecking.stet).
-- A rejected weld stays rejected, however its flaws grow and whatever others are found. A rejected
-  group stays rejected when its own flaws grow, or when new ones merge with it. If another group
-  grows and is cut out first, one that only a total had rejected may then be accepted.
-- An indication that's outside the limits by itself always gets the weld rejected, and is cut out.
-- The repair stretches cover every rejected group, over its whole length and to its full depth.
-- Each rejected group is in a cut that goes at least `depth_margin` below it, or else as far as
-  `min_wall` allows. No cut goes more than `depth_margin` below its deepest rejected group, and one
-  leaves less than `min_wall` only if it ends just at such a group's deepest point.
+- Each rejected group is in a cut that goes at least `depth_margin` below it, or as far as `min_wall`
+  allows. No cut goes more than `depth_margin` below its deepest rejected group.
+- A cut leaves less than `min_wall` only if a rejected group goes that deep. It then ends at that
+  group's deepest point.
 - No cut is deeper than the wall.
 - `depth_margin` and `min_wall` don't change the groups, which of them are rejected, the verdict, the
-  figures that the reasons are made from, or where a repair starts and ends (src/invariance.stet).
-- A weld that isn't rejected passes exactly when no indication was read as missing a measurement.
-- A check exits with 0 only if every indication that was read is measured, and every group that they
-  make under the project's spacings is within the limits, and no stretch is over a total's limit.
+  figures behind the reasons, or where a repair starts and ends (src/invariance.stet).
 
-**Rows and blank cells**
-- The quick reader, which takes most files, reads each line just once, if the file doesn't change
-  meanwhile. A line gives one measured indication only if it has all its cells and no measurement is
-  blank. Every other line goes to the plain reader as it is, and all that's found there is kept
-  (src/reading.stet). That a line's indication has the right id and sizes is only tested.
-- The plain reader accepts no cell with a line break, and gives as many indications as there are
-  rows below the header that aren't blank. The rows are those of the csv library's own definition.
-  That a sound file is accepted, and the line that a refusal names, are only tested.
-- The plain reader marks a row as missing a measurement exactly when one of those cells is blank, and
-  a file with such a row always gives an unmeasured indication, unless it's refused. That starts
-  from the cells that the csv library gives it, and from the columns that were found. It leaves out
-  rows that are wholly blank.
+**Rows and blank cells.** A quick reader takes ordinary rows, and a plain reader takes the rest, or
+sometimes the whole file. Each is proved by itself, given the columns that were found in the header.
+Finding the columns, and choosing the reader for a file, are only tested.
+- The quick reader loses no line and reads none twice, if the file doesn't change meanwhile. It takes
+  a line as one measured indication only if it has all its cells and no measurement is blank. It
+  hands every other line to the plain reader, and keeps all that's found there (src/reading.stet).
+- The plain reader gives as many indications as there are rows below the header that aren't blank,
+  and accepts no cell with a line break. The csv library defines what a row is.
+- If one of those rows has a blank measurement, the plain reader either refuses the file or gives an
+  unmeasured indication. That it marks just the right rows as unmeasured is only tested, and so is
+  that it accepts a sound file, and which line a refusal names.
 
 **What those rest on.** The claims use the program's own rule for when two flaws interact, which is
-`Spacings.interact` in src/interaction.stet. The gaps that it measures are proved to be the true
-shortest ones, around the pipe and through the wall. So is which gaps a spacing bridges, apart from
-the exact limit for a `mean`. That limit is only tested, and so is the rule's last step, which holds
-each gap against the spacing for its direction. A stretch's flawed length is proved to be a plain
-count of its micrometres, and a total's stretch and limit to be as stated. Which groups are near
-enough to a surface for its totals is only tested. The proofs trust the compiler and its libraries,
-and that a parallel loop gives a plain loop's result.
+`Spacings.interact` in src/interaction.stet, so a slip in that rule would be in the claims too.
+- Proved: the gaps that it measures are the true shortest ones, around the pipe and through the
+  wall, and a spacing bridges just the gaps that it should, except as below. For totals, the stretch
+  and the limit are as stated, and a flawed length is a plain count of micrometres.
+- Only tested: the exact limit of a `mean` spacing, that each gap is held against the spacing for its
+  own direction, and which groups are near enough to a surface for its totals.
+- Trusted: the compiler and its libraries, and that a parallel loop gives a plain loop's result.
 
 ## What's only tested
 - That runs finish without a panic, on generated welds, on damaged files and at full size.
