@@ -1035,3 +1035,26 @@ test "the picture shades each stretch to its cut's depth, and gives that in its 
     expect example_picture.count(`height="131.9"`) == 2 and example_picture.count("10.5 deep") == 2
   })
 }
+
+fn not_a_picture(path: Str) -> CommandResult {
+  refusal("{path}: the picture would overwrite a file that isn't a picture")
+}
+
+test "with the picture's name forgotten, another weld's measurements are kept" with scenarios {
+  with_tool(() => {
+    write_file("weld-1.csv", "{header}C,600,60,1,1\n")
+    write_file("weld-2.csv", "{header}A,100,20,9,1\n")
+    expect run_command("rules.json --svg weld-1.csv weld-2.csv") == not_a_picture("weld-1.csv")
+    expect read_file("weld-1.csv") == "{header}C,600,60,1,1\n"
+  })
+}
+
+test "an earlier picture is replaced" with scenarios {
+  with_tool(() => {
+    write_file("old.svg", "<svg xmlns=\"http://www.w3.org/2000/svg\"></svg>\n")
+    write_file("weld-1.csv", "{header}C,600,60,1,1\n")
+    checked = run_command("rules.json weld-1.csv --svg old.svg")
+    expect checked.exit_code == 1 and checked == run_command("rules.json weld-1.csv --svg new.svg")
+    expect read_file("old.svg") == read_file("new.svg")
+  })
+}
