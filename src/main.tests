@@ -1,6 +1,10 @@
 // These tests run the real main on a simulated machine.
+import file_details
 import sim
-import server/scenarios { CommandResult, check_all_or_nothing, read_file, run_command, write_file }
+import server/scenarios {
+  CommandResult, check_all_or_nothing, main_host, read_file, read_file_bytes, run_command,
+  write_file,
+}
 
 const example_rules: Str = embed "../examples/rules.json"
 const example_weld: Str = embed "../examples/weld.csv"
@@ -1056,5 +1060,61 @@ test "an earlier picture is replaced" with scenarios {
     checked = run_command("rules.json weld-1.csv --svg old.svg")
     expect checked.exit_code == 1 and checked == run_command("rules.json weld-1.csv --svg new.svg")
     expect read_file("old.svg") == read_file("new.svg")
+  })
+}
+
+// How the name after --svg leads to a file.
+type Route = direct | link | link_to_link | hard_link
+
+fn Route.name_for(self, file: Path) -> Text {
+  main_host().run_function(() => match self {
+    :direct => {}
+    :link => file_details.make_symlink(file, "out.svg")
+    :link_to_link => {
+      file_details.make_symlink(file, "between")
+      file_details.make_symlink("between", "out.svg")
+    }
+    :hard_link => file_details.make_hard_link(file, "out.svg")
+  })
+
+  if self is :direct { "{file}" } else { "out.svg" }
+}
+
+test "a file is replaced only if it's empty or a picture, however it's reached" (rest: List<u8>)
+    with scenarios {
+  start = each("", "<", "<sv", "<svg", "<SVG", " <svg", "\u{feff}<svg", "<?xml?><svg", header)
+  contents = concat([start, sim.one_of([[], rest])])
+  route = sim.one_of(Route.all)
+  file: Path = if Sim.below(2) == 0 { "kept.svg" } else { "/dev/shm/kept" }
+  with_tool(() => {
+    write_file("{file}", contents)
+    name = route.name_for(file)
+    checked = run_command("rules.json weld.csv --svg {name}")
+    if contents.is_empty() or contents.first_items(4) == "<svg".bytes {
+      expect checked == CommandResult { exit_code: 1, stdout: example_report }
+      expect read_file(name) == example_picture
+    } else {
+      expect checked == not_a_picture(name)
+      expect read_file_bytes(name) == contents and read_file_bytes("{file}") == contents
+    }
+  })
+}
+
+test "a file that can't be read isn't replaced, whatever it holds" with scenarios {
+  contents = each("", example_picture, example_weld)
+  with_tool(() => {
+    write_file("kept.svg", contents)
+    name = each(Route.all).name_for("kept.svg")
+    main_host().run_function(() => file_details.chmod("kept.svg", 0o200))
+    expect run_command("rules.json weld.csv --svg {name}") == not_a_picture(name)
+    expect read_file("kept.svg") == contents
+  })
+}
+
+test "a link to a name that's free gets the picture" with scenarios {
+  with_tool(() => {
+    name = each(Route.link, Route.link_to_link).name_for("new.svg")
+    expect run_command("rules.json weld.csv --svg {name}").exit_code == 1
+    expect read_file("new.svg") == example_picture
   })
 }

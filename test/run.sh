@@ -29,6 +29,39 @@ diff "$examples/report.txt" out
 "$PROGRAM" "$examples/rules.json" "$examples/weld.csv" --svg /dev/stdout | cat > out
 cat "$examples/weld.svg" "$examples/report.txt" | diff - out
 
+draw() { "$PROGRAM" "$examples/rules.json" "$examples/weld.csv" --svg "$1" || [ $? = 1 ]; }
+
+# Devices and named pipes are written, and a standard stream is added to, wherever it leads.
+draw /dev/null > /dev/null
+mkfifo pipe
+timeout 60 cat pipe > piped &
+draw pipe > out
+wait
+diff "$examples/weld.svg" piped
+
+ln -s /dev/stdout stream
+for name in /dev/stdout /dev/fd/1 stream; do
+  echo earlier > log
+  draw $name >> log
+  echo earlier | cat - "$examples/weld.svg" "$examples/report.txt" | diff - log
+done
+
+echo earlier > log
+draw /dev/stderr > out 2>> log
+echo earlier | cat - "$examples/weld.svg" | diff - log
+
+# Any other way to a file that isn't a picture is refused, even if the report is going there too.
+cp "$examples/weld.csv" kept
+ln -s kept link
+for name in kept link "/dev/..$PWD/kept" /dev/fd/3; do
+  expect_exit 2 "$PROGRAM" "$examples/rules.json" "$examples/weld.csv" --svg "$name" 3>> kept
+  expect_text err "$name: the picture would overwrite a file that isn't a picture"
+done
+
+draw kept >> kept 2> err || true
+expect_text err "isn't a picture"
+diff "$examples/weld.csv" kept
+
 printf 'id,position,length,depth\nA,10,5,1\n' > sound.csv
 expect_exit 0 "$PROGRAM" "$examples/rules.json" sound.csv
 expect_text out PASS
