@@ -25,6 +25,7 @@
 11. `depth_margin` and `min_wall` never change the groups, the verdict, the reasons, or where a
     repair starts and ends.
 12. No cut is deeper than the wall.
+13. Saving a picture never destroys a file that isn't a picture.
 
 ## Other rules
 - `depth` runs from the outer surface to the flaw's deepest point.
@@ -67,4 +68,5 @@
   accepted groups, which it doesn't list.
 - A `min_wall` that isn't less than the wall stops the check, even for a weld with no flaws. A
   `depth_margin` may be more than the wall.
-- `--svg` refuses to overwrite an input, and leaves an earlier picture alone if the check stops.
+- `--svg` refuses to overwrite an input, with a message of its own. `/dev/stderr`, and any link to
+  where standard output or error goes, is written as a stream, as `/dev/stdout` is.

@@ -51,6 +51,10 @@ Repair 413 of 1916 in all.
 code is 0 if the weld passes, 1 if it's rejected, 3 if nothing is rejected but measurements are
 missing, and 2 if it couldn't be checked.
 
+`--svg` replaces a file only if it's empty or begins with `<svg`, and that goes for one that's
+reached through a link too. Any other file, or one that can't be read, is left untouched, and the
+check stops. Pipes, devices and `/dev/stdout` are just written to.
+
 A check that stops leaves any earlier picture alone. **That picture is then out of date,** and may
 still say PASS.
 
@@ -219,6 +223,13 @@ Finding the columns, and choosing the reader for a file, are only tested.
   unmeasured indication. That it marks just the right rows as unmeasured is only tested, and so is
   that it accepts a sound file, and which line a refusal names.
 
+**Saving the picture** (src/main.stet)
+- Nothing is saved to a path before `is_safe_to_write` allows it, and no file is changed in any
+  other way.
+- The look at a file's contents accepts just those that are empty or begin with `<svg`. That every
+  regular file gets this look, unless it's a standard stream, is only tested. It comes just before
+  the save, so what another program puts there during the save isn't protected.
+
 **What those rest on.** The claims use the program's own rule for when two flaws interact, which is
 `Spacings.interact` in src/interaction.stet, so a slip in that rule would be in the claims too.
 - Proved: the gaps that it measures are the true shortest ones, around the pipe and through the
@@ -240,7 +251,7 @@ Finding the columns, and choosing the reader for a file, are only tested.
 - All that's printed or drawn: the reasons' figures, the ids in each group and their order, the
   tables of totals and repairs, both drawings, and the exit codes other than 0.
   The table of groups, the totals' figures and both drawings are compared with plain versions.
-- That the picture is saved whole, and never over an input.
+- That the picture is saved whole, and never over an input or a file that can't be read.
 - The built program, with its real vector instructions and threads. test/plain_check.py compares it
   with a separate plain check. test/whole_run.py follows 20,000 indications from file to report,
   shuffled, turned, and with one cell left blank. test/totals.py checks the totals of 100,000.

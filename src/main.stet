@@ -34,6 +34,21 @@ Options is cli.Cli {
 
 data Trouble { message: Text }
 
+// Nothing is written to a path until it has been found safe.
+claim never uses files except [
+  files.read,
+  io.save_or_print,
+  file_changes.save_by_writer,
+  file_changes.Writer.add,
+  file_changes.Writer.flush,
+]
+
+claim before file_changes.save_by_writer(path, _, _) { last is_safe_to_write(path) returned true }
+
+claim before io.save_or_print(out, _) {
+  if out is some(path) { last is_safe_to_write(path) returned true }
+}
+
 fn read_rules(path: Path) -> Project {
   project.read(io.read(path)) catch json.Error(e) { fail Trouble { message: "{path}: {e}" } }
 }
@@ -82,10 +97,39 @@ fn add_aligned(edit file: file_changes.Writer, bytes: [u8]) {
   }
 }
 
+fn is_empty_or_picture(path: Path) -> Bool {
+  claim never uses files except [files.read]
+  claim every contents: List<u8> {
+    if succeeds and io.holds(path.display(), contents) {
+      result == (contents.is_empty() or contents.starts_with("<svg"))
+    }
+  }
+
+  file = io.open(path)
+  file.read_exact(0, 1) is none or file.read_exact(0, 4) == "<svg".bytes
+}
+
+// Says whether the path is a link to where standard output or error goes, as /dev/stdout is. A
+// picture is then written to that stream, and replaces nothing.
+fn is_standard_stream(path: Path) -> Bool {
+  io.stat_no_follow(path)?.kind == :link
+    and (io.is_same_file(path, "/dev/stdout") or io.is_same_file(path, "/dev/stderr"))
+}
+
+fn is_safe_to_write(path: Path) -> Bool {
+  io.stat(path)?.kind != :file
+    or (is_empty_or_picture(path) catch _ { false })
+    or is_standard_stream(path)
+}
+
 fn save_picture(path: Path, weld: Assessment, options: Options) {
   if io.is_same_file(path, options.rules.path())
       or io.is_same_file(path, options.indications.path()) {
     fail Trouble { message: "{path}: the picture would overwrite an input" }
+  }
+
+  if not is_safe_to_write(path) {
+    fail Trouble { message: "{path}: the picture would overwrite a file that isn't a picture" }
   }
 
   picture = Picture(weld)

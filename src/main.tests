@@ -2,8 +2,7 @@
 import file_details
 import sim
 import server/scenarios {
-  CommandResult, check_all_or_nothing, main_host, read_file, read_file_bytes, run_command,
-  write_file,
+  CommandResult, check_all_or_nothing, main_host, read_file, run_command, write_file,
 }
 
 const example_rules: Str = embed "../examples/rules.json"
@@ -131,17 +130,17 @@ test "the picture is saved beside the report, but never over an input" with scen
 
 test "a check that stops leaves an earlier picture alone" with scenarios {
   with_tool(() => {
-    write_file("weld.svg", "old")
+    write_file("weld.svg", "<svg>old")
     write_file("rows.csv", "{header}A,10,5,9,\"\nB,20,5,9,\"\n")
     expect run_command("rules.json rows.csv --svg weld.svg") == broken_cell_on(2)
-    expect read_file("weld.svg") == "old"
+    expect read_file("weld.svg") == "<svg>old"
   })
 }
 
 test "whatever fails, the picture is the old one or the new one" with scenarios {
   with_tool(() => {
     write_file("sound.csv", header)
-    write_file("weld.svg", "old")
+    write_file("weld.svg", "<svg>old")
     check_all_or_nothing("rules.json sound.csv --svg weld.svg")
   })
 }
@@ -1066,7 +1065,7 @@ test "an earlier picture is replaced" with scenarios {
 // How the name after --svg leads to a file.
 type Route = direct | link | link_to_link | hard_link
 
-fn Route.name_for(self, file: Path) -> Text {
+fn Route.name_for(self, file: Path) -> Path {
   main_host().run_function(() => match self {
     :direct => {}
     :link => file_details.make_symlink(file, "out.svg")
@@ -1077,8 +1076,11 @@ fn Route.name_for(self, file: Path) -> Text {
     :hard_link => file_details.make_hard_link(file, "out.svg")
   })
 
-  if self is :direct { "{file}" } else { "out.svg" }
+  if self is :direct { file } else { "out.svg" }
 }
+
+// Unlike `read_file`, this follows links.
+fn contents_at(path: Path) -> List<u8> { main_host().run_function(() => io.read(path)) }
 
 test "a file is replaced only if it's empty or a picture, however it's reached" (rest: List<u8>)
     with scenarios {
@@ -1092,10 +1094,10 @@ test "a file is replaced only if it's empty or a picture, however it's reached" 
     checked = run_command("rules.json weld.csv --svg {name}")
     if contents.is_empty() or contents.first_items(4) == "<svg".bytes {
       expect checked == CommandResult { exit_code: 1, stdout: example_report }
-      expect read_file(name) == example_picture
+      expect contents_at(name) == example_picture.bytes
     } else {
-      expect checked == not_a_picture(name)
-      expect read_file_bytes(name) == contents and read_file_bytes("{file}") == contents
+      expect checked == not_a_picture("{name}")
+      expect contents_at(name) == contents and contents_at(file) == contents
     }
   })
 }
@@ -1106,7 +1108,7 @@ test "a file that can't be read isn't replaced, whatever it holds" with scenario
     write_file("kept.svg", contents)
     name = each(Route.all).name_for("kept.svg")
     main_host().run_function(() => file_details.chmod("kept.svg", 0o200))
-    expect run_command("rules.json weld.csv --svg {name}") == not_a_picture(name)
+    expect run_command("rules.json weld.csv --svg {name}") == not_a_picture("{name}")
     expect read_file("kept.svg") == contents
   })
 }
