@@ -1120,3 +1120,31 @@ test "a link to a name that's free gets the picture" with scenarios {
     expect read_file("new.svg") == example_picture
   })
 }
+
+fn no_rows_follow(line: Int) -> CommandResult {
+  refusal(
+    "rows.csv: line {line}: the header has a number for a name, and no rows follow "
+      + "(put each row on its own line)"
+  )
+}
+
+test "a file on one line stops the check, and no picture is saved" with scenarios {
+  (rows, line) = each(
+    ("{header.trim()},note A,100,300,9,5,crack\n", 1),
+    ("\n{header.trim()},note\u{2028}A,100.5,300.5,9.5,5.5,crack\u{2028}\n,,,\n", 2),
+  )
+
+  with_tool(() => {
+    write_file("rows.csv", rows)
+    expect run_command("rules.json rows.csv --svg weld.svg") == no_rows_follow(line)
+    expect read_file("weld.svg") is none
+  })
+}
+
+test "a file with indications may have numbers for its columns' names" with scenarios {
+  with_tool(() => {
+    write_file("angles.csv", "{header.trim()},45,70\nA,100,20,9,1,12,\n")
+    checked = run_command("rules.json angles.csv")
+    expect checked.exit_code == 0 and checked == check("A,100,20,9,1\n")
+  })
+}
