@@ -1148,3 +1148,73 @@ test "a file with indications may have numbers for its columns' names" with scen
     expect checked.exit_code == 0 and checked == check("A,100,20,9,1\n")
   })
 }
+
+test "rows that are joined to the header never pass, whatever joins them" (
+  count: RowCount,
+  joint: Text,
+) with scenarios {
+  lines = example_weld.lines()[..=count].map(line => "{line},note")
+  between = sim.one_of([" ", "", ",", ";", "\t", `\n`, "\r", "\u{85}", "\u{2028}", joint])
+
+  // If the joint is a real line break, Z gets the weld rejected.
+  text = (lines + ["Z,640,20,18.5,2.8,note"]).join(between)
+  with_tool(() => {
+    write_file("rows.csv", each("", "\n") + text + sim.one_of(["", "\n", "\r\n,,\r\n"]))
+    expect run_command("rules.json rows.csv").exit_code is 1 | 2
+  })
+}
+
+table Name    | text: Str                 | is_number: Bool {
+  whole       | "45"                      | true
+  zero        | "0"                       | true
+  padded      | " 007\t"                  | true
+  quoted      | `"70"`                    | true
+  fine        | "1.23456"                 | true
+  no_whole    | ".5"                      | true
+  no_fraction | "5."                      | true
+  huge        | "99999999999999999999999" | true
+  blank       | ""                        | false
+  point       | "."                       | false
+  two_points  | "1.2.3"                   | false
+  negative    | "-5"                      | false
+  positive    | "+5"                      | false
+  exponent    | "1e2"                     | false
+  spaced      | "4 5"                     | false
+  with_unit   | "45°"                     | false
+  word        | "probe2"                  | false
+}
+
+test "a header is refused just when it has a number for a name and no indications" (
+  names: List<Name>,
+) with scenarios {
+  (before, after) = (names[..names.size / 2], names[names.size / 2..])
+  heading =
+    (before.map(name => name.text) + [header.trim()] + after.map(name => name.text)).join(",")
+  row = each("", "A,10,5,9,1", "A,10,5,,1")
+  body = if row == "" { "" } else { "\n{",".repeat(before.size)}{row}{",".repeat(after.size)}" }
+
+  // A blank first line leaves the file to the plain reader.
+  blank_lines = each(0, 2)
+  with_tool(() => {
+    usual = check(row)
+    ending = sim.one_of(["", "\n", "\r\n", "\n\n , ,\n"])
+    write_file("rows.csv", "\n".repeat(blank_lines) + heading + body + ending)
+    is_refused = row == "" and names.any(name => name.is_number)
+    expect run_command("rules.json rows.csv")
+      == if is_refused { no_rows_follow(blank_lines + 1) } else { usual }
+  })
+}
+
+test "a file's other mistakes are reported before a number in its header" with scenarios {
+  (rows, message) = each(
+    ("id,position,length,45", "line 1: the header has no column called depth"),
+    ("{header.trim()},45,id", "line 1: the header has two columns called id"),
+    ("{header.trim()},45\n,1,1,1,1,1", "line 2: the id is blank"),
+    ("{header.trim()},45\nA", "a row has a different number of cells than the header, on line 2"),
+  )
+
+  with_tool(() => {
+    write_file("rows.csv", rows)
+    expect run_command("rules.json rows.csv") == refusal("rows.csv: {message}")
+  })
+}

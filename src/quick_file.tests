@@ -148,3 +148,9 @@ test "each line is one indication, unless a note's quotes get the file refused" 
     expect found.map(all => all.map(row => row.id)) == expected
   }
 }
+
+test "a number in the header doesn't leave a file with rows to the plain reader" {
+  text = "id,position,length,depth,45\nA,1,5,7,\n\n,,,,\nB,9,5,7,\n\n"
+  expected = plain_rows_in(text) else panic("the file is sound")
+  expect quick_rows_in(text, each(5, 100)) == expected
+}
