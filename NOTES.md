@@ -50,8 +50,9 @@
   and repairs are still given, those for totals too. Unmeasured indications aren't drawn.
 - Only a blank cell is a missing measurement. A cell such as `n/a`, a size of 0, a fourth decimal, a
   flaw outside the wall, a short row, and a blank or repeated id all stop the check, with no verdict.
-- A file with only its header is a weld with no flaws, and passes. An empty file is refused.
-  The last line needs no line break.
+- A file with only its header is a weld with no flaws, and passes, unless a name in it is just a
+  number. Spaces or quotes around one don't matter, and `.5` and `5.` count, but `-5` and `1e2`
+  don't. The file's other mistakes are reported first. An empty file is refused.
 - Column names ignore case and order, and other columns are ignored, even if they share a name. A
   column that's used can't be given twice.
 - Wholly blank rows are skipped, whatever their width, and above the header too.

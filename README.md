@@ -77,6 +77,12 @@ A row is one line. A cell may be in quotes, but a line break inside them stops t
 column. That keeps two ditto marks (`"`) from hiding the rows between them, and it also refuses a
 note of several lines.
 
+If a script joins the rows onto the header's line, they look like more column names. So the check
+stops if a file has no indications, and some name in its header is just a number (digits, with at
+most one decimal point). A file with indications may still have columns named `45` or `70`. **This
+can't catch every joined file,** such as one whose joined rows have no plain number, or one where
+only some rows were joined to the header.
+
 **A file that was cut short can't always be told from a whole one.** One with only its header passes,
 and the last line needs no line break. So check the report's count of indications against your own.
 
@@ -244,8 +250,8 @@ Finding the columns, and choosing the reader for a file, are only tested.
 - Splitting a file into cells in the plain reader, finding the columns, and reading the rules. That
   includes the refusal of a spacing with no number or of a `min_wall` that's too large, and the line
   about a missing `height` column.
-- The ids and sizes that the readers give, the refusal of a repeated id, and the choice between the
-  two readers. The quick one is compared with the plain one.
+- The ids and sizes that the readers give, the refusal of a repeated id or of rows joined to the
+  header, and the choice between the two readers. The quick one is compared with the plain one.
 - Repairs have their margins at each end and their least lengths, and are no longer than the rules
   ask.
 - All that's printed or drawn: the reasons' figures, the ids in each group and their order, the

@@ -24,6 +24,8 @@ pub data Indications {
 
 pub spec fn Indications.flaws(self) -> [Packed] { @measured.map(each => each.flaw) }
 
+pub fn Indications.is_empty(self) -> Bool { @measured.is_empty() and @unmeasured.is_empty() }
+
 pub fn Indications.add(edit self, name: Str, measurement: Measurement) {
   claim @unmeasured.size == old @unmeasured.size + Int(measurement is :missing(_))
   claim @measured.size == old @measured.size + Int(measurement is :complete(_))
@@ -266,6 +268,7 @@ spec fn is_incomplete(row: [Text], columns: Columns) -> Bool {
     }
 }
 
+// Reads a header and the rows below it, which may be only some of a file's.
 pub fn read(text: Str, pipe: Pipe) -> Indications {
   // If the csv library gives a row with a blank measurement, the weld has an unmeasured indication.
   claim if succeeds and result.unmeasured.is_empty() {
@@ -326,4 +329,30 @@ pub fn read(text: Str, pipe: Pipe) -> Indications {
   }
 
   indications
+}
+
+fn is_number(name: Str) -> Bool {
+  name.bytes.any(byte => byte.is_digit())
+    and name.bytes.all(byte => byte.is_digit() or byte == '.')
+    and name.count(".") <= 1
+}
+
+// For a file with no indications. If its rows were joined onto the header's line, their sizes have
+// become the names of ignored columns, and it mustn't pass as a weld with no flaws.
+pub fn check_lone_header(text: Str) {
+  var reader = csv.reader(text, ',')
+  _ = read_header(edit reader)
+  if reader.row.any(name => is_number(name.trim())) {
+    fail InvalidLine {
+      line: reader.line,
+      problem: "the header has a number for a name, and no rows follow "
+        + "(put each row on its own line)",
+    }
+  }
+}
+
+pub fn read_file(text: Str, pipe: Pipe) -> Indications {
+  all = read(text, pipe)
+  if all.is_empty() { check_lone_header(text) }
+  all
 }

@@ -68,7 +68,7 @@ fn read_indications(path: Path, rules: Project) -> Indications {
   if (read_quickly(path, rules) catch _ { none }) is some(all) { return all }
 
   text = io.read_text(path)
-  indications.read(text, rules.pipe) catch e {
+  indications.read_file(text, rules.pipe) catch e {
     message = match e {
       csv.ParseError(broken) => "{path}: {broken}"
       indications.InvalidLine(invalid) => "{path}: line {invalid.line}: {invalid.problem}"

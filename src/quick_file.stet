@@ -133,8 +133,8 @@ spec fn is_start_of(contents: [u8], text: [u8], end: Int) -> Bool {
     }
 }
 
-// Returns what `indications.read` would, in any order, or none to leave the file to that. It does
-// so for any file that's wrong, and for a few that aren't, such as one with a very long line.
+// Returns what `indications.read_file` would, in any order, or none to leave the file to that. It
+// does so for any file that's wrong, and for a few that aren't, such as one with a very long line.
 pub fn read(edit file: Source, pipe: Pipe, piece_size: Size = 32_768) -> Indications? {
   require 0 < piece_size <= 1 << 20
 
@@ -183,6 +183,10 @@ pub fn read(edit file: Source, pipe: Pipe, piece_size: Size = 32_768) -> Indicat
   proof reading.reading_more(done, found_in(all), lines.text, found_by(current), header, pipe)
   gather(edit all, current)
   all.lacks_heights = header.columns.height is none
+
+  if all.is_empty() {
+    indications.check_lone_header(header.line) catch _ { return none }
+  }
 
   if repeats.may_repeat(all) { none } else { all }
 }
