@@ -1218,3 +1218,17 @@ test "a file's other mistakes are reported before a number in its header" with s
     expect run_command("rules.json rows.csv") == refusal("rows.csv: {message}")
   })
 }
+
+test "a null for the surface's limits stops the check, but they may be left out" with scenarios {
+  (start, some(rest)) = example_rules.cut_text(",\n    \"surface\"") else panic("there's a surface")
+  (_, some(end)) = rest.cut_text("\n    }") else panic("the surface ends")
+  with_tool(() => {
+    expect check("A,10,20,18.5,2.8\n").exit_code == 1
+    write_file("rules.json", start + end)
+    expect check("A,10,20,18.5,2.8\n").exit_code == 0
+    write_file("rules.json", "{start}, \"surface\": null{end}")
+    expect run_command("rules.json rows.csv --svg weld.svg")
+      == refusal(`rules.json: "acceptance.surface": is null`)
+    expect read_file("weld.svg") is none
+  })
+}
