@@ -117,3 +117,34 @@ test "the depth margin and the least wall may be in quotes, like the margin" {
   text = example.replace(`"margin": 25`, `"margin": "25", "depth_margin": "2", "min_wall": "3"`)
   expect read(text).repair == Repair { ..read(example).repair, depth_margin: 2, min_wall: 3 }
 }
+
+// The steps to each value inside a tree, and its path as a message gives it.
+data Place { steps: List<Text> = [], path: Text = "" }
+
+fn places_in(tree: json.Tree, from: Place = Place {}) -> List<Place> {
+  var found = List<Place>()
+  match tree {
+    :object(fields) => for at, name in fields.names {
+      place = Place { steps: from.steps + [name], path: "{from.path}.{name}".trim_prefix(".") }
+      found.append([place] + places_in(fields.values[at], place))
+    }
+    :list(items) => for at, item in items {
+      place = Place { steps: from.steps + ["{at}"], path: "{from.path}[{at}]" }
+      found.append([place] + places_in(item, place))
+    }
+    else => {}
+  }
+
+  found
+}
+
+test "a null is refused wherever it is in the rules" {
+  // Writing the rules out again adds each member that has a default.
+  stated = read(with_total(`"length": 100, "within": 300`, is_surface: each(false, true)))
+  var tree = json.parse(json.encode(stated)).tree()
+  expect read(tree.json()) == stated
+
+  place = each(places_in(tree))
+  expect tree.put_at(place.steps.map(step => step[..]), :null)
+  expect read(tree.json()) fails json.Error { path, .. } and path == place.path
+}
