@@ -31,7 +31,7 @@
 - `depth` runs from the outer surface to the flaw's deepest point.
 - No standard is built in. A project gives spacings, tables of heights and lengths, and any totals.
   There is no rule by type of flaw, and a rules file that asks for one is refused.
-- A total's `length` and `within` may be of any size, and a `null` in a total stops the check.
+- A total's `length` and `within` may be of any size.
 - A group that fails by its own size gets no reason from a total, even in a stretch that's over one.
 - Rule 5 is about the flaw that grows or merges. A shorter neighbour that a total had rejected may
   then be accepted, since the longer one is cut out first. The weld is still rejected.

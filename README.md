@@ -88,7 +88,7 @@ and the last line needs no line break. So check the report's count of indication
 
 ## The rules
 A JSON file, like [examples/rules.json](examples/rules.json). That one's numbers are made up, and
-aren't any standard's.
+aren't any standard's. A `null` anywhere stops the check, so leave out what doesn't apply.
 
 - `pipe` has the `circumference` and the `wall`, each up to 1,000,000 mm.
 - `spacing` says when two flaws interact: their gap has to be within `around` along the weld, and

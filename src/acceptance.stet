@@ -1,4 +1,5 @@
 // Whether a flaw may stay in the weld, and if not, why.
+import json { Json }
 import ./flaw { Flaw, Packed, Pipe }
 import ./totals { Cap, Total }
 import ./units { Distance, Extent }
@@ -11,6 +12,8 @@ pub data Surface { ligament: Distance, limits: List<Limit>, totals: List<Total> 
 
 // `limits` apply to every flaw, so that reaching a surface can't excuse one.
 pub data Acceptance { limits: List<Limit>, surface: Surface?, totals: List<Total> = [] }
+
+pub Acceptance is Json { null_is_none = false }
 
 // All the totals, in the order that they're named.
 pub spec fn Acceptance.stated_caps(self, pipe: Pipe) -> [Cap] {
