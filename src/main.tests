@@ -1003,12 +1003,13 @@ test "a min_wall that isn't less than the wall stops the check, even with no fla
   })
 }
 
-test "a group that reaches into min_wall is still cut out whole" with scenarios {
+test "a group that reaches into min_wall is still cut out whole, and flagged" with scenarios {
   with_tool(() => {
     write_file("rules.json", rules_with_depths(`"depth_margin": 2, "min_wall": 3`))
     expect run_command("rules.json weld.csv") == CommandResult {
       exit_code: 1,
-      stdout: example_report.replace("136   10.5  G7", "136   12.5  G7"),
+      stdout: example_report.replace("136   10.5  G7", "136   12.5  G7")
+        + "R1 leaves 0.6 of wall, but min_wall is 3.\n",
     }
 
     expect example_report.contains("277   18.5  G2, G3")
@@ -1034,6 +1035,7 @@ test "the picture shades each stretch to its cut's depth, and gives that in its 
     expect read_file("weld.svg")
       == example_picture
         .replace(`height="131.9"`, `height="202.3"`)
+        .replace("18.5 deep<", "18.5 deep. R1 leaves 0.6 of wall, but min_wall is 3.<")
         .replace("R2: 1845 to 65, 10.5 deep", "R2: 1845 to 65, 16.1 deep")
     expect example_picture.count(`height="131.9"`) == 2 and example_picture.count("10.5 deep") == 2
   })
@@ -1230,5 +1232,52 @@ test "a null for the surface's limits stops the check, but they may be left out"
     expect run_command("rules.json rows.csv --svg weld.svg")
       == refusal(`rules.json: "acceptance.surface": is null`)
     expect read_file("weld.svg") is none
+  })
+}
+
+test "each repair that leaves less than min_wall is flagged, to the micrometre" with scenarios {
+  with_tool(() => {
+    write_file("rules.json", rules_with_depths(`"depth_margin": 2, "min_wall": 3`))
+    checked = check("A,100,90,16.1,3\nroot,640,60,19.1,2\nB,1200,90,16.101,3\nC,1600,20,18.5,1\n")
+    expect checked.exit_code == 1
+    expect checked.stdout == """
+      REJECT: 3 groups are outside the limits
+      4 indications in 4 groups. Circumference 1916, wall 19.1. All sizes are in mm.
+
+             0                 479               958               1437           1916
+      outer +------------------------------------------------------------------------+
+            |                                                                        |
+            |                                                                        |
+            |                                                                        |
+            |                                                                        |
+            |                                                                        |
+            |   #####                                     ####                       |
+            |   #####                                     ####                       |
+            |                        ###                                 o           |
+      inner +------------------------------------------------------------------------+
+                G1                   G2                   G3
+      repair   =======              =====                ======
+             # rejected   o within the limits   = to repair
+
+      Group  From    To  Length   Depth  Height  Result    Indications
+      G1      100   190      90    16.1       3  REJECTED  A
+      G2      640   700      60    19.1       2  REJECTED  root
+      G3     1200  1290      90  16.101       3  REJECTED  B
+      G4     1600  1620      20    18.5       1  accepted  C
+
+      Reasons for rejection
+      G1: 90 long, but a flaw 3 high may be at most 75 long
+      G2: 60 long, but a flaw 2 high to the surface may be at most 50 long
+      G3: 90 long, but a flaw 3 high may be at most 75 long
+
+      Repair  From    To  Length   Depth  Groups
+      R1        75   215     140    16.1  G1
+      R2       615   725     110    19.1  G2
+      R3      1175  1315     140  16.101  G3
+      Repair 390 of 1916 in all.
+      R2 leaves 0 of wall, but min_wall is 3.
+      R3 leaves 2.999 of wall, but min_wall is 3.
+
+      """
   })
 }
