@@ -4,6 +4,7 @@ import sim
 import server/scenarios {
   CommandResult, check_all_or_nothing, main_host, read_file, run_command, write_file,
 }
+import ./units { Mm, shown }
 
 const example_rules: Str = embed "../examples/rules.json"
 const example_weld: Str = embed "../examples/weld.csv"
@@ -1279,5 +1280,49 @@ test "each repair that leaves less than min_wall is flagged, to the micrometre" 
       R3 leaves 2.999 of wall, but min_wall is 3.
 
       """
+  })
+}
+
+type UnderWall = Int where 0 <= it < 19_100
+
+test "the report and the picture flag just the repairs whose Depth leaves less than min_wall" (
+  least: UnderWall,
+  margin: UnderWall,
+  count: RowCount,
+) with scenarios {
+  (wall, min_wall) = (Mm(19.1), Mm.units(least))
+  var rows = ""
+  for id in 0..count {
+    near_limit = 19_100 - least + Sim.below(3) - 1
+    depth = sim.one_of([near_limit.clamp(1, 19_100), 19_100, 1 + Sim.below(19_100)])
+    rows.add("{id},{Sim.below(1916)},{sim.one_of([5, 151])},{Mm.units(depth)},0.001\n")
+  }
+
+  with_tool(() => {
+    write_file(
+      "rules.json",
+      rules_with_depths("\"depth_margin\": {Mm.units(margin)}, \"min_wall\": {min_wall}"),
+    )
+    write_file("rows.csv", "{header}{rows}")
+    checked = run_command("rules.json rows.csv --svg weld.svg")
+    picture = read_file("weld.svg") else panic("the picture was saved")
+    (table, ending) = checked.stdout.cut_text(" in all.\n")
+
+    var warnings = ""
+    for line in table.lines().filter(line => line.get(0) == 'R' and line[1].is_digit()) {
+      [name, from, to, _, depth, ..] = line.words().list() else panic("a repair has six cells")
+      left = wall - (Mm.read(depth) else panic("a depth is a number"))
+      var tip = "<title>{name}: {from} to {to}, {depth} deep"
+      if left < min_wall {
+        warning = "{name} leaves {shown(left)} of wall, but min_wall is {shown(min_wall)}."
+        warnings.add("{warning}\n")
+        tip.add(". {warning}")
+      }
+
+      // A repair across the datum has two shapes.
+      expect picture.count("{tip}<") == picture.count("<title>{name}: ") > 0
+    }
+
+    expect (ending else "") == warnings and not table.contains("min_wall")
   })
 }
