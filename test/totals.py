@@ -18,10 +18,10 @@ LAP = 31_416_000  # All sizes are in micrometres.
 TOTALS = {"T1": (300_000, 100_000), "T2": (LAP, LAP * 12 // 100)}  # the stretch and the limit
 
 
-def check(rows, **changes):
+def check(rows, by_size=make_load.RULES["acceptance"]):
     """Returns the exit code and the report. A search that's quadratic would run out of time."""
     totals = [{"length": 100, "within": 300}, {"percent": 12}]
-    acceptance = {**make_load.RULES["acceptance"], "totals": totals, **changes}
+    acceptance = {**by_size, "totals": totals}
     pathlib.Path("rules.json").write_text(json.dumps({**make_load.RULES, "acceptance": acceptance}))
     pathlib.Path("weld.csv").write_text("\n".join(["id,position,length,depth,height", *rows]))
     command = [os.environ["PROGRAM"], "rules.json", "weld.csv", "--svg", "weld.svg"]
@@ -90,8 +90,8 @@ for own in rng.sample(sorted(rejected - too_large), 3) + rng.sample(sorted(arcs.
 assert check(row for row in rows if row.split(",")[0] not in cut_out)[0] == 0, "one round should be enough"
 
 # Equal groups in order around the pipe, and long ones above one another, each of its own length.
-any_size = {"limits": [{"height": 100, "length": 31_416}], "surface": None}
-code, report = check((f"{i},{i * 0.3:.1f},0.2,{5 + i % 9},0.1" for i in range(100_000)), **any_size)
+any_size = {"limits": [{"height": 100, "length": 31_416}]}
+code, report = check((f"{i},{i * 0.3:.1f},0.2,{5 + i % 9},0.1" for i in range(100_000)), any_size)
 assert report.startswith("REJECT: 100,000 groups")
-code, report = check((f"{i},0,{(i + 1) / 100},{(i + 1) / 500},0.001" for i in range(50_000)), **any_size)
+code, report = check((f"{i},0,{(i + 1) / 100},{(i + 1) / 500},0.001" for i in range(50_000)), any_size)
 assert report.startswith("REJECT: 40,000 groups")
