@@ -1,11 +1,7 @@
 # Notes
 
 ## Open questions about the spec
-- **What should happen when a rejected group itself reaches into `min_wall`?** The ticket says that a
-  cut stops at `min_wall`, but that would leave part of the flaw in the weld, against rule 6. So the
-  cut goes to the group's deepest point and no further, and leaves less wall than `min_wall`. With a
-  wall of 19.1 and a `min_wall` of 3, a group 18.5 deep is cut to 18.5, and not to 16.1. Only the
-  Depth shows this. Should the report flag such a repair, since its first pass may burn through?
+None.
 
 ## Rules that must always hold
 1. Every indication belongs to exactly one final group, whose box encloses it.
@@ -26,6 +22,7 @@
     repair starts and ends.
 12. No cut is deeper than the wall.
 13. Saving a picture never destroys a file that isn't a picture.
+14. A repair is flagged exactly when it leaves less than `min_wall`.
 
 ## Other rules
 - `depth` runs from the outer surface to the flaw's deepest point.

@@ -116,8 +116,10 @@ With those rules and a wall of 19.1, a group 9 deep is cut to 11, and one 15 dee
 of repairs and the picture give the cut's depth, and the table of groups keeps each group's own.
 
 **A rejected group is always cut out whole, even if that leaves less than `min_wall`.** One that's
-18.5 deep is cut to 18.5, with no margin, and leaves only 0.6. The report gives no warning of this,
-so look for a repair whose Depth is more than the wall less `min_wall`, which is 16.1 here.
+18.5 deep is cut to 18.5, with no margin. Each such repair gets a line at the end of the report,
+which the picture adds to its tip. One that leaves exactly `min_wall` gets none.
+
+    R1 leaves 0.6 of wall, but min_wall is 3.
 
 ## Totals
 Flaws that are each acceptable can still be too many. A total caps the flawed length in every
@@ -213,6 +215,8 @@ doesn't stop with a panic. Two limits apply to the groups, the verdict and the r
   allows. No cut goes more than `depth_margin` below its deepest rejected group.
 - A cut leaves less than `min_wall` only if a rejected group goes that deep. It then ends at that
   group's deepest point.
+- A repair has a warning exactly when it leaves less than `min_wall`. Its words, and that it reaches
+  the report and the picture, are only tested.
 - No cut is deeper than the wall.
 - `depth_margin` and `min_wall` don't change the groups, which of them are rejected, the verdict, the
   figures behind the reasons, or where a repair starts and ends (src/invariance.stet).

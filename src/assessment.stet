@@ -12,6 +12,7 @@ import ./project { Project }
 import ./rejection
 import ./repair { Repair, Stretch }
 import ./totals { Tally }
+import ./units { Distance }
 
 // The groups, each one's members and the unmeasured indications are in an order that doesn't depend
 // on the input's: around the pipe, or else by id.
@@ -27,6 +28,7 @@ pub data Assessment {
   is_rejected: List<Bool>,  // for each group
   rejected: List<Size>,     // the numbers of those groups
   stretches: List<Stretch>,
+  min_wall: Distance,
 }
 
 pub table Verdict | exit_code: u8 {
@@ -50,6 +52,11 @@ pub fn Assessment.reasons(self, number: Size) -> List<Reason> {
 pub fn Assessment.verdict(self) -> Verdict {
   if not @rejected.is_empty() { return :reject }
   if @unmeasured.is_empty() { :pass } else { :incomplete }
+}
+
+// Says whether the welder has to be warned that a cut leaves too little wall.
+pub fn Assessment.is_flagged(self, stretch: Stretch) -> Bool {
+  stretch.depth > @pipe.wall - @min_wall
 }
 
 // Says whether a group lists an indication.
@@ -220,6 +227,11 @@ pub fn assess(take all: Indications, rules: Project) -> Assessment {
   // No cut is deeper than the wall.
   claim every stretch in result.stretches { stretch.depth <= rules.pipe.wall }
 
+  // A cut is flagged exactly when it leaves less than `min_wall`.
+  claim every stretch in result.stretches {
+    result.is_flagged(stretch) == (rules.pipe.wall - stretch.depth < rules.repair.min_wall)
+  }
+
   // An indication that would be rejected by itself can't get lost in a group.
   claim every each in old all.measured {
     if not rules.acceptance.accepts(each.flaw.unpacked(), rules.pipe) {
@@ -279,5 +291,6 @@ pub fn assess(take all: Indications, rules: Project) -> Assessment {
     is_rejected,
     rejected,
     stretches,
+    min_wall: repair.min_wall,
   }
 }

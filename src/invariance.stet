@@ -45,13 +45,13 @@ pub proof fn the_order_of_the_rows_does_not_matter(a: Indications, b: Indication
   }
 }
 
-// `depth_margin` and `min_wall` change only the repairs' depths. A reason comes from a group's box,
-// the pipe, the acceptance rules and the tallies.
+// `depth_margin` and `min_wall` change only the repairs' depths and flags. A reason comes from a
+// group's box, the pipe, the acceptance rules and the tallies.
 pub proof fn the_depths_of_cuts_change_nothing_else(all: Indications, a: Project, b: Project) {
   require b == Project { ..a, repair: b.repair }, a.repair.differs_only_in_depth(b.repair)
 
   claim if assess(all, a) returns first and assess(all, b) returns second {
-    first == Assessment { ..second, stretches: first.stretches }
+    first == Assessment { ..second, stretches: first.stretches, min_wall: first.min_wall }
       and first.stretches.map(each => each.arc) == second.stretches.map(each => each.arc)
   }
 }

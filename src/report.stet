@@ -116,6 +116,15 @@ fn stretch_of(rejected: Arc, weld: Assessment) -> Size {
   if started > 0 { started - 1 } else { weld.stretches.size - 1 }
 }
 
+pub fn wall_warning(weld: Assessment, index: Size) -> Text? {
+  claim (result is not none) == weld.is_flagged(weld.stretches[index])
+
+  stretch = weld.stretches[index]
+  if not weld.is_flagged(stretch) { return none }
+  left = weld.pipe.wall - stretch.depth
+  "{stretch_name(index)} leaves {shown(left)} of wall, but min_wall is {shown(weld.min_wall)}."
+}
+
 fn repair_table(weld: Assessment) -> Text {
   var groups_in = List.filled(weld.stretches.size, List<Text>())
   for index in weld.rejected {
@@ -131,8 +140,13 @@ fn repair_table(weld: Assessment) -> Text {
   }
 
   total = weld.stretches.sum(stretch => stretch.arc.length)
-  unicode.format_table(rows, [:left, :right, :right, :right, :right])
+  var lines = unicode.format_table(rows, [:left, :right, :right, :right, :right])
     + "Repair {shown(total)} of {shown(weld.pipe.circumference)} in all.\n"
+  for index in 0..weld.stretches.size {
+    if wall_warning(weld, index) is some(warning) { lines.add("{warning}\n") }
+  }
+
+  lines
 }
 
 fn opening(weld: Assessment, groups: GroupTable) -> Text {

@@ -89,13 +89,9 @@ pub fn add_repairs(edit out: List<u8>, weld: Assessment) {
   for index, stretch in weld.stretches {
     span = "{shown(stretch.arc.start)} to {shown(stretch.arc.end(weld.pipe.circumference))}"
     cut = Flaw { arc: stretch.arc, top: 0, bottom: stretch.depth }
-    add_box(
-      edit out,
-      cut,
-      weld.pipe,
-      :repair,
-      "{stretch_name(index)}: {span}, {shown(stretch.depth)} deep",
-    )
+    var tip = "{stretch_name(index)}: {span}, {shown(stretch.depth)} deep"
+    if report.wall_warning(weld, index) is some(warning) { tip.add(". {warning}") }
+    add_box(edit out, cut, weld.pipe, :repair, tip)
   }
 }
 
