@@ -163,8 +163,9 @@ pub fn any_assessment(seed: u64, count: Int, size: PipeSize) -> Assessment {
     totals: any_totals(edit rng, 2, size.circumference),
   }
 
+  repair = Repair { min_wall: Mm.units(rng.below(size.wall) * rng.below(2)) }
   assessment.assess(
     Indications { ..gathered(rows), lacks_heights: rng.below(2) == 0 },
-    Project { pipe: weld.pipe, spacing: weld.spacings, acceptance, repair: Repair {} },
+    Project { pipe: weld.pipe, spacing: weld.spacings, acceptance, repair },
   )
 }

@@ -33,7 +33,15 @@ fn repairs(weld: Assessment, edit labels: Labels) -> List<Html> {
     name = stretch_name(index)
     span = "{shown(stretch.arc.start)} to {shown(stretch.arc.end(weld.pipe.circumference))}"
     cut = Flaw { arc: stretch.arc, top: 0, bottom: stretch.depth }
-    drawn.append(boxes(cut, weld.pipe, :repair, "{name}: {span}, {shown(stretch.depth)} deep"))
+    left = weld.pipe.wall - stretch.depth
+    warning: Text = if left < weld.min_wall {
+      ". {name} leaves {shown(left)} of wall, but min_wall is {shown(weld.min_wall)}."
+    } else {
+      ""
+    }
+
+    tip = "{name}: {span}, {shown(stretch.depth)} deep{warning}"
+    drawn.append(boxes(cut, weld.pipe, :repair, tip))
     for piece in stretch.arc.unrolled(weld.pipe.circumference) {
       middle = (x_of(piece.start, weld.pipe) + x_of(piece.start + piece.length, weld.pipe)) / 2.0
       labels.add(middle, wall_top + 16.0, name, :middle, :repair)
