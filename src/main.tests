@@ -1326,3 +1326,12 @@ test "the report and the picture flag just the repairs whose Depth leaves less t
     expect (ending else "") == warnings and not table.contains("min_wall")
   })
 }
+
+test "the picture names a shallow rejected group, and its repair" with scenarios {
+  with_tool(() => {
+    write_file("rows.csv", "{header}C,600,60,1,1\n")
+    expect run_command("rules.json rows.csv --svg weld.svg").exit_code == 1
+    picture = read_file("weld.svg") else panic("the picture was saved")
+    expect picture.contains(">R1</text>") and picture.contains(">G1</text>")
+  })
+}
