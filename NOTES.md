@@ -66,5 +66,7 @@ None.
   accepted groups, which it doesn't list.
 - A `min_wall` that isn't less than the wall stops the check, even for a weld with no flaws. A
   `depth_margin` may be more than the wall.
+- In the picture, an accepted group's name is left out if it would start too near another name, or
+  run into a rejected group's, even one that has moved. A name at the right edge moves left to fit.
 - `--svg` refuses to overwrite an input, with a message of its own. `/dev/stderr`, and any link to
   where standard output or error goes, is written as a stream, as `/dev/stdout` is.

@@ -51,6 +51,10 @@ Repair 413 of 1916 in all.
 code is 0 if the weld passes, 1 if it's rejected, 3 if nothing is rejected but measurements are
 missing, and 2 if it couldn't be checked.
 
+The picture names each group just below it, or a little lower if a repair's name is there. Where
+names would overlap, repairs come first and then rejected groups, so a rejected group's name is left
+out only if another rejected group's is in the way. Each shape's tip still gives its name.
+
 `--svg` replaces a file only if it's empty or begins with `<svg`, and that goes for one that's
 reached through a link too. Any other file, or one that can't be read, is left untouched, and the
 check stops. Pipes, devices and `/dev/stdout` are just written to.
@@ -261,6 +265,7 @@ Finding the columns, and choosing the reader for a file, are only tested.
 - All that's printed or drawn: the reasons' figures, the ids in each group and their order, the
   tables of totals and repairs, both drawings, and the exit codes other than 0.
   The table of groups, the totals' figures and both drawings are compared with plain versions.
+  The picture's names are checked for overlaps by their places, at 9 pixels for each character.
 - That the picture is saved whole, and never over an input or a file that can't be read.
 - The built program, with its real vector instructions and threads. test/plain_check.py compares it
   with a separate plain check. test/whole_run.py follows 20,000 indications from file to report,

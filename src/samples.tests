@@ -169,3 +169,28 @@ pub fn any_assessment(seed: u64, count: Int, size: PipeSize) -> Assessment {
     Project { pipe: weld.pipe, spacing: weld.spacings, acceptance, repair },
   )
 }
+
+// Small flaws near the outer surface, in a short stretch that may end at the picture's edge. About
+// half are rejected.
+pub fn shallow_crowd(seed: u64, count: Int) -> Assessment {
+  // These only use up the shorter names.
+  var flaws =
+    List.filled_by([0, 5, 95, 995][Int(seed % 4)], i => flaw_at(Mm.units(2 * i), 0.001, 19, 19.01))
+
+  var rng = random.new(seed)
+  (span, deepest) = (1 + rng.below(200_000), 1 + rng.below(4000))
+  from = [0, 500_000, 1_000_000 - span][rng.below(3)]
+  for _ in 0..count {
+    top = rng.below(deepest)
+    flaws.push(
+      flaw_at(
+        Mm.units(from + rng.below(span)),
+        Mm.units(1 + rng.below([100, 50_000][rng.below(2)])),
+        Mm.units(top),
+        Mm.units(top + 1 + rng.below(100)),
+      )
+    )
+  }
+
+  assessed_alone(flaws, tallest: 0.05)
+}

@@ -4,6 +4,8 @@ import markup
 import ./flaw { Microns, Pipe }
 import ./units { Mm }
 
+pub const picture_width = 1200.0
+
 // The wall's place in the picture, in pixels.
 pub const wall_left = 80.0
 pub const wall_top = 100.0

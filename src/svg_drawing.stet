@@ -6,8 +6,8 @@ import ./pages { Paged }
 import ./report
 import ./svg_boxes
 import ./svg_canvas {
-  Paint, ink, pixels, rectangle, text, wall_bottom, wall_height, wall_left, wall_top, wall_width,
-  x_of, y_of,
+  Paint, ink, picture_width, pixels, rectangle, text, wall_bottom, wall_height, wall_left, wall_top,
+  wall_width, x_of, y_of,
 }
 import ./svg_labels
 import ./units { Extent, Mm, shown }
@@ -50,8 +50,8 @@ fn key(x: F64, paint: Paint, meaning: Str) -> Html {
 fn opening(weld: Assessment) -> Html {
   notice: Html = if weld.lacks_heights { text(wall_left, 74.0, report.no_heights) } else { "" }
   """
-    <svg xmlns="http://www.w3.org/2000/svg" viewBox="0 0 1200 410" font-family="sans-serif" font-size="13">
-    <rect width="1200" height="410" fill="white"/>
+    <svg xmlns="http://www.w3.org/2000/svg" viewBox="0 0 {picture_width} 410" font-family="sans-serif" font-size="13">
+    <rect width="{picture_width}" height="410" fill="white"/>
     <g font-size="20" font-weight="bold">{text(wall_left, 34.0, report.headline(weld))}</g>
     {text(wall_left, 56.0, report.summary(weld))}{notice}
     <rect x="{wall_left}" y="{wall_top}" width="{wall_width}" height="{wall_height}" fill="#f1f3f5" stroke="{ink}"/>

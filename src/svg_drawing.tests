@@ -1,7 +1,7 @@
 import sim
 import ./assessment { group_name, stretch_name }
 import ./flaw { Flaw }
-import ./samples { PipeSize, any_assessment, assessed_alone, flaw_at }
+import ./samples { PipeSize, any_assessment, assessed_alone, flaw_at, shallow_crowd }
 import ./svg_canvas { Anchor, least_pixels }
 
 // The plain version makes every shape as Html, and the whole picture at once.
@@ -17,14 +17,40 @@ fn boxes(area: Flaw, pipe: Pipe, paint: Paint, tip: Str) -> List<Html> {
   })
 }
 
-// Names that would overlap an earlier one are left out. Their shapes' tips still give them.
-type Labels { places: List<(F64, F64)> = [], drawn: List<Html> = [] }
+// A name is 9 pixels wide for each character, and 14 high.
+data Label { x: F64, y: F64, name: Text, anchor: Anchor, paint: Paint }
 
-fn Labels.add(edit self, x: F64, y: F64, name: Str, anchor: Anchor, paint: Paint) {
-  room = 9.0 * F64(name.size)
-  if @places.any(place => (place.0 - x).abs() < room and (place.1 - y).abs() < 14.0) { return }
-  @places.push((x, y))
-  @drawn.push(text(x, y, name, anchor, paint.outline))
+fn Label.width(self) -> F64 { 9.0 * F64(@name.size) }
+
+fn Label.left(self) -> F64 {
+  if @anchor is :middle { @x - @width() / 2.0 } else { @x }
+}
+
+type Labels { placed: List<Label> = [], lowered: List<Label> = [] }
+
+fn Labels.add(edit self, label: Label) {
+  level = @placed.filter(other => (other.y - label.y).abs() < 14.0)
+  is_crowded = level.any(other => (other.x - label.x).abs() < label.width())
+  if is_crowded and label.paint != :rejected_group { return }
+  if @is_clear(label) {
+    @placed.push(label)
+  } else if label.y < 130.0 {
+    @lowered.push(Label { ..label, y: 130.0 })
+  }
+}
+
+fn Labels.is_clear(self, label: Label) -> Bool {
+  @placed.all(
+    other => (other.y - label.y).abs() >= 14.0
+      or other.left() + other.width() <= label.left()
+      or label.left() + label.width() <= other.left()
+  )
+}
+
+fn Labels.add_lowered(edit self) {
+  for label in replace(edit @lowered, []) {
+    if @is_clear(label) { @placed.push(label) }
+  }
 }
 
 fn repairs(weld: Assessment, edit labels: Labels) -> List<Html> {
@@ -44,7 +70,7 @@ fn repairs(weld: Assessment, edit labels: Labels) -> List<Html> {
     drawn.append(boxes(cut, weld.pipe, :repair, tip))
     for piece in stretch.arc.unrolled(weld.pipe.circumference) {
       middle = (x_of(piece.start, weld.pipe) + x_of(piece.start + piece.length, weld.pipe)) / 2.0
-      labels.add(middle, wall_top + 16.0, name, :middle, :repair)
+      labels.add(Label { x: middle, y: wall_top + 16.0, name, anchor: :middle, paint: :repair })
     }
   }
 
@@ -73,8 +99,9 @@ fn group(index: Size, weld: Assessment, edit labels: Labels) -> List<Html> {
     drawn.append(boxes(member.flaw.unpacked(), pipe, inner, tip))
   }
 
-  below = y_of(box.bottom, pipe) + 15.0
-  labels.add(x_of(box.arc.start, pipe), below, group_name(index), :start, outer)
+  name = group_name(index)
+  x = min(x_of(box.arc.start, pipe), 1200.0 - 9.0 * F64(name.size))
+  labels.add(Label { x, y: y_of(box.bottom, pipe) + 15.0, name, anchor: :start, paint: outer })
   drawn
 }
 
@@ -85,9 +112,14 @@ fn plain_draw(weld: Assessment) -> Text {
   // Rejected groups get the first choice of labels, and are painted over the others.
   var rejected = List<Html>()
   for index in weld.rejected { rejected.append(group(index, weld, edit labels)) }
+  labels.add_lowered()
   for index, is_rejected in weld.is_rejected {
     if not is_rejected { shapes.append(group(index, weld, edit labels)) }
   }
+
+  labels.add_lowered()
+  names =
+    labels.placed.map(each => text(each.x, each.y, each.name, each.anchor, each.paint.outline))
 
   var summary: List<Html> = [text(wall_left, 56.0, report.summary(weld))]
   if weld.lacks_heights { summary.push(text(wall_left, 74.0, report.no_heights)) }
@@ -99,7 +131,7 @@ fn plain_draw(weld: Assessment) -> Text {
     {summary}
     <rect x="{wall_left}" y="{wall_top}" width="{wall_width}" height="{wall_height}" fill="#f1f3f5" stroke="{ink}"/>
     {text(12.0, wall_top + 4.0, "outer")}{text(12.0, wall_bottom + 4.0, "inner")}
-    {grid(weld.pipe)}{shapes}{rejected}{labels.drawn}
+    {grid(weld.pipe)}{shapes}{rejected}{names}
     {key(wall_left, :indication, "Indication")}
     {key(wall_left + 140.0, :group, "Group within the limits")}
     {key(wall_left + 360.0, :rejected_group, "Rejected group")}
@@ -122,6 +154,11 @@ type Count = Int where 0 <= it <= 60
 test "the picture is the plain version's" (seed: u64, count: Count, size: PipeSize) {
   weld = any_assessment(seed, count, size)
   expect draw(weld, sim.one_of([1, 3, 512])) == plain_draw(weld)
+}
+
+test "and so it is where shallow flaws crowd" (seed: u64, count: Count) {
+  weld = shallow_crowd(seed, count)
+  expect draw(weld) == plain_draw(weld)
 }
 
 test "a box across the datum is drawn to scale at both edges" {

@@ -1,8 +1,6 @@
 // These tests read the names back from the whole picture, and check what a reader needs of them.
-import random
-import ./flaw { Flaw }
 import ./pages
-import ./samples { PipeSize, any_assessment, assessed_alone, flaw_at }
+import ./samples { PipeSize, any_assessment, assessed_alone, flaw_at, shallow_crowd }
 import ./svg_drawing { Picture }
 import ./units { Mm }
 
@@ -95,28 +93,8 @@ test "on any weld, names are clear and by their shapes, and rejected groups have
   check_names(any_assessment(seed, count, size))
 }
 
-// Small flaws near the outer surface, in a short stretch that may end at the picture's edge. Those
-// over 0.05 high are rejected.
-fn crowd(seed: u64, count: Int) -> List<Flaw> {
-  var rng = random.new(seed)
-  (span, deepest) = (1 + rng.below(200_000), 1 + rng.below(4000))
-  from = [0, 500_000, 1_000_000 - span][rng.below(3)]
-  List.filled_by(count, _ => {
-    top = rng.below(deepest)
-    flaw_at(
-      Mm.units(from + rng.below(span)),
-      Mm.units(1 + rng.below([100, 50_000][rng.below(2)])),
-      Mm.units(top),
-      Mm.units(top + 1 + rng.below(100)),
-    )
-  })
-}
-
 test "so they are where shallow flaws crowd, and names differ in length" (seed: u64, count: Count) {
-  // These only use up the shorter names.
-  others =
-    List.filled_by([0, 5, 95, 995][Int(seed % 4)], i => flaw_at(Mm.units(2 * i), 0.001, 19, 19.01))
-  check_names(assessed_alone(others + crowd(seed, count), tallest: 0.05))
+  check_names(shallow_crowd(seed, count))
 }
 
 test "and so they are for one shallow group of any length" {
