@@ -290,8 +290,9 @@ These are the best of several runs on four cores of a shared server with AVX-512
 | The example | 1 ms | 3 MB |
 
 It's slower when the coarse comparison can't tell flaws apart. 100,000 flaws at one position, which
-merged in twos, took 1.7 seconds. The worst weld that was tried took 9: it had 100,000 long flaws,
-each a micrometre high, in a wall a kilometre thick.
+merged in twos, took 1.7 seconds, and 100,000 long ones, each a micrometre high in a wall a kilometre
+thick, took 9. The worst weld that was tried took 55, though it had only 400 groups: each was one
+long flaw, with 2,500 small ones inside it.
 
 Each total adds time in proportion to the number of groups, or a little more. With two, a million
 groups took 9 seconds and 830 MB.

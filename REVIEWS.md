@@ -1,5 +1,8 @@
 # Reviews
 
+The owner has since settled all the questions below. The program was changed for 1, 3, 5, 8, 9 and
+11, as README.md describes, and stays as it was for the others.
+
 ## 2027-01-09, of 429a7ed
 **No bug found.** All of this was tried on the built program:
 - 61,000 small welds against a separate brute-force model of the groups, totals and repairs, with
