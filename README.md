@@ -49,7 +49,8 @@ Repair 413 of 1916 in all.
 
 `--svg` also saves the drawing as a picture, like [examples/weld.svg](examples/weld.svg). The exit
 code is 0 if the weld passes, 1 if it's rejected, 3 if nothing is rejected but measurements are
-missing, and 2 if it couldn't be checked.
+missing, and 2 if it couldn't be checked. While any measurement is missing, the groups that are
+within the limits are listed as provisional.
 
 The picture names each group just below it, or a little lower if a repair's name is there. Where
 names would overlap, repairs come first and then rejected groups, so a rejected group's name is left
@@ -61,6 +62,27 @@ check stops. Pipes, devices and `/dev/stdout` are just written to.
 
 A check that stops leaves any earlier picture alone. **That picture is then out of date,** and may
 still say PASS.
+
+## Four results that may surprise you
+**A flaw that's judged out to the surface still merges by its measured size.** Extending it to the
+surface only affects how it's judged, and not what it merges with or how deep it's cut. With the
+example's rules, `A,100,20,2,0.5` is judged as 2 high, but it doesn't merge with `B,100,20,4.4,1`,
+and the weld passes. Had A been recorded as 2 high, the two would merge and be rejected.
+
+**A cut may pass through an accepted flaw, or end inside one, and doesn't list it.** A repair lists
+only its rejected groups. With a `depth_margin` of 2, `A,100,160,9,0.5` is cut to a depth of 11.
+That's inside the accepted `B,150,20,11.5,1`, which runs from 10.5 to 11.5 deep. So compare each cut
+with the table of groups.
+
+**Groups of equal length are rejected together, so being slightly over a total can cost the whole
+weld.** Twelve flaws that are each 20 long, and start 160 apart, put 240 against a total that allows
+229.92. All twelve are rejected, and their cuts join into one around the whole pipe, though taking
+out just one flaw would have met the total. Such ties are common if lengths are rounded.
+
+**One long flaw whose ends interact around the back is reported, and cut out, as a full ring.** The
+example's spacing bridges a gap as long as the flaw, and its pipe is 1916 around. So a flaw that's
+957 long keeps its length, but one that's 958 long is reported as 1916 long, from position 0. The
+same goes for a merged group, whose result could otherwise depend on the order of the rows.
 
 ## The indications
 A CSV file with a header, like [examples/weld.csv](examples/weld.csv). Sizes are in millimetres,
@@ -100,7 +122,8 @@ aren't any standard's. A `null` anywhere stops the check, so leave out what does
   the `smaller`, `larger` or `mean` of the two lengths (for `through`, the two heights). Each has to
   give `fixed`, `percent` or both, and may give `of` only beside `percent`, or the check stops. The
   number that's left out is 0, and `of` defaults to `larger`. `{"fixed": 0}` merges only flaws that
-  touch.
+  touch. A merged box interacts by its own size, so with percentages a crowded weld can snowball
+  into one group.
 - `acceptance` allows a group if some row of `limits` is at least its `height` and its `length`.
   `surface` is optional. A group within its `ligament` of either surface has to meet its `limits`
   too, with the height measured out to that surface. Both may have `totals`, as below.
