@@ -10,6 +10,7 @@ const example_rules: Str = embed "../examples/rules.json"
 const example_weld: Str = embed "../examples/weld.csv"
 const example_report: Str = embed "../examples/report.txt"
 const example_picture: Str = embed "../examples/weld.svg"
+const saved_reports = embed "command/reports/"
 const header = "id,position,length,depth,height\n"
 
 fn with_tool(scene: fn()) {
@@ -24,6 +25,18 @@ fn check(rows: Str) -> CommandResult {
 
 fn refusal(message: Str) -> CommandResult {
   CommandResult { exit_code: 2, stderr: "weldcheck: {message}\n" }
+}
+
+// A run that prints the whole of a report in command/reports/.
+fn saved_report(name: Str, exit_code: Int) -> CommandResult {
+  (_, report) =
+    saved_reports.first_where(file => file.0 == "{name}.txt") else panic("there's no such report")
+  CommandResult { exit_code, stdout: report.utf8_lossy() }
+}
+
+// Says whether the report has this line, apart from the padding between a table's columns.
+fn has_line(checked: CommandResult, expected: Str) -> Bool {
+  checked.stdout.lines().any(line => line.words().list().join(" ") == expected)
 }
 
 test "the example weld is rejected, with its rows in either order" with scenarios {
@@ -390,43 +403,9 @@ test "a stretch across the datum loses only its longest group" with scenarios {
   with_tool(() => {
     write_file("rules.json", rules_with_totals(in_300))
     checked = check("A,1780,30,9,1.5\nB,1870,45,9,1.5\nC,60,40,9,1.5\nD,900,80,9,1.5\n")
-    expect checked.exit_code == 1
-    expect checked.stdout == """
-      REJECT: 1 group is outside the limits
-      4 indications in 4 groups. Circumference 1916, wall 19.1. All sizes are in mm.
-
-             0                 479               958               1437           1916
-      outer +------------------------------------------------------------------------+
-            |                                                                        |
-            |                                                                        |
-            |                                                                        |
-            |  oo                             oooo                             ooo ##|
-            |                                                                        |
-            |                                                                        |
-            |                                                                        |
-            |                                                                        |
-      inner +------------------------------------------------------------------------+
-                                                                                   G4
-      repair =                                                                    ===
-             # rejected   o within the limits   = to repair
-
-      Group  From    To  Length  Depth  Height  Result    Indications
-      G1       60   100      40      9     1.5  accepted  C
-      G2      900   980      80      9     1.5  accepted  D
-      G3     1780  1810      30      9     1.5  accepted  A
-      G4     1870  1915      45      9     1.5  REJECTED  B
-
-      Total  Flaws  Within  Limit  Found  From  Remaining
-      T1     all       300    100    115  1780         80
-
-      Reasons for rejection
-      G4: 115 flawed in 300, but T1 allows 100
-
-      Repair    From    To  Length  Depth  Groups
-      R1      1842.5  26.5     100      9  G4
-      Repair 100 of 1916 in all.
-
-      """
+    expect has_line(checked, "G4: 115 flawed in 300, but T1 allows 100")
+    expect has_line(checked, "T1 all 300 100 115 1780 80")
+    expect checked == saved_report("total_across_datum", exit_code: 1)
   })
 }
 
@@ -435,48 +414,10 @@ test "the whole weld loses its longest groups, and those of equal length togethe
     write_file("rules.json", rules_with_totals(`{"percent": 12}`))
     checked =
       check("A,100,90,9,1.5\nB,450,70,9,1.5\nC,800,70,9,1.5\nD,1150,60,9,1.5\nE,1500,40,9,1.5\n")
-    expect checked.exit_code == 1
-    expect checked.stdout == """
-      REJECT: 3 groups are outside the limits
-      5 indications in 5 groups. Circumference 1916, wall 19.1. All sizes are in mm.
-
-             0                 479               958               1437           1916
-      outer +------------------------------------------------------------------------+
-            |                                                                        |
-            |                                                                        |
-            |                                                                        |
-            |   #####        ####          ###          ooo          oo              |
-            |                                                                        |
-            |                                                                        |
-            |                                                                        |
-            |                                                                        |
-      inner +------------------------------------------------------------------------+
-                G1           G2            G3
-      repair   =======      ======        =====
-             # rejected   o within the limits   = to repair
-
-      Group  From    To  Length  Depth  Height  Result    Indications
-      G1      100   190      90      9     1.5  REJECTED  A
-      G2      450   520      70      9     1.5  REJECTED  B
-      G3      800   870      70      9     1.5  REJECTED  C
-      G4     1150  1210      60      9     1.5  accepted  D
-      G5     1500  1540      40      9     1.5  accepted  E
-
-      Total  Flaws  Within   Limit  Found  From  Remaining
-      T1     all      1916  229.92    330     0        100
-
-      Reasons for rejection
-      G1: 330 flawed in 1916, but T1 allows 229.92
-      G2: 240 flawed in 1916, but T1 allows 229.92
-      G3: 240 flawed in 1916, but T1 allows 229.92
-
-      Repair  From   To  Length  Depth  Groups
-      R1        75  215     140      9  G1
-      R2       425  545     120      9  G2
-      R3       775  895     120      9  G3
-      Repair 380 of 1916 in all.
-
-      """
+    expect has_line(checked, "G1: 330 flawed in 1916, but T1 allows 229.92")
+    expect has_line(checked, "G2: 240 flawed in 1916, but T1 allows 229.92")
+    expect has_line(checked, "G3: 240 flawed in 1916, but T1 allows 229.92")
+    expect checked == saved_report("total_of_whole_weld", exit_code: 1)
   })
 }
 
@@ -487,36 +428,9 @@ test "groups count once where they overlap, with their gaps, and exactly the lim
     checked = check(
       "A,200,60,5,1\nB,230,40,14,1\nC,440,10,9,1\nD,458,12,9,1\nE,1000,50,9,1\nF,1400,79.92,9,1\n"
     )
-    expect checked.exit_code == 0
-    expect checked.stdout == """
-      PASS: no group is outside the limits
-      6 indications in 5 groups. Circumference 1916, wall 19.1. All sizes are in mm.
-
-             0                 479               958               1437           1916
-      outer +------------------------------------------------------------------------+
-            |                                                                        |
-            |       ooo                                                              |
-            |       ooo                                                              |
-            |                oo                   ooo            oooo                |
-            |                                                                        |
-            |        ooo                                                             |
-            |                                                                        |
-            |                                                                        |
-      inner +------------------------------------------------------------------------+
-             # rejected   o within the limits   = to repair
-
-      Group  From       To  Length  Depth  Height  Result    Indications
-      G1      200      260      60      5       1  accepted  A
-      G2      230      270      40     14       1  accepted  B
-      G3      440      470      30      9       1  accepted  C, D
-      G4     1000     1050      50      9       1  accepted  E
-      G5     1400  1479.92   79.92      9       1  accepted  F
-
-      Total  Flaws  Within   Limit   Found  From  Remaining
-      T1     all       300     100     100   200        100
-      T2     all      1916  229.92  229.92     0     229.92
-
-      """
+    expect has_line(checked, "T1 all 300 100 100 200 100")
+    expect has_line(checked, "T2 all 1916 229.92 229.92 0 229.92")
+    expect checked == saved_report("total_just_met", exit_code: 0)
   })
 }
 
@@ -525,42 +439,9 @@ test "a group that fails by its own size is found, but costs its neighbours noth
   with_tool(() => {
     write_file("rules.json", rules_with_totals(in_300))
     checked = check("A,500,30,12,5\nB,600,50,9,1\nC,720,45,9,1\n")
-    expect checked.exit_code == 1
-    expect checked.stdout == """
-      REJECT: 1 group is outside the limits
-      3 indications in 3 groups. Circumference 1916, wall 19.1. All sizes are in mm.
-
-             0                 479               958               1437           1916
-      outer +------------------------------------------------------------------------+
-            |                                                                        |
-            |                                                                        |
-            |                  ##                                                    |
-            |                  ##  ooo  oo                                           |
-            |                  ##                                                    |
-            |                  ##                                                    |
-            |                                                                        |
-            |                                                                        |
-      inner +------------------------------------------------------------------------+
-                               G1
-      repair                  =====
-             # rejected   o within the limits   = to repair
-
-      Group  From   To  Length  Depth  Height  Result    Indications
-      G1      500  530      30     12       5  REJECTED  A
-      G2      600  650      50      9       1  accepted  B
-      G3      720  765      45      9       1  accepted  C
-
-      Total  Flaws  Within  Limit  Found  From  Remaining
-      T1     all       300    100    125   500         95
-
-      Reasons for rejection
-      G1: 30 long, but a flaw 5 high may be at most 25 long
-
-      Repair  From   To  Length  Depth  Groups
-      R1       465  565     100     12  G1
-      Repair 100 of 1916 in all.
-
-      """
+    expect has_line(checked, "REJECT: 1 group is outside the limits")
+    expect has_line(checked, "T1 all 300 100 125 500 95")
+    expect checked == saved_report("total_with_large_group", exit_code: 1)
   })
 }
 
@@ -574,48 +455,9 @@ test "a surface total counts and rejects only surface groups" with scenarios {
       ),
     )
     checked = check("A,300,30,19.1,1\nB,400,20,2.5,1\nC,520,60,9,1\nD,1200,48,9,1\n")
-    expect checked.exit_code == 1
-    expect checked.stdout == """
-      REJECT: 2 groups are outside the limits
-      4 indications in 4 groups. Circumference 1916, wall 19.1. All sizes are in mm.
-
-             0                 479               958               1437           1916
-      outer +------------------------------------------------------------------------+
-            |               o                                                        |
-            |               o                                                        |
-            |                                                                        |
-            |                   ###                       oo                         |
-            |                                                                        |
-            |                                                                        |
-            |                                                                        |
-            |           ##                                                           |
-      inner +------------------------------------------------------------------------+
-                        G1      G3
-      repair          =====    =====
-             # rejected   o within the limits   = to repair
-
-      Group  From    To  Length  Depth  Height  Result    Indications
-      G1      300   330      30   19.1       1  REJECTED  A
-      G2      400   420      20    2.5       1  accepted  B
-      G3      520   580      60      9       1  REJECTED  C
-      G4     1200  1248      48      9       1  accepted  D
-
-      Total  Flaws    Within   Limit  Found  From  Remaining
-      T1     all         300     100    110   300         48
-      T2     all        1916  153.28    158     0         68
-      T3     surface     300      25     50   300         20
-
-      Reasons for rejection
-      G1: 50 flawed in 300, but T3 allows 25
-      G3: 110 flawed in 300, but T1 allows 100
-      G3: 158 flawed in 1916, but T2 allows 153.28
-
-      Repair  From   To  Length  Depth  Groups
-      R1       265  365     100   19.1  G1
-      R2       495  605     110      9  G3
-      Repair 210 of 1916 in all.
-
-      """
+    expect has_line(checked, "T3 surface 300 25 50 300 20")
+    expect has_line(checked, "G1: 50 flawed in 300, but T3 allows 25")
+    expect checked == saved_report("total_of_surface", exit_code: 1)
   })
 }
 
@@ -623,36 +465,8 @@ test "an unmeasured indication counts for no total, and still stops a pass" with
   with_tool(() => {
     write_file("rules.json", rules_with_totals(in_300))
     checked = check("A,100,40,9,1\nB,220,45,9,1\nC,330,90,,1\n")
-    expect checked.exit_code == 3
-    expect checked.stdout == """
-      INCOMPLETE: measurements are missing for 1 indication
-      3 indications in 3 groups. Circumference 1916, wall 19.1. All sizes are in mm.
-
-             0                 479               958               1437           1916
-      outer +------------------------------------------------------------------------+
-            |                                                                        |
-            |                                                                        |
-            |                                                                        |
-            |   ooo  oo                                                              |
-            |                                                                        |
-            |                                                                        |
-            |                                                                        |
-            |                                                                        |
-      inner +------------------------------------------------------------------------+
-             # rejected   o within the limits   = to repair
-
-      Group  From   To  Length  Depth  Height  Result       Indications
-      G1      100  140      40      9       1  provisional  A
-      G2      220  265      45      9       1  provisional  B
-      G3        ?    ?       ?      ?       ?  UNMEASURED   C
-
-      Total  Flaws  Within  Limit  Found  From  Remaining
-      T1     all       300    100     85   100         85
-
-      Missing measurements, which may change the groups and the repairs
-      C: depth
-
-      """
+    expect has_line(checked, "T1 all 300 100 85 100 85")
+    expect checked == saved_report("total_with_unmeasured", exit_code: 3)
   })
 }
 
@@ -664,42 +478,8 @@ test "a stretch is no longer than a small pipe" with scenarios {
         .replace("1916", "189.5"),
     )
     checked = check("A,20,30,9,1\nB,120,25,9,1\n")
-    expect checked.exit_code == 1
-    expect checked.stdout == """
-      REJECT: 1 group is outside the limits
-      2 indications in 2 groups. Circumference 189.5, wall 19.1. All sizes are in mm.
-
-             0                 47.375            94.75             142.125       189.5
-      outer +------------------------------------------------------------------------+
-            |                                                                        |
-            |                                                                        |
-            |                                                                        |
-            |       ############                          ooooooooooo                |
-            |                                                                        |
-            |                                                                        |
-            |                                                                        |
-            |                                                                        |
-      inner +------------------------------------------------------------------------+
-                    G1
-      repair ========================================================================
-             # rejected   o within the limits   = to repair
-
-      Group  From   To  Length  Depth  Height  Result    Indications
-      G1       20   50      30      9       1  REJECTED  A
-      G2      120  145      25      9       1  accepted  B
-
-      Total  Flaws  Within   Limit  Found  From  Remaining
-      T1     all     189.5  47.375     55     0         25
-      T2     all       100      70   35.5   120         25
-
-      Reasons for rejection
-      G1: 55 flawed in 189.5, but T1 allows 47.375
-
-      Repair  From     To  Length  Depth  Groups
-      R1         0  189.5   189.5      9  G1
-      Repair 189.5 of 189.5 in all.
-
-      """
+    expect has_line(checked, "T1 all 189.5 47.375 55 0 25")
+    expect checked == saved_report("total_on_small_pipe", exit_code: 1)
   })
 }
 
@@ -728,46 +508,9 @@ test "a cut goes below its deepest group, as far as the inner surface" with scen
   with_tool(() => {
     write_file("rules.json", rules_with_depths(`"depth_margin": 2`))
     checked = run_command("rules.json weld.csv")
-    expect checked.exit_code == 1
-    expect checked.stdout == """
-      REJECT: 3 groups are outside the limits
-      10 indications in 7 groups. Circumference 1916, wall 19.1. All sizes are in mm.
-
-             0                 479               958               1437           1916
-      outer +------------------------------------------------------------------------+
-            |                                                          oo            |
-            |                             ####           ooo                         |
-            |##                           ####                                     ##|
-            |##                           ####                                     ##|
-            |##         ooo                                                        ##|
-            |           ooo                              ooo                         |
-            |                        #                   ooo                         |
-            |                        #                                               |
-      inner +------------------------------------------------------------------------+
-                                     G2   G3                                       G7
-      repair ===                   ===========                                    ===
-             # rejected   o within the limits   = to repair
-
-      Group  From    To  Length  Depth  Height  Result    Indications
-      G1      310   370      60     12     1.5  accepted  C
-      G2      640   660      20   18.5     2.8  REJECTED  D
-      G3      790   852      62    9.5     6.5  REJECTED  E, F
-      G4     1180  1228      48    4.5       2  accepted  G, H
-      G5     1195  1235      40     15       2  accepted  J
-      G6     1560  1572      12    1.5     1.5  accepted  K
-      G7     1870    40      86   10.5     3.5  REJECTED  B, A
-
-      Reasons for rejection
-      G2: 3.4 high to the surface, but no surface flaw may be over 3 high
-      G3: 6.5 high, but no flaw may be over 6 high
-      G7: 86 long, but a flaw 3.5 high may be at most 75 long
-
-      Repair  From   To  Length  Depth  Groups
-      R1       600  877     277   19.1  G2, G3
-      R2      1845   65     136   12.5  G7
-      Repair 413 of 1916 in all.
-
-      """
+    expect has_line(checked, "R1 600 877 277 19.1 G2, G3")
+    expect has_line(checked, "R2 1845 65 136 12.5 G7")
+    expect checked == saved_report("cut_to_inner_surface", exit_code: 1)
   })
 }
 
@@ -783,41 +526,9 @@ test "a cut stops where it would leave less than min_wall" with scenarios {
   with_tool(() => {
     write_file("rules.json", rules_with_depths(`"depth_margin": 2, "min_wall": 3`))
     checked = check("A,200,90,9,3\nB,700,90,15,3\nC,1200,30,12,1.5\n")
-    expect checked.exit_code == 1
-    expect checked.stdout == """
-      REJECT: 2 groups are outside the limits
-      3 indications in 3 groups. Circumference 1916, wall 19.1. All sizes are in mm.
-
-             0                 479               958               1437           1916
-      outer +------------------------------------------------------------------------+
-            |                                                                        |
-            |                                                                        |
-            |       ####                                                             |
-            |       ####                                                             |
-            |                                             oo                         |
-            |                          ####               oo                         |
-            |                          ####                                          |
-            |                                                                        |
-      inner +------------------------------------------------------------------------+
-                    G1                 G2
-      repair       ======             ======
-             # rejected   o within the limits   = to repair
-
-      Group  From    To  Length  Depth  Height  Result    Indications
-      G1      200   290      90      9       3  REJECTED  A
-      G2      700   790      90     15       3  REJECTED  B
-      G3     1200  1230      30     12     1.5  accepted  C
-
-      Reasons for rejection
-      G1: 90 long, but a flaw 3 high may be at most 75 long
-      G2: 90 long, but a flaw 3 high may be at most 75 long
-
-      Repair  From   To  Length  Depth  Groups
-      R1       175  315     140     11  G1
-      R2       675  815     140   16.1  G2
-      Repair 280 of 1916 in all.
-
-      """
+    expect has_line(checked, "R1 175 315 140 11 G1")
+    expect has_line(checked, "R2 675 815 140 16.1 G2")
+    expect checked == saved_report("cut_to_min_wall", exit_code: 1)
   })
 }
 
@@ -825,46 +536,9 @@ test "min_wall stops a cut to the micrometre" with scenarios {
   with_tool(() => {
     write_file("rules.json", rules_with_depths(`"depth_margin": 2, "min_wall": 3`))
     checked = check("A,100,90,14.099,3\nB,500,90,14.1,3\nC,900,90,14.101,3\nD,1300,90,16.1,3\n")
-    expect checked.exit_code == 1
-    expect checked.stdout == """
-      REJECT: 4 groups are outside the limits
-      4 indications in 4 groups. Circumference 1916, wall 19.1. All sizes are in mm.
-
-             0                 479               958               1437           1916
-      outer +------------------------------------------------------------------------+
-            |                                                                        |
-            |                                                                        |
-            |                                                                        |
-            |                                                                        |
-            |   #####          #####          #####                                  |
-            |   #####          #####          #####          #####                   |
-            |                                                #####                   |
-            |                                                                        |
-      inner +------------------------------------------------------------------------+
-                G1             G2             G3             G4
-      repair   =======        =======        =======        =======
-             # rejected   o within the limits   = to repair
-
-      Group  From    To  Length   Depth  Height  Result    Indications
-      G1      100   190      90  14.099       3  REJECTED  A
-      G2      500   590      90    14.1       3  REJECTED  B
-      G3      900   990      90  14.101       3  REJECTED  C
-      G4     1300  1390      90    16.1       3  REJECTED  D
-
-      Reasons for rejection
-      G1: 90 long, but a flaw 3 high may be at most 75 long
-      G2: 90 long, but a flaw 3 high may be at most 75 long
-      G3: 90 long, but a flaw 3 high may be at most 75 long
-      G4: 90 long, but a flaw 3 high may be at most 75 long
-
-      Repair  From    To  Length   Depth  Groups
-      R1        75   215     140  16.099  G1
-      R2       475   615     140    16.1  G2
-      R3       875  1015     140    16.1  G3
-      R4      1275  1415     140    16.1  G4
-      Repair 560 of 1916 in all.
-
-      """
+    expect has_line(checked, "R1 75 215 140 16.099 G1")
+    expect has_line(checked, "R3 875 1015 140 16.1 G3")
+    expect checked == saved_report("cut_to_the_micrometre", exit_code: 1)
   })
 }
 
@@ -877,51 +551,9 @@ test "joined cuts, and those for a total, get the depth margin once" with scenar
     checked = check(
       "A,1800,80,6,3\nB,60,80,11.5,3\nC,900,30,9,1.5\nD,980,45,8,1.5\nE,1080,40,9,1.5\nF,500,20,,1\n"
     )
-    expect checked.exit_code == 1
-    expect checked.stdout == """
-      REJECT: 3 groups are outside the limits, and measurements are missing for 1 indication
-      6 indications in 6 groups. Circumference 1916, wall 19.1. All sizes are in mm.
-
-             0                 479               958               1437           1916
-      outer +------------------------------------------------------------------------+
-            |                                                                        |
-            |                                                                   #### |
-            |                                    ###                            #### |
-            |  ####                           oo ### ooo                             |
-            |  ####                                                                  |
-            |                                                                        |
-            |                                                                        |
-            |                                                                        |
-      inner +------------------------------------------------------------------------+
-               G1                                G3                             G5
-      repair =======                            =====                          ======
-             # rejected   o within the limits   = to repair
-
-      Group  From    To  Length  Depth  Height  Result       Indications
-      G1       60   140      80   11.5       3  REJECTED     B
-      G2      900   930      30      9     1.5  provisional  C
-      G3      980  1025      45      8     1.5  REJECTED     D
-      G4     1080  1120      40      9     1.5  provisional  E
-      G5     1800  1880      80      6       3  REJECTED     A
-      G6        ?     ?       ?      ?       ?  UNMEASURED   F
-
-      Total  Flaws  Within  Limit  Found  From  Remaining
-      T1     all       300    100    160  1800         70
-
-      Missing measurements, which may change the groups and the repairs
-      F: depth
-
-      Reasons for rejection
-      G1: 80 long, but a flaw 3 high may be at most 75 long
-      G3: 115 flawed in 300, but T1 allows 100
-      G5: 80 long, but a flaw 3 high may be at most 75 long
-
-      Repair   From      To  Length  Depth  Groups
-      R1      952.5  1052.5     100   9.25  G3
-      R2       1775     165     306  12.75  G1, G5
-      Repair 406 of 1916 in all.
-
-      """
+    expect has_line(checked, "R1 952.5 1052.5 100 9.25 G3")
+    expect has_line(checked, "R2 1775 165 306 12.75 G1, G5")
+    expect checked == saved_report("cuts_joined", exit_code: 1)
   })
 }
 
@@ -929,40 +561,9 @@ test "min_wall by itself deepens no cut" with scenarios {
   with_tool(() => {
     write_file("rules.json", rules_with_depths(`"min_wall": 3`))
     checked = check("A,200,90,9,3\nB,700,90,15,3\n")
-    expect checked.exit_code == 1
-    expect checked.stdout == """
-      REJECT: 2 groups are outside the limits
-      2 indications in 2 groups. Circumference 1916, wall 19.1. All sizes are in mm.
-
-             0                 479               958               1437           1916
-      outer +------------------------------------------------------------------------+
-            |                                                                        |
-            |                                                                        |
-            |       ####                                                             |
-            |       ####                                                             |
-            |                                                                        |
-            |                          ####                                          |
-            |                          ####                                          |
-            |                                                                        |
-      inner +------------------------------------------------------------------------+
-                    G1                 G2
-      repair       ======             ======
-             # rejected   o within the limits   = to repair
-
-      Group  From   To  Length  Depth  Height  Result    Indications
-      G1      200  290      90      9       3  REJECTED  A
-      G2      700  790      90     15       3  REJECTED  B
-
-      Reasons for rejection
-      G1: 90 long, but a flaw 3 high may be at most 75 long
-      G2: 90 long, but a flaw 3 high may be at most 75 long
-
-      Repair  From   To  Length  Depth  Groups
-      R1       175  315     140      9  G1
-      R2       675  815     140     15  G2
-      Repair 280 of 1916 in all.
-
-      """
+    expect has_line(checked, "R1 175 315 140 9 G1")
+    expect has_line(checked, "R2 675 815 140 15 G2")
+    expect checked == saved_report("cuts_with_no_margin", exit_code: 1)
   })
 }
 
@@ -970,29 +571,7 @@ test "a weld passes with a min_wall just under its wall" with scenarios {
   with_tool(() => {
     write_file("rules.json", rules_with_depths(`"depth_margin": 2, "min_wall": 19.099`))
     checked = check("A,200,30,9,1.5\nB,700,40,12,2\n")
-    expect checked.exit_code == 0
-    expect checked.stdout == """
-      PASS: no group is outside the limits
-      2 indications in 2 groups. Circumference 1916, wall 19.1. All sizes are in mm.
-
-             0                 479               958               1437           1916
-      outer +------------------------------------------------------------------------+
-            |                                                                        |
-            |                                                                        |
-            |                                                                        |
-            |       oo                                                               |
-            |                          oo                                            |
-            |                          oo                                            |
-            |                                                                        |
-            |                                                                        |
-      inner +------------------------------------------------------------------------+
-             # rejected   o within the limits   = to repair
-
-      Group  From   To  Length  Depth  Height  Result    Indications
-      G1      200  230      30      9     1.5  accepted  A
-      G2      700  740      40     12       2  accepted  B
-
-      """
+    expect checked == saved_report("pass_with_large_min_wall", exit_code: 0)
   })
 }
 
@@ -1240,46 +819,9 @@ test "each repair that leaves less than min_wall is flagged, to the micrometre" 
   with_tool(() => {
     write_file("rules.json", rules_with_depths(`"depth_margin": 2, "min_wall": 3`))
     checked = check("A,100,90,16.1,3\nroot,640,60,19.1,2\nB,1200,90,16.101,3\nC,1600,20,18.5,1\n")
-    expect checked.exit_code == 1
-    expect checked.stdout == """
-      REJECT: 3 groups are outside the limits
-      4 indications in 4 groups. Circumference 1916, wall 19.1. All sizes are in mm.
-
-             0                 479               958               1437           1916
-      outer +------------------------------------------------------------------------+
-            |                                                                        |
-            |                                                                        |
-            |                                                                        |
-            |                                                                        |
-            |                                                                        |
-            |   #####                                     ####                       |
-            |   #####                                     ####                       |
-            |                        ###                                 o           |
-      inner +------------------------------------------------------------------------+
-                G1                   G2                   G3
-      repair   =======              =====                ======
-             # rejected   o within the limits   = to repair
-
-      Group  From    To  Length   Depth  Height  Result    Indications
-      G1      100   190      90    16.1       3  REJECTED  A
-      G2      640   700      60    19.1       2  REJECTED  root
-      G3     1200  1290      90  16.101       3  REJECTED  B
-      G4     1600  1620      20    18.5       1  accepted  C
-
-      Reasons for rejection
-      G1: 90 long, but a flaw 3 high may be at most 75 long
-      G2: 60 long, but a flaw 2 high to the surface may be at most 50 long
-      G3: 90 long, but a flaw 3 high may be at most 75 long
-
-      Repair  From    To  Length   Depth  Groups
-      R1        75   215     140    16.1  G1
-      R2       615   725     110    19.1  G2
-      R3      1175  1315     140  16.101  G3
-      Repair 390 of 1916 in all.
-      R2 leaves 0 of wall, but min_wall is 3.
-      R3 leaves 2.999 of wall, but min_wall is 3.
-
-      """
+    expect has_line(checked, "R2 leaves 0 of wall, but min_wall is 3.")
+    expect has_line(checked, "R3 leaves 2.999 of wall, but min_wall is 3.")
+    expect checked == saved_report("cuts_flagged", exit_code: 1)
   })
 }
 
