@@ -77,6 +77,16 @@ test "min_wall by itself deepens no cut" with scenarios {
   })
 }
 
+test "a cut may end inside an accepted flaw, and doesn't list it" with scenarios {
+  with_tool(() => {
+    write_file("rules.json", rules_with_depths(`"depth_margin": 2, "min_wall": 3`))
+    checked = check("A,100,160,9,0.5\nB,150,20,11.5,1\n")
+    expect has_line(checked, "G2 150 170 20 11.5 1 accepted B")
+    expect has_line(checked, "R1 75 285 210 11 G1")
+    expect checked == saved_report("cut_into_accepted_flaw", exit_code: 1)
+  })
+}
+
 test "a group that reaches into min_wall is still cut out whole, and flagged" with scenarios {
   with_tool(() => {
     write_file("rules.json", rules_with_depths(`"depth_margin": 2, "min_wall": 3`))

@@ -1,8 +1,10 @@
-// The rows of an indications file: blank ones, and quoted cells.
+// The rows of an indications file: blank ones, quoted cells and ids.
 import sim
 import server/scenarios { CommandResult, read_file, run_command, write_file }
 import ../main { with_tool }
-import ./helpers { broken_cell_on, check, example_report, example_weld, header }
+import ./helpers {
+  broken_cell_on, check, example_report, example_weld, header, refusal, saved_report,
+}
 
 test "a last line of spaces is skipped, and so is an empty row above the header" with scenarios {
   with_tool(() => {
@@ -59,5 +61,29 @@ test "ditto marks stop the check, and no picture is saved" with scenarios {
     write_file("rows.csv", rows)
     expect run_command("rules.json rows.csv --svg weld.svg") == broken_cell_on(line)
     expect read_file("weld.svg") is none
+  })
+}
+
+test "a spreadsheet's file is checked, with its own order, padding and empty rows" with scenarios {
+  lines = [
+    "\u{feff},,,,,",
+    "Depth, Note ,ID,HEIGHT,Length,Position",
+    ` 18.5 ,"crack, deep", A ,17.5,10,400`,
+    ",,",
+    `"9",slag,B,1,30,1900`,
+    ",,C,1,12,",
+    "",
+  ]
+
+  with_tool(() => {
+    write_file("rows.csv", lines.join("\r\n") + "\r\n")
+    expect run_command("rules.json rows.csv") == saved_report("spreadsheet", exit_code: 1)
+  })
+}
+
+test "a repeated id stops the check, even with spaces around it" with scenarios {
+  with_tool(() => {
+    expect check("A,100,10,9,1\nB,400,10,9,1\n A ,800,10,9,1\n")
+      == refusal(`rows.csv: line 4: the id "A" is also on line 2`)
   })
 }

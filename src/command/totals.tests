@@ -25,6 +25,16 @@ test "the whole weld loses its longest groups, and those of equal length togethe
   })
 }
 
+test "equal groups that are slightly over a total can cost the whole weld" with scenarios {
+  with_tool(() => {
+    write_file("rules.json", rules_with_totals(`{"percent": 12}`))
+    checked = check(List.filled_by(12, i => "P{i + 1},{i * 160},20,9,1\n").join(""))
+    expect has_line(checked, "T1 all 1916 229.92 240 0 0")
+    expect has_line(checked, "Repair 1916 of 1916 in all.")
+    expect checked == saved_report("total_with_ties", exit_code: 1)
+  })
+}
+
 test "groups count once where they overlap, with their gaps, and exactly the limit passes"
     with scenarios {
   with_tool(() => {
