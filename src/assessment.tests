@@ -2,7 +2,7 @@ import random
 import ./acceptance { Limit }
 import ./flaw { Flaw }
 import ./repair { Repair }
-import ./samples { Indication, PipeSize, any_weld, fixed_spacings, flaw_at, gathered, metre_pipe }
+import ./samples { Indication, PipeSize, any_weld, assessed, fixed_spacings, flaw_at, metre_pipe }
 import ./units { Mm }
 
 const rules = Project {
@@ -15,8 +15,6 @@ const rules = Project {
 fn found(id: Str, at: Flaw) -> Indication { Indication { id, measurement: :complete(at) } }
 
 fn blank(id: Str) -> Indication { Indication { id, measurement: :missing([:depth]) } }
-
-fn assess_rows(rows: [Indication], by: Project) -> Assessment { assess(gathered(rows), by) }
 
 fn Assessment.member_ids(self) -> List<Text> {
   @groups.members.map(index => @ids.text(@measured[index].id))
@@ -52,24 +50,24 @@ test "members are listed by start, and then by id" {
     found("A", flaw_at(2, 5)),
     found("D", flaw_at(0, 5)),
   ]
-  expect assess_rows(rows, rules).member_ids() == ["D", "B", "C", "A"]
+  expect assessed(rows, rules).member_ids() == ["D", "B", "C", "A"]
 }
 
-test "a clean weld passes" { expect assess_rows([], rules).verdict() == :pass }
+test "a clean weld passes" { expect assessed([], rules).verdict() == :pass }
 
 test "two flaws that pass apart are rejected together" {
   first = found("A", flaw_at(980, 20))
-  expect assess_rows([first, found("B", flaw_at(5.001, 20))], rules).verdict() == :pass
+  expect assessed([first, found("B", flaw_at(5.001, 20))], rules).verdict() == :pass
 
-  together = assess_rows([first, found("B", flaw_at(5, 20))], rules)
+  together = assessed([first, found("B", flaw_at(5, 20))], rules)
   expect together.verdict() == :reject
   expect together.stretches == [Stretch { arc: flaw_at(970, 65).arc, depth: 7 }]
 }
 
 test "a missing measurement stops a pass, but not a rejection" {
-  expect assess_rows([blank("A")], rules).verdict() == :incomplete
-  expect assess_rows([blank("A"), found("B", flaw_at(0, 30))], rules).verdict() == :incomplete
-  expect assess_rows([blank("A"), found("B", flaw_at(0, 31))], rules).verdict() == :reject
+  expect assessed([blank("A")], rules).verdict() == :incomplete
+  expect assessed([blank("A"), found("B", flaw_at(0, 30))], rules).verdict() == :incomplete
+  expect assessed([blank("A"), found("B", flaw_at(0, 31))], rules).verdict() == :reject
 }
 
 test "each indication is in one group, whatever the order" (seed: u64, count: u8, size: PipeSize) {
@@ -88,16 +86,16 @@ test "each indication is in one group, whatever the order" (seed: u64, count: u8
     if rng.below(20) == 0 { blank("{i}") } else { found("{i}", weld.flaws[i]) }
   })
 
-  assessed = assess_rows(all, weld_rules)
-  expect assessed.findings().ids.sorted() == all.map(each => each.id).sorted()
+  unshuffled = assessed(all, weld_rules)
+  expect unshuffled.findings().ids.sorted() == all.map(each => each.id).sorted()
 
   // An indication that breaks the limit by itself is always cut out.
   for each in all {
     :complete(alone) = each.measurement else continue
     if alone.height() <= limit.height and alone.arc.length <= limit.length { continue }
-    expect assessed.stretches.any(stretch => stretch.removes(alone, weld.pipe.circumference))
+    expect unshuffled.stretches.any(stretch => stretch.removes(alone, weld.pipe.circumference))
   }
 
   rng.shuffle(edit all)
-  expect assess_rows(all, weld_rules).findings() == assessed.findings()
+  expect assessed(all, weld_rules).findings() == unshuffled.findings()
 }

@@ -1,3 +1,10 @@
+// A whole document, for the tests of those that are written in pages.
+pub fn text_of<T: Paged>(document: T) -> Text {
+  var all = List<u8>()
+  write(document, page => all.extend(page))
+  all.into_text() else panic("a document is text")
+}
+
 type Count = Int where 0 <= it <= 40
 
 data Numbered { count: Count }

@@ -29,7 +29,7 @@ test "every short cell is read as the library reads it" {
   }
 }
 
-test "a longer cell is too" (digits: u32, point: u8) {
+test "a longer cell is read as the library reads it" (digits: u32, point: u8) {
   var cell = "{digits}".last_bytes(1 + Sim.below(10)).pad_start(Sim.below(9), '0')
   cell.insert(Int(point) % (cell.size + 1), sim.one_of([".", ".", ".", "", "..", "e", "\u{1e}"]))
   expect agrees(cell)

@@ -46,23 +46,18 @@ fn plain_text(weld: Assessment) -> Text {
   sections.join("\n")
 }
 
-fn text(weld: Assessment, page_size: Size) -> Text {
-  var all = List<u8>()
-  pages.write(Report(weld, page_size), page => all.extend(page))
-  all.into_text() else panic("a report is text")
-}
-
 type Count = Int where 0 <= it <= 60
 
 test "the report is the plain version's" (seed: u64, count: Count, size: PipeSize) {
   weld = any_assessment(seed, count, size)
-  expect text(weld, sim.one_of([1, 3, 1024])) == plain_text(weld)
+  expect pages.text_of(Report(weld, sim.one_of([1, 3, 1024]))) == plain_text(weld)
 }
 
 test "an id that shows as nothing leaves no padding" {
   var weld = assessed_alone([flaw_at(0, 1)], tallest: 3)
   weld.measured[0].id = weld.ids.add("\u{200e}")
-  expect text(weld, 1) == plain_text(weld) and text(weld, 1).ends_with("accepted\n")
+  printed = pages.text_of(Report(weld, 1))
+  expect printed == plain_text(weld) and printed.ends_with("accepted\n")
 }
 
 // The plain version above shares the table of repairs with the code.

@@ -24,6 +24,14 @@ pub fn fixed_spacings(around: Distance, through: Distance) -> Spacings {
 // A row of an indications file.
 pub data Indication { id: Text, measurement: Measurement }
 
+// Each flaw's id is its index, after `prefix`.
+pub fn numbered(flaws: [Flaw], prefix: Str = "") -> List<Indication> {
+  List.filled_by(flaws.size, i => Indication {
+    id: "{prefix}{i}",
+    measurement: :complete(flaws[i]),
+  })
+}
+
 pub fn gathered(rows: [Indication]) -> Indications {
   var all = Indications {}
   for row in rows { all.add(row.id, row.measurement) }
@@ -42,6 +50,10 @@ pub fn rows_of(all: Indications) -> List<Indication> {
     })
 }
 
+pub fn assessed(rows: [Indication], rules: Project) -> Assessment {
+  assessment.assess(gathered(rows), rules)
+}
+
 // Only flaws that touch are merged, and those over `tallest` are rejected.
 pub fn assessed_alone(flaws: [Flaw], tallest: Extent, id: Str = "A") -> Assessment {
   rules = Project {
@@ -51,9 +63,7 @@ pub fn assessed_alone(flaws: [Flaw], tallest: Extent, id: Str = "A") -> Assessme
     repair: Repair {},
   }
 
-  rows =
-    List.filled_by(flaws.size, i => Indication { id: "{id}{i}", measurement: :complete(flaws[i]) })
-  assessment.assess(gathered(rows), rules)
+  assessed(numbered(flaws, id), rules)
 }
 
 // A made-up weld. Its sizes are all drawn in proportion, so that some pairs interact and some

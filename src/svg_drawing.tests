@@ -143,11 +143,7 @@ fn plain_draw(weld: Assessment) -> Text {
   picture.xml()
 }
 
-fn draw(weld: Assessment, page_size: Size = 512) -> Text {
-  var all = List<u8>()
-  pages.write(Picture(weld, page_size), page => all.extend(page))
-  all.into_text() else panic("a picture is text")
-}
+fn draw(weld: Assessment, page_size: Size = 512) -> Text { pages.text_of(Picture(weld, page_size)) }
 
 type Count = Int where 0 <= it <= 60
 
@@ -156,7 +152,7 @@ test "the picture is the plain version's" (seed: u64, count: Count, size: PipeSi
   expect draw(weld, sim.one_of([1, 3, 512])) == plain_draw(weld)
 }
 
-test "and so it is where shallow flaws crowd" (seed: u64, count: Count) {
+test "the picture is the plain version's where shallow flaws crowd" (seed: u64, count: Count) {
   weld = shallow_crowd(seed, count)
   expect draw(weld) == plain_draw(weld)
 }

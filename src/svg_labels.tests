@@ -16,9 +16,7 @@ fn attribute(element: Str, name: Str) -> Str {
 }
 
 fn texts_in(weld: Assessment) -> List<Shown> {
-  var picture = List<u8>()
-  pages.write(Picture(weld), page => picture.extend(page))
-  picture.utf8_lossy().split_text("<text").list()[1..].map(element => {
+  pages.text_of(Picture(weld)).split_text("<text").list()[1..].map(element => {
     (_, some(rest)) = element.cut('>') else panic("a tag is closed")
     words = rest.cut('<').0
     (some(x), some(y)) = (attribute(element, "x").to_float(), attribute(element, "y").to_float())
@@ -93,11 +91,14 @@ test "on any weld, names are clear and by their shapes, and rejected groups have
   check_names(any_assessment(seed, count, size))
 }
 
-test "so they are where shallow flaws crowd, and names differ in length" (seed: u64, count: Count) {
+test "names of different lengths are clear and by their shapes where shallow flaws crowd" (
+  seed: u64,
+  count: Count,
+) {
   check_names(shallow_crowd(seed, count))
 }
 
-test "and so they are for one shallow group of any length" {
+test "one shallow rejected group of any length has its name, clear of its repair's" {
   length = Mm(each(1..=100))
   check_names(assessed_alone([flaw_at(500, length, 0, 1)], tallest: 0.05))
 }

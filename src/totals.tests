@@ -1,11 +1,10 @@
 import random
 import ./acceptance { Acceptance, Limit, Surface }
-import ./assessment { Assessment }
 import ./flaw { Flaw }
 import ./interaction { Spacing, Spacings }
 import ./project { Project }
 import ./repair { Repair }
-import ./samples { Indication, any_totals, flaw_at, gathered, metre_pipe }
+import ./samples { any_totals, assessed, flaw_at, metre_pipe, numbered }
 
 fn cap_of(total: Total, ligament: Distance? = none) -> Cap { total.on(metre_pipe, ligament) }
 
@@ -88,15 +87,9 @@ fn any_case(edit rng: random.Rng) -> Case {
   Case { rules, flaws: List.filled_by(rng.below(20), _ => any_flaw(edit rng)) }
 }
 
-// Each flaw's id is its index.
-fn assessed(flaws: [Flaw], rules: Project) -> Assessment {
-  rows = List.filled_by(flaws.size, i => Indication { id: "{i}", measurement: :complete(flaws[i]) })
-  assessment.assess(gathered(rows), rules)
-}
-
 // Says whether each flaw is in a rejected group.
 fn fates(flaws: [Flaw], rules: Project) -> List<Bool> {
-  weld = assessed(flaws, rules)
+  weld = assessed(numbered(flaws), rules)
   var is_rejected = List.filled(flaws.size, false)
   for number in weld.rejected {
     for member in weld.groups.members_of(number) {
@@ -144,7 +137,7 @@ fn PlainTotal.stretches(self, boxes: [Packed], is_gone: [Bool]) -> List<Int> {
 test "the rejections, their figures and the table are a plain model's" (seed: u64) {
   var rng = random.new(seed)
   Case { rules, flaws } = any_case(edit rng)
-  weld = assessed(flaws, rules)
+  weld = assessed(numbered(flaws), rules)
   boxes = weld.groups.boxes
   plain = plain_totals(rules.acceptance, boxes)
   expect weld.tallies.size == plain.size
@@ -191,7 +184,7 @@ test "with the rejected groups' rows taken out, the weld passes" (seed: u64) {
     if not is_rejected { left.push(flaws[index]) }
   }
 
-  expect assessed(left, rules).verdict() == :pass
+  expect assessed(numbered(left), rules).verdict() == :pass
 }
 
 test "the same flaws are rejected in another order, from another datum" (seed: u64) {
