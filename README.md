@@ -260,8 +260,8 @@ Finding the columns, and choosing the reader for a file, are only tested.
   unmeasured indication. That it marks just the right rows as unmeasured is only tested, and so is
   that it accepts a sound file, and which line a refusal names.
 
-**Saving the picture** (src/main.stet)
-- Nothing is saved to a path before `is_safe_to_write` allows it, and no file is changed in any
+**Saving the picture** (src/main.stet and src/picture_file.stet)
+- Nothing is saved to a path before `destination_of` allows it, and no file is changed in any
   other way.
 - The look at a file's contents accepts just those that are empty or begin with `<svg`. That every
   regular file gets this look, unless it's a standard stream, is only tested. It comes just before

@@ -11,6 +11,7 @@ import ./assessment { Assessment, Verdict }
 import ./indications { Indications }
 import ./outcome
 import ./pages
+import ./picture_file
 import ./project { Project }
 import ./quick_file
 import ./report { Report }
@@ -43,10 +44,14 @@ claim never uses files except [
   file_changes.Writer.flush,
 ]
 
-claim before file_changes.save_by_writer(path, _, _) { last is_safe_to_write(path) returned true }
+claim before file_changes.save_by_writer(path, _, _) {
+  last picture_file.destination_of(path, _) returned :file
+}
 
 claim before io.save_or_print(out, _) {
-  if out is some(path) { last is_safe_to_write(path) returned true }
+  if out is some(path) {
+    last picture_file.destination_of(path, _) returned :indirect_file | :stream
+  }
 }
 
 fn read_rules(path: Path) -> Project {
@@ -78,68 +83,10 @@ fn read_indications(path: Path, rules: Project) -> Indications {
   }
 }
 
-// Says whether the path is a new name or a regular file, and not a link, a pipe or a device.
-fn is_ordinary(path: Path) -> Bool {
-  found = io.stat_no_follow(path) catch _ { return false }
-  (found?.kind else :file) == :file and not "{path}".starts_with("/dev/")
-}
-
-// The system writes and syncs a file faster if each write stops at a multiple of this.
-const write_size = 256 * 1024
-
-fn add_aligned(edit file: file_changes.Writer, bytes: [u8]) {
-  var rest = bytes
-  while not rest.is_empty() {
-    part = rest.first_items(write_size - file.position() % write_size)
-    file.add(part)
-    if file.position() % write_size == 0 { file.flush() }
-    rest = rest[part.size..]
-  }
-}
-
-fn is_empty_or_picture(path: Path) -> Bool {
-  claim never uses files except [files.read]
-  claim every contents: List<u8> {
-    if succeeds and io.holds(path.display(), contents) {
-      result == (contents.is_empty() or contents.starts_with("<svg"))
-    }
-  }
-
-  file = io.open(path)
-  file.read_exact(0, 1) is none or file.read_exact(0, 4) == "<svg".bytes
-}
-
-// Says whether the path is a link to where standard output or error goes, as /dev/stdout is. A
-// picture is then written to that stream, and replaces nothing.
-fn is_standard_stream(path: Path) -> Bool {
-  io.stat_no_follow(path)?.kind == :link
-    and (io.is_same_file(path, "/dev/stdout") or io.is_same_file(path, "/dev/stderr"))
-}
-
-fn is_safe_to_write(path: Path) -> Bool {
-  io.stat(path)?.kind != :file
-    or (is_empty_or_picture(path) catch _ { false })
-    or is_standard_stream(path)
-}
-
 fn save_picture(path: Path, weld: Assessment, options: Options) {
-  if io.is_same_file(path, options.rules.path())
-      or io.is_same_file(path, options.indications.path()) {
-    fail Trouble { message: "{path}: the picture would overwrite an input" }
-  }
-
-  if not is_safe_to_write(path) {
-    fail Trouble { message: "{path}: the picture would overwrite a file that isn't a picture" }
-  }
-
-  picture = Picture(weld)
-  if is_ordinary(path) {
-    file_changes.save_by_writer(
-      path,
-      (edit file) => pages.write(picture, page => add_aligned(edit file, page)),
-    )
-  } else {
-    io.save_or_print(path, add => pages.write_in_turn(picture, add))
+  inputs = [options.rules.path(), options.indications.path()]
+  picture_file.save(Picture(weld), path, inputs) catch picture_file.Refusal(refusal) {
+    fail Trouble { message: "{path}: {refusal.message}" }
   }
 }
 
