@@ -12,6 +12,7 @@ import ./indications { Indications }
 import ./outcome
 import ./pages
 import ./picture_file
+import ./plain_file
 import ./project { Project }
 import ./quick_file
 import ./report { Report }
@@ -73,10 +74,10 @@ fn read_indications(path: Path, rules: Project) -> Indications {
   if (read_quickly(path, rules) catch _ { none }) is some(all) { return all }
 
   text = io.read_text(path)
-  indications.read_file(text, rules.pipe) catch e {
+  plain_file.read_file(text, rules.pipe) catch e {
     message = match e {
       csv.ParseError(broken) => "{path}: {broken}"
-      indications.InvalidLine(invalid) => "{path}: line {invalid.line}: {invalid.problem}"
+      plain_file.InvalidLine(invalid) => "{path}: line {invalid.line}: {invalid.problem}"
     }
 
     fail Trouble { message }

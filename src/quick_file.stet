@@ -2,6 +2,7 @@
 import parallel
 import ./flaw { Pipe }
 import ./indications { Indications }
+import ./plain_file
 import ./quick_rows { Rows }
 import ./reading { Found, Header, are_read, found_in }
 import ./repeats
@@ -133,7 +134,7 @@ spec fn is_start_of(contents: [u8], text: [u8], end: Int) -> Bool {
     }
 }
 
-// Returns what `indications.read_file` would, in any order, or none to leave the file to that. It
+// Returns what `plain_file.read_file` would, in any order, or none to leave the file to that. It
 // does so for any file that's wrong, and for a few that aren't, such as one with a very long line.
 pub fn read(edit file: Source, pipe: Pipe, piece_size: Size = 32_768) -> Indications? {
   require 0 < piece_size <= 1 << 20
@@ -185,7 +186,7 @@ pub fn read(edit file: Source, pipe: Pipe, piece_size: Size = 32_768) -> Indicat
   all.lacks_heights = header.columns.height is none
 
   if all.is_empty() {
-    indications.check_lone_header(header.line) catch _ { return none }
+    plain_file.check_lone_header(header.line) catch _ { return none }
   }
 
   if repeats.may_repeat(all) { none } else { all }

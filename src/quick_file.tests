@@ -16,7 +16,7 @@ fn quick_rows_in(text: [u8], piece_size: Size) -> List<Indication>? {
 }
 
 fn plain_rows_in(text: [u8]) -> List<Indication>? {
-  by_id(indications.read_file(try text.utf8(), metre_pipe) catch _ { return none })
+  by_id(plain_file.read_file(try text.utf8(), metre_pipe) catch _ { return none })
 }
 
 fn pick(edit rng: random.Rng, choices: [Str]) -> Text { choices[rng.below(choices.size)] }

@@ -9,5 +9,5 @@ test "only the unusual rows are left to the plain reader" {
   var rows = Rows()
   expect rows.read(lines.join(""), header, metre_pipe)
   expect rows.unusual == lines[blank_at].bytes
-  expect rows_of(rows.found) == rows_of(indications.read(header.line + lines.join(""), metre_pipe))
+  expect rows_of(rows.found) == rows_of(plain_file.read(header.line + lines.join(""), metre_pipe))
 }

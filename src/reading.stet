@@ -3,7 +3,8 @@
 // It takes a file in pieces. Each line of a piece is either a full row, which gives one measured
 // indication, or is left to the plain reader, and then all that the plain reader finds is kept.
 import ./flaw { Packed, Pipe }
-import ./indications { Column, Columns, Indications }
+import ./indications { Column, Indications }
+import ./plain_file { Columns }
 import ./quick_number { is_filled }
 
 // `line` is the file's first, with its ending.
@@ -13,13 +14,13 @@ pub fn Header.of(line: [u8]) -> Header? {
   claim if result is some(header) { header.line.bytes == line }
 
   text = try line.utf8()
-  Header { line: text, columns: indications.columns_of(text) catch _ { return none } }
+  Header { line: text, columns: plain_file.columns_of(text) catch _ { return none } }
 }
 
 // What the plain reader makes of some lines, or none if it refuses them.
 pub fn Header.read_plainly(self, lines: [u8], pipe: Pipe) -> Indications? {
   if lines.is_empty() { return Indications {} }
-  indications.read(@line + lines.utf8_lossy(), pipe) catch _ { none }
+  plain_file.read(@line + lines.utf8_lossy(), pipe) catch _ { none }
 }
 
 // Says whether this is a single line with no quotes, which has all its cells, and no blank
