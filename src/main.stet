@@ -16,6 +16,7 @@ import ./plain_file
 import ./project { Project }
 import ./quick_file
 import ./report { Report }
+import ./sheet { InvalidLine, Sheet }
 import ./source { Source }
 import ./svg_drawing { Picture }
 
@@ -60,7 +61,7 @@ fn read_rules(path: Path) -> Project {
 }
 
 // Only a regular file can be read a second time, as it has to be if this returns none.
-fn read_quickly(path: Path, rules: Project) -> Indications? {
+fn read_quickly(path: Path, rules: Project) -> Sheet? {
   if io.stat(path)?.kind != :file { return none }
   file = io.open(path)
   file.fail_if_changed(() => {
@@ -69,15 +70,18 @@ fn read_quickly(path: Path, rules: Project) -> Indications? {
   })
 }
 
-fn read_indications(path: Path, rules: Project) -> Indications {
+fn read_sheet(path: Path, rules: Project) -> Sheet {
   // Whatever stops the quick reader, the plain one gets past it or says what's wrong.
-  if (read_quickly(path, rules) catch _ { none }) is some(all) { return all }
+  if (read_quickly(path, rules) catch _ { none }) is some(found) { return found }
+  plain_file.read(io.read_text(path), rules.pipe)
+}
 
-  text = io.read_text(path)
-  plain_file.read_file(text, rules.pipe) catch e {
+fn read_indications(path: Path, rules: Project) -> Indications {
+  read_sheet(path, rules).into_indications() catch e {
     message = match e {
       csv.ParseError(broken) => "{path}: {broken}"
-      plain_file.InvalidLine(invalid) => "{path}: line {invalid.line}: {invalid.problem}"
+      InvalidLine(invalid) => "{path}: line {invalid.line}: {invalid.problem}"
+      io.Error(failed) => fail failed
     }
 
     fail Trouble { message }

@@ -1,11 +1,11 @@
-// Reads the inspector's CSV file. This is the plain reader, which has every rule and message.
+// Reads the inspector's CSV file. This is the plain reader, which has every rule about a row, and
+// its message. The quick reader, in quick_file.stet, leaves to it whatever is unusual.
 import csv
 import ./arc { Arc }
 import ./flaw { Flaw, Pipe }
 import ./indications { Column, Indications, Measurement }
+import ./sheet { Columns, Headings, InvalidLine, Sheet }
 import ./units { Distance, Extent, Mm }
-
-pub data InvalidLine { line: Size, problem: Text }
 
 // A row's measurements as they were written. `height` is none if the file has no such column.
 data Cells { line: Size, position: Str, length: Str, depth: Str, height: Str? }
@@ -56,38 +56,6 @@ fn Cells.measurement(self, pipe: Pipe) -> Measurement {
   if @height == "" { blank.push(:height) }
   :missing(blank)
 }
-
-// A header's names, trimmed and in lower case.
-data Headings { line: Size, names: List<Text> }
-
-fn Headings.find(self, name: Str) -> Int? {
-  at = try @names.find_where(each => each == name)
-  if @names[at + 1..].any(each => each == name) {
-    fail InvalidLine { line: @line, problem: "the header has two columns called {name}" }
-  }
-
-  at
-}
-
-fn Headings.required(self, name: Str) -> Int {
-  @find(name)
-    else fail InvalidLine { line: @line, problem: "the header has no column called {name}" }
-}
-
-// This column is optional, so a heading such as "Height (mm)" would otherwise be ignored unnoticed.
-fn Headings.height(self) -> Int? {
-  if @find("height") is some(at) { return at }
-  similar = try @names.first_where(name => name.contains("height"))
-  fail InvalidLine {
-    line: @line,
-    problem: "the header has no column called height, but has \"{similar}\". "
-      + "Call that \"height\" if it has the flaws' heights, or else take the word out of its name",
-  }
-}
-
-// Where each column is in a row of `count` cells.
-pub data Columns { count: Size, id: Size, position: Size, length: Size, depth: Size, height: Size? }
-  where max(max(id, position), max(length, depth)) < count and (height else 0) < count
 
 // Spreadsheets leave rows of bare commas, and editors leave lines of spaces.
 fn is_blank(row: [Text]) -> Bool { row.all(cell => cell.is_blank()) }
@@ -152,7 +120,7 @@ fn next_row(edit reader: csv.Reader) -> Bool {
 
 // csv.named_reader won't do. It refuses a repeated name even among the columns that are ignored,
 // and a blank row of another width.
-fn read_header(edit reader: csv.Reader) -> Columns {
+fn read_header(edit reader: csv.Reader) -> (Headings, Columns) {
   proved require is_plain(reader)
 
   spec before = (old reader).remaining()
@@ -167,7 +135,7 @@ fn read_header(edit reader: csv.Reader) -> Columns {
 
   // It passes over no row that lacks a measurement.
   claim if succeeds {
-    every csv.Reader.next(moved) returned _ { not is_incomplete(moved.row, result) }
+    every csv.Reader.next(moved) returned _ { not is_incomplete(moved.row, result.1) }
   }
 
   loop {
@@ -183,20 +151,16 @@ fn read_header(edit reader: csv.Reader) -> Columns {
     if not is_blank(reader.row) { break }
   }
 
-  names = reader.row.map(name => name.trim().lower_ascii())
-  headings = Headings { line: reader.line, names }
-  Columns {
-    count: headings.names.size,
-    id: headings.required("id"),
-    position: headings.required("position"),
-    length: headings.required("length"),
-    depth: headings.required("depth"),
-    height: headings.height(),
+  headings = Headings {
+    line: reader.line,
+    names: reader.row.map(name => name.trim().lower_ascii()),
   }
+
+  (headings, headings.columns())
 }
 
-pub fn columns_of(header: Str) -> Columns {
-  var reader = csv.reader(header, ',')
+pub fn header_of(line: Str) -> (Headings, Columns) {
+  var reader = csv.reader(line, ',')
   read_header(edit reader)
 }
 
@@ -213,13 +177,14 @@ spec fn is_incomplete(row: [Text], columns: Columns) -> Bool {
     }
 }
 
-// Reads a header and the rows below it, which may be only some of a file's.
-pub fn read(text: Str, pipe: Pipe) -> Indications {
+// Reads a header and the rows below it, which may be only some of a file's. The rules about a whole
+// file are left to `Sheet.into_indications`.
+pub fn read(text: Str, pipe: Pipe) -> Sheet {
   // If the csv library gives a row with a blank measurement, the weld has an unmeasured indication.
-  claim if succeeds and result.unmeasured.is_empty() {
+  claim if succeeds and result.rows.unmeasured.is_empty() {
     any read_header(_) returned found {
       every csv.Reader.next(moved) returned is_row {
-        not (is_row and is_incomplete(moved.row, found))
+        not (is_row and is_incomplete(moved.row, found.1))
       }
     }
   }
@@ -229,16 +194,16 @@ pub fn read(text: Str, pipe: Pipe) -> Indications {
   spec body = csv.without_bom(text, true)
   claim if succeeds { has_one_line_rows(body) }
   claim if succeeds {
-    result.measured.size + result.unmeasured.size == nonblank_rows(body) - 1
+    result.rows.measured.size + result.rows.unmeasured.size == nonblank_rows(body) - 1
   }
 
   // It doesn't stop before the last row.
   claim if succeeds { last csv.Reader.next(_) returned false }
 
   var reader = csv.reader(text, ',')
-  columns = read_header(edit reader)
+  (headings, columns) = read_header(edit reader)
 
-  var indications = Indications { lacks_heights: columns.height is none }
+  var indications = Indications {}
   var line_of = Map<Text, Size>()
   while next_row(edit reader) {
     invariant is_plain(reader)
@@ -275,31 +240,5 @@ pub fn read(text: Str, pipe: Pipe) -> Indications {
     indications.add(id, cells.measurement(pipe))
   }
 
-  indications
-}
-
-fn is_number(name: Str) -> Bool {
-  name.bytes.any(byte => byte.is_digit())
-    and name.bytes.all(byte => byte.is_digit() or byte == '.')
-    and name.count(".") <= 1
-}
-
-// For a file with no indications. If its rows were joined onto the header's line, their sizes have
-// become the names of ignored columns, and it mustn't pass as a weld with no flaws.
-pub fn check_lone_header(text: Str) {
-  var reader = csv.reader(text, ',')
-  _ = read_header(edit reader)
-  if reader.row.any(name => is_number(name.trim())) {
-    fail InvalidLine {
-      line: reader.line,
-      problem: "the header has a number for a name, and no rows follow "
-        + "(put each row on its own line)",
-    }
-  }
-}
-
-pub fn read_file(text: Str, pipe: Pipe) -> Indications {
-  all = read(text, pipe)
-  if all.is_empty() { check_lone_header(text) }
-  all
+  Sheet { headings, rows: indications }
 }

@@ -3,7 +3,7 @@ import ./samples { Indication, flaw_at, metre_pipe, rows_of }
 
 const header = "id,position,length,depth,height\n"
 
-fn rows(text: Str, pipe: Pipe) -> List<Indication> { rows_of(read(text, pipe)) }
+fn rows(text: Str, pipe: Pipe) -> List<Indication> { rows_of(read(text, pipe).rows) }
 
 fn measurement_of(row: Str) -> Measurement { rows("{header}{row}", metre_pipe)[0].measurement }
 

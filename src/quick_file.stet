@@ -2,10 +2,10 @@
 import parallel
 import ./flaw { Pipe }
 import ./indications { Indications }
-import ./plain_file
 import ./quick_rows { Rows }
 import ./reading { Found, Header, are_read, found_in }
 import ./repeats
+import ./sheet { Sheet }
 import ./source { Source }
 
 const pieces_at_once = 8
@@ -134,15 +134,15 @@ spec fn is_start_of(contents: [u8], text: [u8], end: Int) -> Bool {
     }
 }
 
-// Returns what `plain_file.read_file` would, in any order, or none to leave the file to that. It
+// Returns what `plain_file.read` would, in any order, or none to leave the file to that. It
 // does so for any file that's wrong, and for a few that aren't, such as one with a very long line.
-pub fn read(edit file: Source, pipe: Pipe, piece_size: Size = 32_768) -> Indications? {
+pub fn read(edit file: Source, pipe: Pipe, piece_size: Size = 32_768) -> Sheet? {
   require 0 < piece_size <= 1 << 20
 
   // No row is lost or read twice, and no blank is taken for a number, if the file doesn't change.
   claim every contents: List<u8> {
-    if succeeds and file.holds(contents) and result is some(all) {
-      reading.is_file_read(contents, all, pipe)
+    if succeeds and file.holds(contents) and result is some(found) {
+      reading.is_file_read(contents, found.rows, pipe)
     }
   }
 
@@ -183,11 +183,5 @@ pub fn read(edit file: Source, pipe: Pipe, piece_size: Size = 32_768) -> Indicat
   gather(edit all, finished)
   proof reading.reading_more(done, found_in(all), lines.text, found_by(current), header, pipe)
   gather(edit all, current)
-  all.lacks_heights = header.columns.height is none
-
-  if all.is_empty() {
-    plain_file.check_lone_header(header.line) catch _ { return none }
-  }
-
-  if repeats.may_repeat(all) { none } else { all }
+  if repeats.may_repeat(all) { none } else { Sheet { headings: header.headings, rows: all } }
 }

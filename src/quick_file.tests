@@ -2,21 +2,27 @@ import io
 import random
 import sim
 import system { FakeDisk }
+import ./plain_file
 import ./samples { Indication, metre_pipe, rows_of }
 
 with Fs, Disk, FileInfo, FileControl = FakeDisk.new()
 
-fn by_id(all: Indications) -> List<Indication> { rows_of(all).sorted_by(row => row.id[..]) }
+// All that a sheet says, with its rows in order of their ids.
+data Contents { headings: sheet.Headings, rows: List<Indication> }
 
-fn quick_rows_in(text: [u8], piece_size: Size) -> List<Indication>? {
+fn by_id(found: Sheet) -> Contents {
+  Contents { headings: found.headings, rows: rows_of(found.rows).sorted_by(row => row.id[..]) }
+}
+
+fn quick_rows_in(text: [u8], piece_size: Size) -> Contents? {
   Fs.files["weld.csv"] = text.list()
   file = io.open("weld.csv")
   var source = Source(file)
   by_id(try read(edit source, metre_pipe, piece_size))
 }
 
-fn plain_rows_in(text: [u8]) -> List<Indication>? {
-  by_id(plain_file.read_file(try text.utf8(), metre_pipe) catch _ { return none })
+fn plain_rows_in(text: [u8]) -> Contents? {
+  by_id(plain_file.read(try text.utf8(), metre_pipe) catch _ { return none })
 }
 
 fn pick(edit rng: random.Rng, choices: [Str]) -> Text { choices[rng.below(choices.size)] }
@@ -145,7 +151,7 @@ test "each line is one indication, unless a note's quotes get the file refused" 
 
   expected: List<Text>? = if notes.all(note => note.is_whole) { ids.sorted() } else { none }
   for found in [plain_rows_in(text), quick_rows_in(text, sim.one_of([16, 50, 32_768]))] {
-    expect found.map(all => all.map(row => row.id)) == expected
+    expect found.map(all => all.rows.map(row => row.id)) == expected
   }
 }
 

@@ -4,9 +4,9 @@ import cpu/simd512
 import ./cell_starts { is_line }
 import ./flaw { Packed, Pipe }
 import ./indications { Indications, Measured }
-import ./plain_file { Columns }
 import ./quick_number { at_once, is_filled_at, unread }
 import ./reading { Header, are_shared_out, is_full_row }
+import ./sheet { Columns }
 
 // The lists are kept from one run of lines to the next, to save allocating them.
 pub type Rows {

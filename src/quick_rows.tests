@@ -1,3 +1,4 @@
+import ./plain_file
 import ./samples { metre_pipe, rows_of }
 
 // The claims would also hold if every row were left to the plain reader.
@@ -9,5 +10,6 @@ test "only the unusual rows are left to the plain reader" {
   var rows = Rows()
   expect rows.read(lines.join(""), header, metre_pipe)
   expect rows.unusual == lines[blank_at].bytes
-  expect rows_of(rows.found) == rows_of(plain_file.read(header.line + lines.join(""), metre_pipe))
+  expect rows_of(rows.found)
+    == rows_of(plain_file.read(header.line + lines.join(""), metre_pipe).rows)
 }

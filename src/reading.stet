@@ -4,23 +4,26 @@
 // indication, or is left to the plain reader, and then all that the plain reader finds is kept.
 import ./flaw { Packed, Pipe }
 import ./indications { Column, Indications }
-import ./plain_file { Columns }
+import ./plain_file
 import ./quick_number { is_filled }
+import ./sheet { Columns, Headings }
 
 // `line` is the file's first, with its ending.
-pub data Header { line: Text, columns: Columns }
+pub data Header { line: Text, headings: Headings, columns: Columns }
 
 pub fn Header.of(line: [u8]) -> Header? {
   claim if result is some(header) { header.line.bytes == line }
 
   text = try line.utf8()
-  Header { line: text, columns: plain_file.columns_of(text) catch _ { return none } }
+  (headings, columns) = plain_file.header_of(text) catch _ { return none }
+  Header { line: text, headings, columns }
 }
 
 // What the plain reader makes of some lines, or none if it refuses them.
 pub fn Header.read_plainly(self, lines: [u8], pipe: Pipe) -> Indications? {
   if lines.is_empty() { return Indications {} }
-  plain_file.read(@line + lines.utf8_lossy(), pipe) catch _ { none }
+  part = plain_file.read(@line + lines.utf8_lossy(), pipe) catch _ { return none }
+  part.rows
 }
 
 // Says whether this is a single line with no quotes, which has all its cells, and no blank
