@@ -1,4 +1,4 @@
-// Stretches of a pipe's circumference. All the code that knows about wrapping past the datum, where
+// Parts of a pipe's circumference. All the code that knows about wrapping past the datum, where
 // positions start again from 0, is here, in the vector comparison or in coverage.stet.
 import ./units { Distance, Extent, Mm }
 

@@ -10,7 +10,7 @@ import ./ordering
 import ./outcome
 import ./project { Project }
 import ./rejection
-import ./repair { Repair, Stretch }
+import ./repair { Repair, Cut }
 import ./totals { Tally }
 import ./units { Distance }
 
@@ -27,7 +27,7 @@ pub data Assessment {
   tallies: List<Tally>,     // for each total
   is_rejected: List<Bool>,  // for each group
   rejected: List<Size>,     // the numbers of those groups
-  stretches: List<Stretch>,
+  cuts: List<Cut>,
   min_wall: Distance,
 }
 
@@ -39,7 +39,7 @@ pub table Verdict | exit_code: u8 {
 
 pub fn group_name(index: Size) -> Text { "G{index + 1}" }
 
-pub fn stretch_name(index: Size) -> Text { "R{index + 1}" }
+pub fn repair_name(index: Size) -> Text { "R{index + 1}" }
 
 pub fn total_name(index: Size) -> Text { "T{index + 1}" }
 
@@ -55,9 +55,7 @@ pub fn Assessment.verdict(self) -> Verdict {
 }
 
 // Says whether the welder has to be warned that a cut leaves too little wall.
-pub fn Assessment.is_flagged(self, stretch: Stretch) -> Bool {
-  stretch.depth > @pipe.wall - @min_wall
-}
+pub fn Assessment.is_flagged(self, cut: Cut) -> Bool { cut.depth > @pipe.wall - @min_wall }
 
 // Says whether a group lists an indication.
 pub spec fn Assessment.lists(self, number: Int, each: Measured) -> Bool {
@@ -139,11 +137,11 @@ fn numbers_of(is_chosen: [Bool]) -> List<Size> {
   numbers
 }
 
-spec fn is_cut_out(box: Packed, stretches: [Stretch], pipe: Pipe) -> Bool {
-  any stretch in stretches { stretch.removes(box.unpacked(), pipe.circumference) }
+spec fn is_cut_out(box: Packed, cuts: [Cut], pipe: Pipe) -> Bool {
+  any cut in cuts { cut.removes(box.unpacked(), pipe.circumference) }
 }
 
-fn repairs_for(boxes: [Packed], rejected: [Size], rules: Repair, pipe: Pipe) -> List<Stretch> {
+fn repairs_for(boxes: [Packed], rejected: [Size], rules: Repair, pipe: Pipe) -> List<Cut> {
   claim every number in rejected {
     number < boxes.size and is_cut_out(boxes[number], result, pipe)
   }
@@ -154,14 +152,14 @@ fn repairs_for(boxes: [Packed], rejected: [Size], rules: Repair, pipe: Pipe) -> 
 proof fn a_flaw_shares_its_groups_fate(
   given: Packed,
   box: Packed,
-  stretches: [Stretch],
+  cuts: [Cut],
   rules: Acceptance,
   pipe: Pipe,
 ) {
   require box.encloses(given, pipe)
 
   claim if not rules.accepts(given.unpacked(), pipe) { not rules.accepts(box.unpacked(), pipe) }
-  claim if is_cut_out(box, stretches, pipe) { is_cut_out(given, stretches, pipe) }
+  claim if is_cut_out(box, cuts, pipe) { is_cut_out(given, cuts, pipe) }
 
   // The box is the flaw, grown.
   acceptance.growing_never_excuses_a_flaw(rules, given.unpacked(), box.unpacked(), pipe)
@@ -200,7 +198,7 @@ pub fn assess(take all: Indications, rules: Project) -> Assessment {
 
   claim every box in result.groups.boxes {
     if rules.acceptance.rejects(box, result.groups.boxes, rules.pipe) {
-      is_cut_out(box, result.stretches, rules.pipe)
+      is_cut_out(box, result.cuts, rules.pipe)
     }
   }
 
@@ -208,34 +206,33 @@ pub fn assess(take all: Indications, rules: Project) -> Assessment {
   claim result.verdict() == :reject or rules.acceptance.is_met(all.flaws(), rules.pipe)
 
   // The repairs depend on nothing else.
-  claim result.stretches
-    == repairs_for(result.groups.boxes, result.rejected, rules.repair, rules.pipe)
+  claim result.cuts == repairs_for(result.groups.boxes, result.rejected, rules.repair, rules.pipe)
 
   // Each cut is as deep as its rejected groups need, and no deeper.
   claim every number in result.rejected {
-    any stretch in result.stretches {
-      rules.repair.is_deep_enough(stretch, result.groups.boxes[number].unpacked(), rules.pipe)
+    any cut in result.cuts {
+      rules.repair.is_deep_enough(cut, result.groups.boxes[number].unpacked(), rules.pipe)
     }
   }
 
-  claim every stretch in result.stretches {
+  claim every cut in result.cuts {
     any number in result.rejected {
-      rules.repair.calls_for(stretch, result.groups.boxes[number].unpacked(), rules.pipe)
+      rules.repair.calls_for(cut, result.groups.boxes[number].unpacked(), rules.pipe)
     }
   }
 
   // No cut is deeper than the wall.
-  claim every stretch in result.stretches { stretch.depth <= rules.pipe.wall }
+  claim every cut in result.cuts { cut.depth <= rules.pipe.wall }
 
   // A cut is flagged exactly when it leaves less than `min_wall`.
-  claim every stretch in result.stretches {
-    result.is_flagged(stretch) == (rules.pipe.wall - stretch.depth < rules.repair.min_wall)
+  claim every cut in result.cuts {
+    result.is_flagged(cut) == (rules.pipe.wall - cut.depth < rules.repair.min_wall)
   }
 
   // An indication that would be rejected by itself can't get lost in a group.
   claim every each in old all.measured {
     if not rules.acceptance.accepts(each.flaw.unpacked(), rules.pipe) {
-      result.verdict() == :reject and is_cut_out(each.flaw, result.stretches, rules.pipe)
+      result.verdict() == :reject and is_cut_out(each.flaw, result.cuts, rules.pipe)
     }
   }
 
@@ -268,14 +265,14 @@ pub fn assess(take all: Indications, rules: Project) -> Assessment {
   }
 
   rejected = numbers_of(is_rejected)
-  stretches = repairs_for(made.boxes, rejected, repair, pipe)
+  cuts = repairs_for(made.boxes, rejected, repair, pipe)
   prove every each in given {
     if not acceptance.accepts(each.flaw.unpacked(), pipe) {
-      not rejected.is_empty() and is_cut_out(each.flaw, stretches, pipe)
+      not rejected.is_empty() and is_cut_out(each.flaw, cuts, pipe)
     }
   } by {
     number = made.boxes.find_where(box => box.encloses(each.flaw, pipe)) else 0
-    a_flaw_shares_its_groups_fate(each.flaw, made.boxes[number], stretches, acceptance, pipe)
+    a_flaw_shares_its_groups_fate(each.flaw, made.boxes[number], cuts, acceptance, pipe)
   }
 
   by_id = unmeasured.sorted_by(each => ids.get(each.id))
@@ -290,7 +287,7 @@ pub fn assess(take all: Indications, rules: Project) -> Assessment {
     tallies,
     is_rejected,
     rejected,
-    stretches,
+    cuts,
     min_wall: repair.min_wall,
   }
 }

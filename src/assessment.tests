@@ -29,7 +29,7 @@ data Findings {
   members: List<Packed>,
   ids: List<Text>,
   rejected: List<Size>,
-  stretches: List<Stretch>,
+  cuts: List<Cut>,
 }
 
 fn Assessment.findings(self) -> Findings {
@@ -39,7 +39,7 @@ fn Assessment.findings(self) -> Findings {
     members: @groups.members.map(index => @measured[index].flaw),
     ids: @member_ids() + @unmeasured_ids(),
     rejected: @rejected,
-    stretches: @stretches,
+    cuts: @cuts,
   }
 }
 
@@ -61,7 +61,7 @@ test "two flaws that pass apart are rejected together" {
 
   together = assessed([first, found("B", flaw_at(5, 20))], rules)
   expect together.verdict() == :reject
-  expect together.stretches == [Stretch { arc: flaw_at(970, 65).arc, depth: 7 }]
+  expect together.cuts == [Cut { arc: flaw_at(970, 65).arc, depth: 7 }]
 }
 
 test "a missing measurement stops a pass, but not a rejection" {
@@ -93,7 +93,7 @@ test "each indication is in one group, whatever the order" (seed: u64, count: u8
   for each in all {
     :complete(alone) = each.measurement else continue
     if alone.height() <= limit.height and alone.arc.length <= limit.length { continue }
-    expect unshuffled.stretches.any(stretch => stretch.removes(alone, weld.pipe.circumference))
+    expect unshuffled.cuts.any(cut => cut.removes(alone, weld.pipe.circumference))
   }
 
   rng.shuffle(edit all)

@@ -24,7 +24,7 @@ pub proof fn the_order_of_the_rows_does_not_matter(a: Indications, b: Indication
     first.groups.boxes == second.groups.boxes
       and first.verdict() == second.verdict()
       and first.rejected == second.rejected
-      and first.stretches == second.stretches
+      and first.cuts == second.cuts
       and every number in 0..first.groups.boxes.size {
         every x in a.measured {
           every y in b.measured {
@@ -51,8 +51,8 @@ pub proof fn the_depths_of_cuts_change_nothing_else(all: Indications, a: Project
   require b == Project { ..a, repair: b.repair }, a.repair.differs_only_in_depth(b.repair)
 
   claim if assess(all, a) returns first and assess(all, b) returns second {
-    first == Assessment { ..second, stretches: first.stretches, min_wall: first.min_wall }
-      and first.stretches.map(each => each.arc) == second.stretches.map(each => each.arc)
+    first == Assessment { ..second, cuts: first.cuts, min_wall: first.min_wall }
+      and first.cuts.map(each => each.arc) == second.cuts.map(each => each.arc)
   }
 }
 

@@ -1,7 +1,7 @@
 import ./samples { any_weld, flaw_at, metre_pipe }
 
-fn stretch(start: Distance, length: Extent, depth: Extent = 7) -> Stretch {
-  Stretch { arc: Arc { start, length }, depth }
+fn cut_at(start: Distance, length: Extent, depth: Extent = 7) -> Cut {
+  Cut { arc: Arc { start, length }, depth }
 }
 
 test "nothing rejected means nothing to cut" {
@@ -11,43 +11,43 @@ test "nothing rejected means nothing to cut" {
 test "a cut has its margin, or its least length" {
   rules = Repair { margin: 10, min_length: 50 }
   expect rules.plan([flaw_at(500, 40), flaw_at(5, 10)], metre_pipe)
-    == [stretch(490, 60), stretch(985, 50)]
-  expect rules.plan([flaw_at(100, 9.999)], metre_pipe) == [stretch(79.999, 50.001)]
+    == [cut_at(490, 60), cut_at(985, 50)]
+  expect rules.plan([flaw_at(100, 9.999)], metre_pipe) == [cut_at(79.999, 50.001)]
 }
 
 test "close cuts are made as one, to the greater depth" {
   rules = Repair { join_within: 20 }
   expect rules.plan([flaw_at(100, 10), flaw_at(130, 10, 9, 12)], metre_pipe)
-    == [stretch(100, 40, 12)]
+    == [cut_at(100, 40, 12)]
   expect rules.plan([flaw_at(100, 10), flaw_at(130.001, 10)], metre_pipe).size == 2
 }
 
 test "a cut across the datum takes in those that it passes" {
   flaws = [flaw_at(10, 5, 9, 12), flaw_at(40, 20), flaw_at(300, 5), flaw_at(900, 150)]
-  expect Repair {}.plan(flaws, metre_pipe) == [stretch(300, 5), stretch(900, 160, 12)]
+  expect Repair {}.plan(flaws, metre_pipe) == [cut_at(300, 5), cut_at(900, 160, 12)]
 }
 
 test "cuts that meet around the pipe take the whole weld" {
   expect Repair { margin: 250 }.plan([flaw_at(100, 1), flaw_at(600, 1)], metre_pipe)
-    == [stretch(0, 1000)]
+    == [cut_at(0, 1000)]
 }
 
 test "the depth margin is added once, however many cuts were joined" {
   flaws = [flaw_at(990, 5), flaw_at(10, 5, 9, 12), flaw_at(30, 5), flaw_at(500, 5)]
   expect Repair { join_within: 20, depth_margin: 2 }.plan(flaws, metre_pipe)
-    == [stretch(500, 5, 9), stretch(990, 45, 14)]
+    == [cut_at(500, 5, 9), cut_at(990, 45, 14)]
 }
 
 test "a cut stops at the inner surface" {
   (depth_margin, depth) = each((Mm(12.999), Mm(19.999)), (13, 20), (13.001, 20), (1_000_000, 20))
-  expect Repair { depth_margin }.plan([flaw_at(0, 5)], metre_pipe) == [stretch(0, 5, depth)]
+  expect Repair { depth_margin }.plan([flaw_at(0, 5)], metre_pipe) == [cut_at(0, 5, depth)]
 }
 
 test "min_wall takes from the depth margin, but never from the flaw" {
   (bottom, depth) =
     each((Mm(14.999), Mm(16.999)), (15, 17), (15.001, 17), (17, 17), (17.001, 17.001), (20, 20))
   expect Repair { depth_margin: 2, min_wall: 3 }.plan([flaw_at(0, 5, 5, bottom)], metre_pipe)
-    == [stretch(0, 5, depth)]
+    == [cut_at(0, 5, depth)]
 }
 
 type FewFlaws = Int where 1 <= it <= 12

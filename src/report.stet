@@ -3,7 +3,7 @@ import printf
 import unicode
 import ./acceptance { Reason }
 import ./arc { Arc }
-import ./assessment { Assessment, group_name, stretch_name, total_name }
+import ./assessment { Assessment, group_name, repair_name, total_name }
 import ./flaw { Packed }
 import ./group_table { GroupTable }
 import ./pages { Paged }
@@ -109,40 +109,40 @@ fn missing_measurements(weld: Assessment) -> Text {
   lines
 }
 
-// A rejected group is in the last stretch that starts no later than it does, or else in the one
+// A rejected group is in the last cut that starts no later than it does, or else in the one
 // that crosses the datum.
-fn stretch_of(rejected: Arc, weld: Assessment) -> Size {
-  started = weld.stretches.partition_point(stretch => stretch.arc.start <= rejected.start)
-  if started > 0 { started - 1 } else { weld.stretches.size - 1 }
+fn cut_of(rejected: Arc, weld: Assessment) -> Size {
+  started = weld.cuts.partition_point(cut => cut.arc.start <= rejected.start)
+  if started > 0 { started - 1 } else { weld.cuts.size - 1 }
 }
 
 pub fn wall_warning(weld: Assessment, index: Size) -> Text? {
-  claim (result is not none) == weld.is_flagged(weld.stretches[index])
+  claim (result is not none) == weld.is_flagged(weld.cuts[index])
 
-  stretch = weld.stretches[index]
-  if not weld.is_flagged(stretch) { return none }
-  left = weld.pipe.wall - stretch.depth
-  "{stretch_name(index)} leaves {shown(left)} of wall, but min_wall is {shown(weld.min_wall)}."
+  cut = weld.cuts[index]
+  if not weld.is_flagged(cut) { return none }
+  left = weld.pipe.wall - cut.depth
+  "{repair_name(index)} leaves {shown(left)} of wall, but min_wall is {shown(weld.min_wall)}."
 }
 
 fn repair_table(weld: Assessment) -> Text {
-  var groups_in = List.filled(weld.stretches.size, List<Text>())
+  var groups_in = List.filled(weld.cuts.size, List<Text>())
   for index in weld.rejected {
-    groups_in[stretch_of(weld.groups.flaw(index).arc, weld)].push(group_name(index))
+    groups_in[cut_of(weld.groups.flaw(index).arc, weld)].push(group_name(index))
   }
 
   var rows: List<List<Text>> = [["Repair", "From", "To", "Length", "Depth", "Groups"]]
-  for index, stretch in weld.stretches {
-    var row: List<Text> = [stretch_name(index)]
-    row.append(arc_cells(stretch.arc, weld.pipe.circumference))
-    row.append([shown(stretch.depth), groups_in[index].join(", ")])
+  for index, cut in weld.cuts {
+    var row: List<Text> = [repair_name(index)]
+    row.append(arc_cells(cut.arc, weld.pipe.circumference))
+    row.append([shown(cut.depth), groups_in[index].join(", ")])
     rows.push(row)
   }
 
-  total = weld.stretches.sum(stretch => stretch.arc.length)
+  total = weld.cuts.sum(cut => cut.arc.length)
   var lines = unicode.format_table(rows, [:left, :right, :right, :right, :right])
     + "Repair {shown(total)} of {shown(weld.pipe.circumference)} in all.\n"
-  for index in 0..weld.stretches.size {
+  for index in 0..weld.cuts.size {
     if wall_warning(weld, index) is some(warning) { lines.add("{warning}\n") }
   }
 

@@ -61,17 +61,17 @@ test "an id that shows as nothing leaves no padding" {
 }
 
 // The plain version above shares the table of repairs with the code.
-test "each rejected group is listed beside a stretch that cuts it out" (
+test "each rejected group is listed beside a cut that removes it" (
   seed: u64,
   count: Count,
   size: PipeSize,
 ) {
   weld = any_assessment(seed, count, size)
   var listed = List<Text>()
-  for index, line in repair_table(weld).lines()[1..][..weld.stretches.size] {
+  for index, line in repair_table(weld).lines()[1..][..weld.cuts.size] {
     for name in line.replace(",", "").words().list()[5..] {
       number = name[1..].to_int() else panic("a group's name has its number")
-      expect weld.stretches[index].removes(weld.groups.flaw(number - 1), weld.pipe.circumference)
+      expect weld.cuts[index].removes(weld.groups.flaw(number - 1), weld.pipe.circumference)
       listed.push(name)
     }
   }

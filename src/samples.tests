@@ -180,7 +180,7 @@ pub fn any_assessment(seed: u64, count: Int, size: PipeSize) -> Assessment {
   )
 }
 
-// Small flaws near the outer surface, in a short stretch that may end at the picture's edge. About
+// Small flaws near the outer surface, in a short arc that may end at the picture's edge. About
 // half are rejected.
 pub fn shallow_crowd(seed: u64, count: Int) -> Assessment {
   // These only use up the shorter names.

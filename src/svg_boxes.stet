@@ -1,7 +1,7 @@
 // The picture's rectangles for repairs, groups and indications. There can be a million of them, so
 // they're written as bytes, and any text that isn't plain is escaped by way of Html.
 import markup
-import ./assessment { Assessment, group_name, stretch_name }
+import ./assessment { Assessment, group_name, repair_name }
 import ./figures { Word }
 import ./flaw { Flaw, Packed, Pipe }
 import ./ids { Id, Ids }
@@ -86,12 +86,12 @@ fn add_box(edit out: List<u8>, box: Flaw, pipe: Pipe, paint: Paint, tip: Str) {
 }
 
 pub fn add_repairs(edit out: List<u8>, weld: Assessment) {
-  for index, stretch in weld.stretches {
-    span = "{shown(stretch.arc.start)} to {shown(stretch.arc.end(weld.pipe.circumference))}"
-    cut = Flaw { arc: stretch.arc, top: 0, bottom: stretch.depth }
-    var tip = "{stretch_name(index)}: {span}, {shown(stretch.depth)} deep"
+  for index, cut in weld.cuts {
+    span = "{shown(cut.arc.start)} to {shown(cut.arc.end(weld.pipe.circumference))}"
+    area = Flaw { arc: cut.arc, top: 0, bottom: cut.depth }
+    var tip = "{repair_name(index)}: {span}, {shown(cut.depth)} deep"
     if report.wall_warning(weld, index) is some(warning) { tip.add(". {warning}") }
-    add_box(edit out, cut, weld.pipe, :repair, tip)
+    add_box(edit out, area, weld.pipe, :repair, tip)
   }
 }
 

@@ -1,5 +1,5 @@
 import sim
-import ./assessment { group_name, stretch_name }
+import ./assessment { group_name, repair_name }
 import ./flaw { Flaw }
 import ./samples { PipeSize, any_assessment, assessed_alone, flaw_at, shallow_crowd }
 import ./svg_canvas { Anchor, least_pixels }
@@ -55,20 +55,20 @@ fn Labels.add_lowered(edit self) {
 
 fn repairs(weld: Assessment, edit labels: Labels) -> List<Html> {
   var drawn = List<Html>()
-  for index, stretch in weld.stretches {
-    name = stretch_name(index)
-    span = "{shown(stretch.arc.start)} to {shown(stretch.arc.end(weld.pipe.circumference))}"
-    cut = Flaw { arc: stretch.arc, top: 0, bottom: stretch.depth }
-    left = weld.pipe.wall - stretch.depth
+  for index, cut in weld.cuts {
+    name = repair_name(index)
+    span = "{shown(cut.arc.start)} to {shown(cut.arc.end(weld.pipe.circumference))}"
+    area = Flaw { arc: cut.arc, top: 0, bottom: cut.depth }
+    left = weld.pipe.wall - cut.depth
     warning: Text = if left < weld.min_wall {
       ". {name} leaves {shown(left)} of wall, but min_wall is {shown(weld.min_wall)}."
     } else {
       ""
     }
 
-    tip = "{name}: {span}, {shown(stretch.depth)} deep{warning}"
-    drawn.append(boxes(cut, weld.pipe, :repair, tip))
-    for piece in stretch.arc.unrolled(weld.pipe.circumference) {
+    tip = "{name}: {span}, {shown(cut.depth)} deep{warning}"
+    drawn.append(boxes(area, weld.pipe, :repair, tip))
+    for piece in cut.arc.unrolled(weld.pipe.circumference) {
       middle = (x_of(piece.start, weld.pipe) + x_of(piece.start + piece.length, weld.pipe)) / 2.0
       labels.add(Label { x: middle, y: wall_top + 16.0, name, anchor: :middle, paint: :repair })
     }

@@ -12,7 +12,7 @@
 //    those loses its own place. It then goes on that line, if it overlaps no other name there.
 // 4. Otherwise it's left out.
 import markup
-import ./assessment { Assessment, group_name, stretch_name }
+import ./assessment { Assessment, group_name, repair_name }
 import ./figures
 import ./svg_canvas {
   Anchor, Paint, RoughScale, picture_width, rough_error, text, wall_top, x_of, y_of,
@@ -95,7 +95,7 @@ type Labels { taken: Taken = Taken {}, waiting: List<(Size, Place)> = [], drawn:
 // Returns false if the name would overlap another.
 inline fn Labels.draw_if_clear(edit self, kind: Kind, index: Size, at: Place) -> Bool {
   if @taken.has_clash(at, other => at.overlaps(other)) { return false }
-  name = if kind is :repair { stretch_name(index) } else { group_name(index) }
+  name = if kind is :repair { repair_name(index) } else { group_name(index) }
   @taken.places.push(at)
   @drawn.push(text(at.x, at.y, name, kind.anchor, kind.paint.outline))
   true
@@ -141,8 +141,8 @@ pub fn draw(weld: Assessment) -> List<Html> {
   // No repair's name waits. Each is at least as wide as those before it, so step 1 leaves out any
   // that would overlap one.
   var labels = Labels {}
-  for index, stretch in weld.stretches {
-    for piece in stretch.arc.unrolled(weld.pipe.circumference) {
+  for index, cut in weld.cuts {
+    for piece in cut.arc.unrolled(weld.pipe.circumference) {
       middle = (x_of(piece.start, weld.pipe) + x_of(piece.start + piece.length, weld.pipe)) / 2.0
       labels.add(:repair, index, place_in_cut(middle, index))
     }

@@ -77,7 +77,7 @@ fn check_names(weld: Assessment) {
   }
 
   // The repairs are named as if there were no groups.
-  bare = Assessment { ..assessed_alone([], tallest: 1), pipe, stretches: weld.stretches }
+  bare = Assessment { ..assessed_alone([], tallest: 1), pipe, cuts: weld.cuts }
   expect texts.filter(name => name.is_name('R')) == texts_in(bare).filter(name => name.is_name('R'))
 }
 

@@ -76,10 +76,10 @@ pub fn draw(weld: Assessment) -> Text {
   for line in wall(weld) { drawing.add("      |{line.utf8_lossy()}|\n") }
   drawing.add("inner {surface}\n")
 
-  if not weld.stretches.is_empty() {
-    var cuts: Line = [' '; columns]
-    for stretch in weld.stretches { paint(edit cuts, stretch.arc, weld.pipe.circumference, '=') }
-    drawing.add("       {labels(weld)}\nrepair {cuts.utf8_lossy().trim_end()}\n")
+  if not weld.cuts.is_empty() {
+    var line: Line = [' '; columns]
+    for cut in weld.cuts { paint(edit line, cut.arc, weld.pipe.circumference, '=') }
+    drawing.add("       {labels(weld)}\nrepair {line.utf8_lossy().trim_end()}\n")
   }
 
   drawing + "       # rejected   o within the limits   = to repair\n"

@@ -11,7 +11,7 @@ cat > rules.json <<'END'
 }
 END
 
-# Takes an awk expression for row i's four measurements, and the counts of groups and of stretches.
+# Takes an awk expression for row i's four measurements, and the counts of groups and of repairs.
 check() {
   awk "BEGIN { OFS = \",\"; print \"id,position,length,depth,height\"
                for (i = 0; i < 100000; i++) print i, $1 }" > weld.csv

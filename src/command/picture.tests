@@ -25,8 +25,7 @@ test "the picture gives a group's reason from each total that rejected it" with 
   })
 }
 
-test "the picture shades each stretch to its cut's depth, and gives that in its tip"
-    with scenarios {
+test "the picture shades each cut to its depth, and gives that in its tip" with scenarios {
   with_tool(() => {
     write_file("rules.json", rules_with_depths(`"depth_margin": 7, "min_wall": 3`))
     expect run_command("rules.json weld.csv --svg weld.svg").exit_code == 1

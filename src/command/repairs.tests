@@ -10,7 +10,7 @@ import ./helpers {
 
 type UnderWall = Int where 0 <= it < 19_100
 
-test "a group just past the datum is listed in the stretch that crosses it" with scenarios {
+test "a group just past the datum is listed in the cut that crosses it" with scenarios {
   with_tool(() => {
     expect check("A,5,10,12,7\nB,900,10,12,7\n").stdout.ends_with("""
       Repair  From   To  Length  Depth  Groups
