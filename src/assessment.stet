@@ -16,6 +16,9 @@ import ./units { Distance }
 
 // The groups, each one's members and the unmeasured indications are in an order that doesn't depend
 // on the input's: around the pipe, or else by id.
+//
+// `is_rejected` and `rejected` say the same thing, as `assess` claims. The first answers at once
+// for any group, and the second saves going through a million groups to find a few rejected ones.
 pub data Assessment {
   pipe: Pipe,
   acceptance: Acceptance,
@@ -43,6 +46,11 @@ pub fn repair_name(index: Size) -> Text { "R{index + 1}" }
 
 pub fn total_name(index: Size) -> Text { "T{index + 1}" }
 
+pub fn Assessment.indication_count(self) -> Size { @measured.size + @unmeasured.size }
+
+// Each unmeasured indication is a group by itself, though it has no box in `groups`.
+pub fn Assessment.group_count(self) -> Size { @groups.boxes.size + @unmeasured.size }
+
 // Why a group fails by its own size.
 pub fn Assessment.reasons(self, number: Size) -> List<Reason> {
   @acceptance.reasons_to_reject(@groups.flaw(number), @pipe)
@@ -65,7 +73,7 @@ pub spec fn Assessment.lists(self, number: Int, each: Measured) -> Bool {
 }
 
 // Says whether each box fails by its own size.
-fn judged(boxes: [Packed], rules: Acceptance, pipe: Pipe) -> List<Bool> {
+fn judge_by_size(boxes: [Packed], rules: Acceptance, pipe: Pipe) -> List<Bool> {
   claim result.size == boxes.size
   claim every at in 0..boxes.size { result[at] == not rules.accepts(boxes[at].unpacked(), pipe) }
 
@@ -77,7 +85,8 @@ fn judged(boxes: [Packed], rules: Acceptance, pipe: Pipe) -> List<Bool> {
   parallel.map(boxes, box => not rules.reasons_to_reject(box.unpacked(), pipe).is_empty())
 }
 
-fn with_totals(take is_rejected: List<Bool>, tallies: [Tally]) -> List<Bool> {
+// Also marks the groups that some total rejects.
+fn with_rejections_by_totals(take is_rejected: List<Bool>, tallies: [Tally]) -> List<Bool> {
   claim result.size == is_rejected.size
   claim every number in 0..result.size {
     result[number] == (is_rejected[number] or any tally in tallies { tally.rejects(number) })
@@ -111,14 +120,18 @@ proof fn unmarked_boxes_are_small_enough(
 }
 
 // Returns each total's tally, and whether each box is rejected for any reason.
-fn judged_together(boxes: [Packed], rules: Acceptance, pipe: Pipe) -> (List<Tally>, List<Bool>) {
+fn judge_by_size_and_totals(
+  boxes: [Packed],
+  rules: Acceptance,
+  pipe: Pipe,
+) -> (List<Tally>, List<Bool>) {
   claim result.0.map(tally => tally.cap) == rules.stated_caps(pipe)
   claim result.1 == boxes.map(box => rules.rejects(box, boxes, pipe))
 
-  is_too_large = judged(boxes, rules, pipe)
+  is_too_large = judge_by_size(boxes, rules, pipe)
   proof unmarked_boxes_are_small_enough(boxes, is_too_large, rules, pipe)
   tallies = parallel.map(rules.caps(pipe), cap => cap.tally(boxes, is_too_large, pipe))
-  is_rejected = with_totals(is_too_large, tallies)
+  is_rejected = with_rejections_by_totals(is_too_large, tallies)
   (tallies, is_rejected)
 }
 
@@ -251,7 +264,7 @@ pub fn assess(take all: Indications, rules: Project) -> Assessment {
     pipe,
   )
 
-  (tallies, is_rejected) = judged_together(made.boxes, acceptance, pipe)
+  (tallies, is_rejected) = judge_by_size_and_totals(made.boxes, acceptance, pipe)
   proof rejection.only_a_weld_outside_the_limits_loses_a_group(made.boxes, acceptance, pipe)
   prove if acceptance.is_met(made.boxes, pipe) {
     acceptance.is_met(given.map(each => each.flaw), pipe)

@@ -52,8 +52,7 @@ fn widest_numbers(boxes: [Packed], pipe: Pipe) -> [Int; 5] {
 pub fn GroupTable.new(weld: Assessment) -> GroupTable {
   widths =
     parallel.map(weld.groups.boxes.chunks(4096).list(), boxes => widest_numbers(boxes, weld.pipe))
-  count = weld.groups.boxes.size + weld.unmeasured.size
-  var number_ends = [0; 5], end = max("Group".size, "G{count}".size)
+  var number_ends = [0; 5], end = max("Group".size, "G{weld.group_count()}".size)
   for column in 0..5 {
     end += gap + max(headings[column].size, widths.map(part => part[column]).max() else 0)
     number_ends[column] = end

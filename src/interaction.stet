@@ -126,8 +126,8 @@ pub proof fn joining_has_no_order(spacings: Spacings, a: Packed, b: Packed, pipe
   claim spacings.join(a, b, pipe) == spacings.join(b, a, pipe)
 }
 
-// The same flaw, measured from a datum that's `shift` further back.
-pub spec fn is_shifted(before: Flaw, after: Flaw, shift: Distance, pipe: Pipe) -> Bool {
+// Says whether `after` is the same flaw, measured from a datum that's `shift` further back.
+pub spec fn is_turned(before: Flaw, after: Flaw, shift: Distance, pipe: Pipe) -> Bool {
   (after.top, after.bottom, after.arc.length) == (before.top, before.bottom, before.arc.length)
     and (after.arc.start == before.arc.start + shift
       or after.arc.start + pipe.circumference == before.arc.start + shift
@@ -138,23 +138,18 @@ pub proof fn the_datum_does_not_matter(
   spacings: Spacings,
   a: Flaw,
   b: Flaw,
-  shifted_a: Flaw,
-  shifted_b: Flaw,
+  turned_a: Flaw,
+  turned_b: Flaw,
   shift: Distance,
   pipe: Pipe,
 ) {
-  require a.fits(pipe), b.fits(pipe), shifted_a.fits(pipe), shifted_b.fits(pipe)
+  require a.fits(pipe), b.fits(pipe), turned_a.fits(pipe), turned_b.fits(pipe)
   require shift < pipe.circumference
-  require is_shifted(a, shifted_a, shift, pipe), is_shifted(b, shifted_b, shift, pipe)
+  require is_turned(a, turned_a, shift, pipe), is_turned(b, turned_b, shift, pipe)
 
-  claim spacings.interact(a, b, pipe) == spacings.interact(shifted_a, shifted_b, pipe)
+  claim spacings.interact(a, b, pipe) == spacings.interact(turned_a, turned_b, pipe)
   claim if spacings.interact(a, b, pipe) {
-    is_shifted(
-      spacings.merged(a, b, pipe),
-      spacings.merged(shifted_a, shifted_b, pipe),
-      shift,
-      pipe,
-    )
+    is_turned(spacings.merged(a, b, pipe), spacings.merged(turned_a, turned_b, pipe), shift, pipe)
   }
 }
 

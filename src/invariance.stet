@@ -100,14 +100,14 @@ pub proof fn the_start_of_the_circumference_does_not_matter(
   }
 }
 
-// Says whether `after` is the same flaw, measured from a datum that's `shift` further back.
+// `interaction.is_turned` for the long lists, whose proofs don't need to look inside it.
 pub spec fn is_turned(before: Packed, after: Packed, shift: Distance, pipe: Pipe) -> Bool {
   opaque
 
   shift < pipe.circumference
     and before.fits(pipe)
     and after.fits(pipe)
-    and interaction.is_shifted(before.unpacked(), after.unpacked(), shift, pipe)
+    and interaction.is_turned(before.unpacked(), after.unpacked(), shift, pipe)
 }
 
 pub spec fn are_turned(before: [Packed], after: [Packed], shift: Distance, pipe: Pipe) -> Bool {

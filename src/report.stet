@@ -25,8 +25,7 @@ pub fn headline(weld: Assessment) -> Text {
 }
 
 pub fn summary(weld: Assessment) -> Text {
-  indications = weld.measured.size + weld.unmeasured.size
-  groups = weld.groups.boxes.size + weld.unmeasured.size
+  (indications, groups) = (weld.indication_count(), weld.group_count())
   "{indications.with_noun("indication", "indications")} in {groups.with_noun("group", "groups")}. "
     + "Circumference {shown(weld.pipe.circumference)}, wall {shown(weld.pipe.wall)}. "
     + "All sizes are in mm."
@@ -152,11 +151,7 @@ fn repair_table(weld: Assessment) -> Text {
 fn opening(weld: Assessment, groups: GroupTable) -> Text {
   notice = if weld.lacks_heights { "{no_heights}\n" } else { "" }
   drawing = "{headline(weld)}\n{summary(weld)}\n{notice}\n{text_drawing.draw(weld)}"
-  if weld.measured.size + weld.unmeasured.size == 0 {
-    drawing
-  } else {
-    "{drawing}\n{groups.heading()}"
-  }
+  if weld.group_count() == 0 { drawing } else { "{drawing}\n{groups.heading()}" }
 }
 
 fn add_ending(edit out: List<u8>, weld: Assessment, groups: GroupTable) {
