@@ -1,5 +1,6 @@
-// Parts of a pipe's circumference. All the code that knows about wrapping past the datum, where
-// positions start again from 0, is here, in the vector comparison or in coverage.stet.
+// Parts of a pipe's circumference, which may run on past the datum, where positions start again
+// from 0. Other modules leave that wrapping to this one, apart from the two that work on their own
+// ranges of micrometres: the SIMD search (reach.stet, grid.stet) and the totals (coverage.stet).
 import ./units { Distance, Extent, Mm }
 
 pub data Arc { start: Distance, length: Extent }
@@ -36,6 +37,8 @@ fn ahead(from: Distance, to: Distance, circumference: Extent) -> Distance {
   if to >= from { to - from } else { to - from + circumference }
 }
 
+pub fn Arc.crosses_datum(self, circumference: Extent) -> Bool { @start + @length > circumference }
+
 // Where the arc stops. That's at or before its start if it crosses the datum.
 pub fn Arc.end(self, circumference: Extent) -> Extent {
   require @fits(circumference)
@@ -48,7 +51,7 @@ pub fn Arc.end(self, circumference: Extent) -> Extent {
 pub fn Arc.unrolled(self, circumference: Extent) -> List<Arc> {
   require @fits(circumference)
 
-  if @start + @length <= circumference { return [self] }
+  if not @crosses_datum(circumference) { return [self] }
   [
     Arc { start: @start, length: circumference - @start },
     Arc { start: 0, length: @end(circumference) },

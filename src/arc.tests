@@ -19,6 +19,11 @@ test "an arc ends past the datum" {
   expect span(95, 5).end(100) == 100
 }
 
+test "an arc that only reaches the datum doesn't cross it" {
+  expect span(95, 5.001).crosses_datum(100)
+  expect not each(span(95, 5), ring(100)).crosses_datum(100)
+}
+
 test "an arc covers another only from end to end" {
   expect span(90, 30).covers(span(5, 15), 100)
   expect not span(90, 30).covers(span(5, 15.001), 100)

@@ -28,8 +28,7 @@ table Result  | word: Str {
 
 // In micrometres, and in the order of the headings.
 inline fn numbers(box: Packed, pipe: Pipe) -> [u32; 5] {
-  (end, lap) = (u32(box.start) + u32(box.length), u32(pipe.circumference.units))
-  to = if end > lap { end - lap } else { end }
+  to = u32(box.unpacked().arc.end(pipe.circumference).units)
   [u32(box.start), to, u32(box.length), u32(box.bottom), u32(box.bottom - box.top)]
 }
 

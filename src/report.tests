@@ -12,8 +12,9 @@ fn plain_group_table(weld: Assessment) -> Text {
   for index in 0..weld.groups.boxes.size {
     box = weld.groups.flaw(index)
     var row: List<Text> = [group_name(index)]
-    row.append(arc_cells(box.arc, weld.pipe.circumference))
-    row.append([shown(box.bottom), shown(box.height())])
+    (start, length) = (box.arc.start, box.arc.length)
+    end = Mm.units(((start + length).units - 1) % weld.pipe.circumference.units + 1)
+    for size in [start, end, length, box.bottom, box.height()] { row.push(shown(size)) }
     row.push(if weld.is_rejected[index] { "REJECTED" } else { within_limits })
     row.push(
       weld.groups.members_of(index)

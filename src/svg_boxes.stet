@@ -55,7 +55,7 @@ inline fn rounded(rough: F64) -> Word? { figures.one_decimal(rough, rough_error)
 // The same without dividing. It's none if there are two, or if the errors might change the
 // rounding.
 inline fn quick_area(box: Packed, pipe: Pipe, rough: RoughScale) -> Area? {
-  if Int(box.start) + Int(box.length) > pipe.circumference.units { return none }
+  if box.unpacked().arc.crosses_datum(pipe.circumference) { return none }
   Area {
     x: try rounded(rough.x_of(box.start)),
     y: try rounded(rough.y_of(box.top)),

@@ -15,9 +15,13 @@ fn cells(from: Mm, to: Mm, whole: Extent, count: Int) -> (Int, Int) {
 }
 
 fn paint(edit line: Line, along: Arc, circumference: Extent, mark: u8) {
-  (left, right) = cells(along.start, along.start + along.length, circumference, columns)
-  line[left..min(right, columns)].fill(mark)
-  if right > columns { line[..right - columns].fill(mark) }
+  (left, right) = cells(along.start, along.end(circumference), circumference, columns)
+  if along.crosses_datum(circumference) {
+    line[left..].fill(mark)
+    line[..right].fill(mark)
+  } else {
+    line[left..right].fill(mark)
+  }
 }
 
 fn paint_box(edit lines: [Line; rows], box: Flaw, pipe: Pipe, mark: u8) {

@@ -9,12 +9,10 @@ fn plain_wall(weld: Assessment) -> [Line; rows] {
       if weld.is_rejected[index] != is_rejected { continue }
       box = weld.groups.flaw(index)
       (top, bottom) = cells(box.top, box.bottom, weld.pipe.wall, rows)
+      (left, right) =
+        cells(box.arc.start, box.arc.start + box.arc.length, weld.pipe.circumference, columns)
       for row in top..bottom {
-        for piece in box.arc.unrolled(weld.pipe.circumference) {
-          (left, right) =
-            cells(piece.start, piece.start + piece.length, weld.pipe.circumference, columns)
-          lines[row][left..right].fill(mark)
-        }
+        for column in left..right { lines[row][column % columns] = mark }
       }
     }
   }
