@@ -1,6 +1,8 @@
-"""Writes the ticket's day of scans into a folder: rules.json, and weld00.csv to weld19.csv.
+"""Writes a made-up day of scans into a folder: rules.json, and weld00.csv to weld19.csv.
 
     python3 bench/make_load.py FOLDER
+
+Each weld has about 100,000 indications, apart from weld07.csv, whose 300,000 merge into one group.
 """
 import json
 import pathlib

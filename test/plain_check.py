@@ -1,10 +1,11 @@
 #!/usr/bin/env python3
 """Compares the built program, whose vector instructions are the real ones, with a plain check."""
 import itertools
-import json
-import os
 import random
-import subprocess
+import sys
+
+sys.dont_write_bytecode = True
+import harness
 
 CIRCUMFERENCE, WALL = 1_916_000, 19_100  # All sizes are in micrometres.
 
@@ -48,21 +49,19 @@ def plain_groups(flaws, spacings):
 
 def program_groups(flaws, spacings):
     pipe = {"circumference": CIRCUMFERENCE / 1000, "wall": WALL / 1000}
-    with open("rules.json", "w") as file:
-        json.dump({"pipe": pipe, "spacing": spacings, "acceptance": {"limits": []}, "repair": {}}, file)
-    with open("weld.csv", "w") as file:
-        print("id,position,length,depth,height", file=file)
-        for index, (start, end, top, bottom) in enumerate(flaws):
-            print(index, *(n / 1000 for n in (start, end - start, bottom, bottom - top)), sep=",", file=file)
+    rules = {"pipe": pipe, "spacing": spacings, "acceptance": {"limits": []}, "repair": {}}
+    rows = [
+        harness.row(index, (start, end - start, bottom, bottom - top))
+        for index, (start, end, top, bottom) in enumerate(flaws)
+    ]
 
-    run = subprocess.run([os.environ["PROGRAM"], "rules.json", "weld.csv"], capture_output=True, text=True)
+    run = harness.run(rules, rows)
     assert run.returncode == 1, run.stderr
     groups = []
-    for line in run.stdout.splitlines():
-        if "REJECTED" in line:
-            sizes, members = line.split("REJECTED")
-            start, _, length, depth, height = (round(float(n) * 1000) for n in sizes.split()[1:])
-            groups.append(((start, start + length, depth - height, depth), sorted(map(int, members.split(",")))))
+    for group in harness.groups_in(run.stdout):
+        assert group.result == "REJECTED", group
+        start, length, depth, height = group.box
+        groups.append(((start, start + length, depth - height, depth), sorted(map(int, group.ids))))
     return sorted(groups)
 
 

@@ -2,16 +2,12 @@
 """Runs 100,000 indications through the built program with totals, and checks the report plainly."""
 import bisect
 import itertools
-import json
-import os
-import pathlib
 import random
 import re
-import subprocess
 import sys
 
 sys.dont_write_bytecode = True
-sys.path.insert(0, str(pathlib.Path(__file__).resolve().parent.parent / "bench"))
+import harness
 import make_load
 
 LAP = 31_416_000  # All sizes are in micrometres.
@@ -21,16 +17,9 @@ TOTALS = {"T1": (300_000, 100_000), "T2": (LAP, LAP * 12 // 100)}  # the stretch
 def check(rows, by_size=make_load.RULES["acceptance"]):
     """Returns the exit code and the report. A search that's quadratic would run out of time."""
     totals = [{"length": 100, "within": 300}, {"percent": 12}]
-    acceptance = {**by_size, "totals": totals}
-    pathlib.Path("rules.json").write_text(json.dumps({**make_load.RULES, "acceptance": acceptance}))
-    pathlib.Path("weld.csv").write_text("\n".join(["id,position,length,depth,height", *rows]))
-    command = [os.environ["PROGRAM"], "rules.json", "weld.csv", "--svg", "weld.svg"]
-    run = subprocess.run(command, capture_output=True, text=True, timeout=20)
+    rules = {**make_load.RULES, "acceptance": {**by_size, "totals": totals}}
+    run = harness.run(rules, rows, ending="", picture="weld.svg", timeout=20)
     return run.returncode, run.stdout
-
-
-def microns(text):
-    return round(float(text) * 1000)
 
 
 def measurer(arcs, within):
@@ -56,15 +45,14 @@ code, report = check(rows)
 assert code == 1
 
 arcs, rejected, cut_out = {}, set(), set()
-for line in re.findall(r"^G\d+ .*", report, re.MULTILINE):
-    name, start, _, length, _, _, result, ids = line.split(maxsplit=7)
-    arcs[name] = microns(start), microns(length)
-    if result == "REJECTED":
-        rejected.add(name)
-        cut_out.update(ids.split(", "))
+for group in harness.groups_in(report):
+    arcs[group.name] = group.box[:2]
+    if group.result == "REJECTED":
+        rejected.add(group.name)
+        cut_out.update(group.ids)
 
 reasons = re.findall(r"^(G\d+): (\S+) flawed in \S+ but (T\d)", report, re.MULTILINE)
-reasons = {(name, total): microns(flawed) for name, flawed, total in reasons}
+reasons = {(name, total): harness.microns(flawed) for name, flawed, total in reasons}
 too_large = rejected - {name for name, _ in reasons}
 
 left = [arc for name, arc in arcs.items() if name not in rejected]
@@ -72,7 +60,7 @@ for total, (within, limit) in TOTALS.items():
     flawed, still_flawed = measurer(arcs.values(), within), measurer(left, within)
     found, start = max((flawed(start), -start) for start, _ in arcs.values())
     remaining = max(still_flawed(start) for start, _ in left)
-    printed = [microns(size) for size in re.search(rf"^{total} +all(.*)", report, re.MULTILINE)[1].split()]
+    printed = [harness.microns(size) for size in re.search(rf"^{total} +all(.*)", report, re.MULTILINE)[1].split()]
     assert printed == [within, limit, found, -start if within < LAP else 0, remaining] and remaining <= limit, total
 
 # A few groups' turns, with only the longer ones that were rejected gone. A worst stretch has an

@@ -1,40 +1,27 @@
 #!/usr/bin/env python3
 """Follows a large weld from its file to its report, which is further than the proofs reach."""
-import json
-import os
 import random
-import re
-import subprocess
+import sys
+
+sys.dont_write_bytecode = True
+import harness
 
 CIRCUMFERENCE, WALL = 3_000_000, 40_000  # All sizes are in micrometres.
-COLUMNS = ["position", "length", "depth", "height"]
 
-with open("rules.json", "w") as file:
-    json.dump(
-        {
-            "pipe": {"circumference": CIRCUMFERENCE / 1000, "wall": WALL / 1000},
-            "spacing": {"around": {"fixed": 0.2, "percent": 20, "of": "smaller"}, "through": {"fixed": 0.05}},
-            "acceptance": {"limits": [{"height": 5, "length": 50}]},
-            "repair": {"margin": 5},
-        },
-        file,
-    )
+RULES = {
+    "pipe": {"circumference": CIRCUMFERENCE / 1000, "wall": WALL / 1000},
+    "spacing": {"around": {"fixed": 0.2, "percent": 20, "of": "smaller"}, "through": {"fixed": 0.05}},
+    "acceptance": {"limits": [{"height": 5, "length": 50}]},
+    "repair": {"margin": 5},
+}
 
 
 def check(rows):
     """Returns the exit code, and each group's result and sizes by its ids. A size of None is blank."""
-    with open("weld.csv", "w") as file:
-        print("id", *COLUMNS, sep=",", file=file)
-        for name, sizes in rows.items():
-            print(name, *(" " if size is None else size / 1000 for size in sizes), sep=",", file=file)
-
-    run = subprocess.run([os.environ["PROGRAM"], "rules.json", "weld.csv"], capture_output=True, text=True)
-    groups, listed = {}, []
-    for line in re.findall(r"^G\d+ .*", run.stdout, re.MULTILINE):
-        _, start, _, *sizes, result, ids = line.split(maxsplit=7)
-        box = None if start == "?" else [round(float(size) * 1000) for size in (start, *sizes)]
-        groups[frozenset(ids.split(", "))] = result, box
-        listed += ids.split(", ")
+    run = harness.run(RULES, (harness.row(name, sizes) for name, sizes in rows.items()))
+    found = harness.groups_in(run.stdout)
+    groups = {frozenset(group.ids): (group.result, group.box) for group in found}
+    listed = [name for group in found for name in group.ids]
 
     assert sorted(listed) == sorted(rows), "each indication should be listed once"
     for ids, (_, box) in groups.items():
@@ -74,13 +61,12 @@ for row in [0, 63, 64, 19_999] + rng.sample(range(20_000), 4):
 
 # Ditto marks stop the check, however far apart they are in the file.
 for first, second in [(0, 1), (0, 19_999), (9_000, 19_000), (19_998, 19_999)]:
-    with open("weld.csv", "w") as file:
-        print("id", *COLUMNS, "note", sep=",", file=file)
-        for row, (name, sizes) in enumerate(sound.items()):
-            note = '"' if row in (first, second) else "slag"
-            print(name, *(size / 1000 for size in sizes), note, sep=",", file=file)
+    rows = [
+        harness.row(name, sizes) + (',"' if row in (first, second) else ",slag")
+        for row, (name, sizes) in enumerate(sound.items())
+    ]
 
-    run = subprocess.run([os.environ["PROGRAM"], "rules.json", "weld.csv"], capture_output=True, text=True)
+    run = harness.run(RULES, rows, header=f"{harness.HEADER},note")
     assert (run.returncode, run.stdout) == (2, "") and f"line {first + 2}: a quoted cell runs" in run.stderr, first
 
 # One flaw that's too long rejects it, in any order and from any datum.
