@@ -46,7 +46,8 @@ None.
 - A spacing's percentage can be up to 1,000,000. A total's `length` and `within` may be of any size,
   and a `depth_margin` may be more than the wall.
 - An empty table of limits allows no flaw.
-- A gap of exactly the spacing interacts, and a flaw at exactly the ligament is a surface flaw.
+- A gap of exactly the spacing interacts, so flaws that touch always do. A flaw at exactly the
+  ligament is a surface flaw.
 - A `min_wall` that's too large stops the check even for a weld with no flaws.
 
 **The report and the picture**
